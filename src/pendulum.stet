@@ -1,0 +1,148 @@
+// How the bob swings, and where it ends up.
+//
+// Gravity pulls the bob toward the middle like a spring. Each magnet lies a little below the bob
+// and pulls it by the inverse square of their distance. Friction slows it, and more so right over a
+// magnet, as eddy currents do. Lengths are in meters and times in seconds.
+//
+// Swings are chaotic, so the last bit of any sum can change the winner. That's why the map and the
+// bob that a visitor watches both go through `Bob.next`, one fixed step at a time.
+import ./tabletop { Hue, Spot, Tabletop }
+
+const step_seconds = 0.02
+const gravity_pull = 0.5
+const magnet_depth = 0.2
+const drag_per_friction = 0.035
+
+// Right over a magnet, eddy currents add this many times the usual drag.
+const eddy_drag = 5.0
+
+// The bob is at rest once it has stayed under `rest_speed` for `rest_steps` in a row. One slow step
+// isn't enough, since it also stops for an instant at each turn.
+const rest_speed = 0.03
+const rest_steps = 50
+
+// A resting bob is on a magnet if it's this near.
+const capture_radius = 0.12
+
+// A swing is given up after five minutes.
+const max_steps = 15_000
+
+pub type Steps = Int where 0 <= it <= max_steps
+
+pub type Outcome =
+  | captured(Hue)
+  | stalled    // at rest, but on no magnet
+  | unsettled  // still moving when its time ran out
+
+pub data Ending { outcome: Outcome, steps: Steps }
+
+data Vector { x: F64, y: F64 }
+Vector is vector
+
+fn Vector.of(spot: Spot) -> Vector { Vector { x: F64(spot.x) / 1000.0, y: F64(spot.y) / 1000.0 } }
+
+fn Vector.length_squared(self) -> F64 { @x * @x + @y * @y }
+
+pub type Bob {
+  position: Vector,
+  velocity: Vector = Vector { x: 0.0, y: 0.0 },
+  pub readonly steps: Steps = 0,
+  slow_steps: Steps = 0,  // how many of the latest steps in a row were slow
+} where slow_steps <= steps
+
+pub fn Bob.released_at(start: Spot) -> Bob { Bob { position: Vector.of(start) } }
+
+fn Bob.acceleration(self, tabletop: Tabletop) -> Vector {
+  var pull = @position * -gravity_pull, drag = 1.0
+  for magnet in tabletop.magnets {
+    spot = magnet else continue
+    toward = Vector.of(spot) - @position
+    distance_squared = toward.length_squared() + magnet_depth * magnet_depth
+    strength = 1.0 / (distance_squared * distance_squared.sqrt())
+    pull += toward * strength
+
+    // This is 1 right over the magnet, and soon falls to nothing.
+    nearness = strength * (magnet_depth * magnet_depth * magnet_depth)
+    drag += eddy_drag * nearness * nearness
+  }
+
+  pull - @velocity * (drag * drag_per_friction * F64(tabletop.friction))
+}
+
+// Returns the bob one step later. The new velocity is used for the move, which keeps a swing from
+// gaining energy as the steps add up.
+pub fn Bob.next(self, tabletop: Tabletop) -> Bob {
+  require @steps < max_steps
+
+  claim result.steps == @steps + 1
+  claim result.slow_steps == if result.is_slow() { @slow_steps + 1 } else { 0 }
+
+  velocity = @velocity + @acceleration(tabletop) * step_seconds
+  Bob {
+    position: @position + velocity * step_seconds,
+    velocity,
+    steps: @steps + 1,
+    slow_steps: if velocity.length_squared() < rest_speed * rest_speed {
+      @slow_steps + 1
+    } else {
+      0
+    },
+  }
+}
+
+spec fn Bob.is_slow(self) -> Bool { @velocity.length_squared() < rest_speed * rest_speed }
+
+fn Bob.is_on(self, magnet: Spot) -> Bool {
+  (Vector.of(magnet) - @position).length_squared() < capture_radius * capture_radius
+}
+
+// Returns how the swing has ended, or none if it goes on.
+pub fn Bob.ending(self, tabletop: Tabletop) -> Ending? {
+  claim (result is none) == (@slow_steps < rest_steps and @steps < max_steps)
+
+  // A magnet wins only if the bob has come to rest on it.
+  claim if result?.outcome is some(:captured(hue)) {
+    @slow_steps >= rest_steps and tabletop.magnet(hue) is some(spot) and @is_on(spot)
+  }
+
+  // A bob that has come to rest on a magnet never gets the neutral mark.
+  claim every hue: Hue {
+    if @slow_steps >= rest_steps and tabletop.magnet(hue) is some(spot) and @is_on(spot) {
+      result?.outcome is some(:captured(_))
+    }
+  }
+
+  if @slow_steps >= rest_steps {
+    for hue in Hue.all {
+      if tabletop.magnet(hue) is some(spot) and @is_on(spot) {
+        return Ending { outcome: :captured(hue), steps: @steps }
+      }
+    }
+
+    return Ending { outcome: :stalled, steps: @steps }
+  }
+
+  if @steps == max_steps { Ending { outcome: :unsettled, steps: @steps } } else { none }
+}
+
+// How the swing will end if the bob is left alone.
+pub spec fn Bob.fate(self, tabletop: Tabletop) -> Ending {
+  decreases max_steps - @steps
+
+  @ending(tabletop) else @next(tabletop).fate(tabletop)
+}
+
+// Runs a whole swing at once.
+pub fn swing_from(start: Spot, tabletop: Tabletop) -> Ending {
+  claim result == Bob.released_at(start).fate(tabletop)
+  claim terminates
+
+  var bob = Bob.released_at(start)
+  loop {
+    invariant bob.fate(tabletop) == Bob.released_at(start).fate(tabletop)
+    decreases max_steps - bob.steps
+
+    if bob.ending(tabletop) is some(ending) { return ending }
+    bob = bob.next(tabletop)
+  }
+}

@@ -1,0 +1,80 @@
+import ./tabletop { Friction }
+
+// A coordinate in steps of a tenth of a meter.
+type Tenths = Int where -45 <= it <= 45
+
+fn spot_at(place: (Tenths, Tenths)) -> Spot { Spot { x: place.0 * 100, y: place.1 * 100 } }
+
+// Leaves out the magnets that the table refuses.
+fn tabletop_with(places: [(Tenths, Tenths)], friction: Friction) -> Tabletop {
+  var tabletop = Tabletop.new().with_friction(friction)
+  for place in places {
+    hue = tabletop.unused_hue() else break
+    tabletop = tabletop.with_magnet(hue, spot_at(place)) catch _ { continue }
+  }
+
+  tabletop
+}
+
+fn outcome_from(start: (Tenths, Tenths), tabletop: Tabletop) -> Outcome {
+  swing_from(spot_at(start), tabletop).outcome
+}
+
+test "a bob released beside a magnet settles on it" {
+  tabletop = tabletop_with([(-10, 0), (10, 0)], each(1..=10))
+  expect outcome_from((-11, 1), tabletop) == :captured(:red)
+  expect outcome_from((11, 1), tabletop) == :captured(:green)
+}
+
+test "with no magnets, the bob stalls" {
+  expect outcome_from((20, 10), tabletop_with([], each(1..=10))) == :stalled
+}
+
+test "a bob that balances between two magnets belongs to neither" {
+  expect outcome_from((0, 15), tabletop_with([(-10, 0), (10, 0)], 5)) == :stalled
+}
+
+test "with no friction, a bob that keeps crossing a magnet never settles" {
+  ending = swing_from(spot_at((20, 0)), tabletop_with([(0, 0)], 0))
+  expect ending == Ending { outcome: :unsettled, steps: max_steps }
+}
+
+test "a bob that's held still over one magnet hasn't settled yet" {
+  tabletop = tabletop_with([(0, 0)], 5)
+  expect Bob.released_at(spot_at((0, 0))).next(tabletop).ending(tabletop) is none
+  expect outcome_from((0, 0), tabletop) == :captured(:red)
+}
+
+test "a lone magnet can hold the bob even at the farthest that it may be" {
+  tabletop = Tabletop.new().with_magnet(:red, Spot { x: 6000, y: 0 })
+  expect swing_from(Spot { x: 6000, y: 0 }, tabletop).outcome == :captured(:red)
+}
+
+// Keeps a captured bob swinging until its time is up, and checks that it stays by its magnet.
+fn expect_no_escape(start: Spot, tabletop: Tabletop) {
+  ending = swing_from(start, tabletop)
+  :captured(hue) = ending.outcome else return
+  magnet = tabletop.magnet(hue) else panic("the winner isn't on the table")
+  var bob = Bob.released_at(start)
+  while bob.steps < max_steps {
+    bob = bob.next(tabletop)
+    if bob.steps >= ending.steps {
+      expect (bob.position - Vector.of(magnet)).length_squared().sqrt() < 0.15
+    }
+  }
+}
+
+test "a captured bob would never have left its magnet" (
+  places: List<(Tenths, Tenths)>,
+  friction: Friction,
+  start: (Tenths, Tenths),
+) {
+  expect_no_escape(spot_at(start), tabletop_with(places, friction))
+}
+
+test "nor would one among six magnets that are packed together" {
+  tabletop = tabletop_with([(0, 0), (5, 0), (10, 0), (0, 5), (5, 5), (10, 5)], each(1, 5, 10))
+  for x in -2000..2000 by 410 {
+    for y in -2000..2000 by 390 { expect_no_escape(Spot { x, y }, tabletop) }
+  }
+}
