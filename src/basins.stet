@@ -1,0 +1,103 @@
+// The map of where a swing from each cell ends. It's worked out a few cells at a time, coarse to
+// fine.
+//
+// A map belongs to one table and one grid for life, so a change to either takes a new, blank map.
+import parallel
+import ./grid { Cell, Grid }
+import ./pendulum { Bob, Ending, Outcome, swing_from }
+import ./tabletop { Tabletop }
+
+// Each pass tries the top left cell of every block of this size.
+const block_sizes = [8, 4, 2, 1]
+
+pub type Basins {
+  pub readonly tabletop: Tabletop,
+  pub readonly grid: Grid,
+  endings: List<Ending?>,  // row by row
+  order: List<Size>,       // positions in `endings`, in the order that they're tried
+  pub readonly finished_count: Size = 0,
+}
+  claim @endings.size == @grid.columns * @grid.rows
+  claim @order.size == @endings.size and @finished_count <= @order.size
+  claim every index in @order { index < @endings.size }
+
+  // A finished cell holds the true ending of a swing from its center, on this very table.
+  claim every index, ending in @endings {
+    ending is none or ending == true_ending(@tabletop, @grid, cell_of(@grid, index))
+  }
+
+  // No cell is skipped.
+  claim every index in 0..@endings.size { @order.has(index) }
+  claim every turn in 0..@finished_count { @endings[@order[turn]] is not none }
+
+pub spec fn true_ending(tabletop: Tabletop, grid: Grid, cell: Cell) -> Ending {
+  Bob.released_at(grid.center_of(cell)).fate(tabletop)
+}
+
+fn cell_of(grid: Grid, index: Size) -> Cell {
+  Cell { column: index % grid.columns, row: index / grid.columns }
+}
+
+fn block_corner(cell: Cell, size: Int) -> Cell {
+  Cell { column: cell.column - cell.column % size, row: cell.row - cell.row % size }
+}
+
+// Cells are tried pass by pass, and within a pass from the pivot outward.
+fn turn_key(grid: Grid, cell: Cell) -> Int {
+  pass =
+    block_sizes.find_where(size => block_corner(cell, size) == cell) else panic("1 always fits")
+  across = cell.column - grid.columns / 2
+  down = cell.row - grid.rows / 2
+  pass * (grid.columns + grid.rows) + (across * across + down * down).isqrt()
+}
+
+pub fn Basins.new(tabletop: Tabletop, grid: Grid) -> Basins {
+  claim result.tabletop == tabletop and result.grid == grid and result.finished_count == 0
+  claim every cell: Cell { result.ending(cell) is none }
+
+  count = grid.columns * grid.rows
+  var order = List.filled_by(count, index => Size(index))
+  order.sort_by_int(index => turn_key(grid, cell_of(grid, index)))
+  Basins { tabletop, grid, endings: List.filled(count, none), order }
+}
+
+pub fn Basins.cell_count(self) -> Size { @order.size }
+
+pub fn Basins.is_finished(self) -> Bool {
+  claim if result {
+    every cell: Cell {
+      if @grid.has(cell) { @ending(cell) is not none }
+    }
+  }
+
+  @finished_count == @cell_count()
+}
+
+// Returns none unless the cell is finished.
+pub fn Basins.ending(self, cell: Cell) -> Ending? {
+  claim result is none or result == true_ending(@tabletop, @grid, cell)
+
+  if @grid.has(cell) { @endings[cell.row * @grid.columns + cell.column] } else { none }
+}
+
+// Returns the outcome of the smallest block around this cell that has been tried.
+pub fn Basins.guess(self, cell: Cell) -> Outcome? {
+  for size in reverse block_sizes {
+    if @ending(block_corner(cell, size)) is some(ending) { return ending.outcome }
+  }
+
+  none
+}
+
+// Finishes this many more cells, or all that are left.
+pub fn Basins.paint(edit self, count: Size) {
+  claim @tabletop == old @tabletop and @grid == old @grid
+  claim @finished_count == min(old @finished_count + count, @cell_count())
+
+  end = min(@finished_count + count, @order.size)
+  batch = @order[@finished_count..end]
+  found =
+    parallel.map(batch, index => swing_from(@grid.center_of(cell_of(@grid, index)), @tabletop))
+  for at, index in batch { @endings[index] = found[at] }
+  @finished_count = end
+}

@@ -1,0 +1,43 @@
+import ./tabletop { Spot }
+
+type Side = Int where 1 <= it <= 20
+
+fn blank_map(columns: Side, rows: Side) -> Basins {
+  tabletop = Tabletop.new()
+    .with_magnet(:red, Spot { x: -1000, y: 0 })
+    .with_magnet(:green, Spot { x: 1000, y: 0 })
+  Basins.new(tabletop, Grid.fitting(tabletop, columns, rows))
+}
+
+fn cells(grid: Grid) -> List<Cell> {
+  List.filled_by(grid.columns * grid.rows, index => cell_of(grid, index))
+}
+
+test "a new map has neither colors nor guesses" {
+  basins = blank_map(16, 16)
+  expect cells(basins.grid).all(cell => basins.guess(cell) is none)
+}
+
+test "each pass covers the whole map in smaller blocks" {
+  var basins = blank_map(16, 16)
+  for size in [8, 4, 2, 1] {
+    basins.paint(256 / (size * size) - basins.finished_count)
+    for cell in cells(basins.grid) {
+      corner = Cell { column: cell.column / size * size, row: cell.row / size * size }
+      expect (basins.ending(cell) is not none) == (cell == corner)
+      expect basins.guess(cell) is not none and basins.guess(cell) == basins.ending(corner)?.outcome
+    }
+  }
+}
+
+test "in batches of any size, each cell gets its own swing" (
+  columns: Side,
+  rows: Side,
+  batch: Side,
+) {
+  var basins = blank_map(columns, rows)
+  while not basins.is_finished() { basins.paint(batch) }
+  for cell in cells(basins.grid) {
+    expect basins.ending(cell) == swing_from(basins.grid.center_of(cell), basins.tabletop)
+  }
+}

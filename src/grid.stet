@@ -1,0 +1,55 @@
+// The square cells that the screen divides the table into, centered on the pivot.
+import ./tabletop { Spot, Tabletop }
+
+// The grid shows at least this much of the table on every side of the pivot, in millimeters.
+const least_view = 2400
+
+pub type Extent = Int where it >= 1
+
+// It may be outside the grid, as when the bob swings off the screen.
+pub data Cell { column: Int, row: Int }
+
+pub data Grid {
+  columns: Extent,
+  rows: Extent,
+  pitch: Extent,  // the width of a cell, in millimeters
+}
+
+// Returns a grid of this size, zoomed out if that's needed to show every magnet.
+pub fn Grid.fitting(tabletop: Tabletop, columns: Extent, rows: Extent) -> Grid {
+  claim result.columns == columns and result.rows == rows
+
+  var pitch = max(pitch_to_show(least_view, columns), pitch_to_show(least_view, rows))
+  for magnet in tabletop.magnets {
+    spot = magnet else continue
+    pitch = max(pitch, max(pitch_to_show(spot.x, columns), pitch_to_show(spot.y, rows)))
+  }
+
+  Grid { columns, rows, pitch }
+}
+
+fn pitch_to_show(offset: Int, cells: Extent) -> Extent { offset.abs() / max(cells / 2, 1) + 1 }
+
+pub fn Grid.has(self, cell: Cell) -> Bool { 0 <= cell.column < @columns and 0 <= cell.row < @rows }
+
+pub fn Grid.nearest_inside(self, cell: Cell) -> Cell {
+  claim @has(result)
+
+  Cell { column: cell.column.clamp(0, @columns - 1), row: cell.row.clamp(0, @rows - 1) }
+}
+
+// The pivot is always at a corner of four cells. If it were at a cell's center, a whole line of
+// swings would start on a symmetric table's axis, and stall there.
+pub fn Grid.center_of(self, cell: Cell) -> Spot {
+  Spot {
+    x: (cell.column - @columns / 2) * @pitch + @pitch / 2,
+    y: (cell.row - @rows / 2) * @pitch + @pitch / 2,
+  }
+}
+
+pub fn Grid.cell_at(self, spot: Spot) -> Cell {
+  Cell {
+    column: spot.x.floor_div(@pitch) + @columns / 2,
+    row: spot.y.floor_div(@pitch) + @rows / 2,
+  }
+}
