@@ -1,8 +1,7 @@
-// The map of where a swing from each cell ends. It's worked out a few cells at a time, coarse to
+// The map of where a swing from each cell ends. It's worked out one cell at a time, coarse to
 // fine.
 //
 // A map belongs to one table and one grid for life, so a change to either takes a new, blank map.
-import parallel
 import ./grid { Cell, Grid }
 import ./pendulum { Bob, Ending, Outcome, swing_from }
 import ./tabletop { Tabletop }
@@ -89,15 +88,12 @@ pub fn Basins.guess(self, cell: Cell) -> Outcome? {
   none
 }
 
-// Finishes this many more cells, or all that are left.
-pub fn Basins.paint(edit self, count: Size) {
+// Finishes one more cell, if any is left.
+pub fn Basins.paint_next(edit self) {
   claim @tabletop == old @tabletop and @grid == old @grid
-  claim @finished_count == min(old @finished_count + count, @cell_count())
+  claim @finished_count == min(old @finished_count + 1, @cell_count())
 
-  end = min(@finished_count + count, @order.size)
-  batch = @order[@finished_count..end]
-  found =
-    parallel.map(batch, index => swing_from(@grid.center_of(cell_of(@grid, index)), @tabletop))
-  for at, index in batch { @endings[index] = found[at] }
-  @finished_count = end
+  index = @order.get(@finished_count) else return
+  @endings[index] = swing_from(@grid.center_of(cell_of(@grid, index)), @tabletop)
+  @finished_count += 1
 }

@@ -21,7 +21,7 @@ test "a new map has neither colors nor guesses" {
 test "each pass covers the whole map in smaller blocks" {
   var basins = blank_map(16, 16)
   for size in [8, 4, 2, 1] {
-    basins.paint(256 / (size * size) - basins.finished_count)
+    while basins.finished_count < 256 / (size * size) { basins.paint_next() }
     for cell in cells(basins.grid) {
       corner = Cell { column: cell.column / size * size, row: cell.row / size * size }
       expect (basins.ending(cell) is not none) == (cell == corner)
@@ -30,13 +30,9 @@ test "each pass covers the whole map in smaller blocks" {
   }
 }
 
-test "in batches of any size, each cell gets its own swing" (
-  columns: Side,
-  rows: Side,
-  batch: Side,
-) {
+test "in the end, each cell gets its own swing" (columns: Side, rows: Side) {
   var basins = blank_map(columns, rows)
-  while not basins.is_finished() { basins.paint(batch) }
+  while not basins.is_finished() { basins.paint_next() }
   for cell in cells(basins.grid) {
     expect basins.ending(cell) == swing_from(basins.grid.center_of(cell), basins.tabletop)
   }

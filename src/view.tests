@@ -1,15 +1,113 @@
 // A Session runs the view with no terminal.
+import extra/tui { Color, Frame }
+import ./grid { Cell }
+import ./inks { Ink }
+import ./pendulum { Outcome }
+import ./tabletop { Hue }
 
-// Returns the text on the screen after these keys are typed.
-fn screen_after(keys: Str) -> Text {
-  var app = App.new(), session = ui.Session.new((80, 24))
-  session.send_keys(keys)
-  frame = session.render((edit provider) => with ui.View = edit provider { show(edit app) })
-  frame.text()
+type Kiosk { app: App, session: ui.Session }
+
+fn Kiosk.new(columns: Int = 80, lines: Int = 24) -> Kiosk {
+  var kiosk = Kiosk { app: App.new(), session: ui.Session.new((columns, lines)) }
+  _ = kiosk.screen()
+  kiosk
+}
+
+fn Kiosk.screen(edit self) -> Frame {
+  @session.render((edit provider) => with ui.View = edit provider { show(edit @app) })
+}
+
+// Returns the text on the screen after these keys.
+fn Kiosk.press(edit self, keys: Str) -> Text {
+  @session.send_keys(keys)
+  @screen().text()
+}
+
+fn Kiosk.wait_frames(edit self, count: Int) {
+  for _ in 0..count {
+    @session.advance(frame_time)
+    _ = @screen()
+  }
+}
+
+// Waits until nothing on the screen is moving.
+fn Kiosk.wait_for_calm(edit self) {
+  while @session.next_timeout() is not none { @wait_frames(1) }
+}
+
+// Reads the colors of the cells back from the screen, leaving out those that text covers.
+fn Kiosk.colors(edit self) -> Map<Cell, Color> {
+  var colors = Map<Cell, Color>()
+  lines = @screen().runs()
+  for line, runs in lines[1..1 + @app.basins.grid.rows / 2] {
+    var column = 0
+    for run in runs {
+      for char in run.text.chars {
+        if char is ' ' | '▀' {
+          upper = if char == ' ' { run.style.background } else { run.style.color }
+          colors[Cell { column, row: 2 * line }] = upper
+          colors[Cell { column, row: 2 * line + 1 }] = run.style.background
+        }
+
+        column += 1
+      }
+    }
+  }
+
+  colors
+}
+
+fn is_color_of(color: Color, outcome: Outcome) -> Bool {
+  [0, 1, 2, 3].any(shade => Ink.finished(outcome, shade).color() == color)
+}
+
+fn Kiosk.has_map_colors(edit self) -> Bool {
+  @colors().any((_, color) => Hue.all.any(hue => {
+    is_color_of(color, :captured(hue)) or color == Ink.guess(:captured(hue)).color()
+  }))
 }
 
 test "+ and - change the friction, and stop at its ends" {
-  expect screen_after("++-").contains("friction 6/10")
-  expect screen_after("+".repeat(9)).contains("friction 10/10")
-  expect screen_after("-".repeat(9)).contains("friction 0/10")
+  var kiosk = Kiosk.new()
+  expect kiosk.press("++-").contains("friction 6/10")
+  expect kiosk.press("+".repeat(9)).contains("friction 10/10")
+  expect kiosk.press("-".repeat(19)).contains("friction 0/10")
+}
+
+test "the whole screen is sketched in long before it's finished" {
+  var kiosk = Kiosk.new()
+  kiosk.wait_frames(2)
+  expect kiosk.press("").contains("painting 2%")
+  expect kiosk.colors().count((_, color) => color == Ink.blank.color()) == 0
+}
+
+test "a finished map shows each cell's own outcome, and then the program rests" {
+  var kiosk = Kiosk.new(40, 14)
+  kiosk.wait_for_calm()
+  expect kiosk.press("").contains("map finished")
+  for cell, color in kiosk.colors() {
+    ending = kiosk.app.basins.ending(cell) else panic("the map is finished")
+    expect is_color_of(color, ending.outcome)
+  }
+}
+
+test "a change clears the colors at once" {
+  var kiosk = Kiosk.new()
+  kiosk.wait_frames(5)
+  expect kiosk.has_map_colors()
+  expect kiosk.press(each("+", "-")).contains("painting 0%")
+  expect not kiosk.has_map_colors()
+}
+
+test "so does a resize" {
+  var kiosk = Kiosk.new()
+  kiosk.wait_frames(5)
+  kiosk.session.resize((60, 30))
+  expect not kiosk.has_map_colors() and kiosk.app.basins.grid.columns == 60
+}
+
+test "a screen of any shape can be drawn" {
+  var kiosk = Kiosk.new(each(0, 1, 2, 7, 300), each(0, 1, 3, 4, 5, 60))
+  kiosk.wait_frames(2)
+  expect kiosk.screen() succeeds
 }
