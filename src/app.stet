@@ -1,11 +1,31 @@
 // The exhibit's state, and what a visitor can do to it. It knows nothing about keys or the screen.
 import ./arrangements { Arrangement }
 import ./basins { Basins }
-import ./grid { Extent, Grid }
-import ./tabletop { Friction, Tabletop }
+import ./grid { Cell, Extent, Grid }
+import ./tabletop { Friction, Hue, Obstacle, Spot, Tabletop, magnet_spacing }
+
+// The cursor starts where the borders are tangled.
+const first_pointer = Spot { x: 2000, y: -1300 }
+
+pub table Direction | columns: Int | rows: Int {
+  left              | -1           | 0
+  right             | 1            | 0
+  up                | 0            | -1
+  down              | 0            | 1
+}
+
+// Why something that the visitor asked for wasn't done.
+pub type Refusal = blocked(Obstacle) | no_color_left | no_magnet_here | no_magnets
 
 // The table is kept only inside its map, so there's no way to change it and keep the old colors.
-pub type App { pub readonly basins: Basins }
+pub type App {
+  pub readonly basins: Basins,
+  // The cursor is a place on the table, so that it survives a resize.
+  pointer: Spot = first_pointer,
+  pub readonly carried: Hue? = none,
+}
+  // A magnet that's being carried is on the table, right at the cursor.
+  claim if @carried is some(hue) { @basins.tabletop.magnet(hue) == @pointer }
 
 // The map is a single cell until `resize` gives it the screen's size.
 pub fn App.new() -> App {
@@ -13,7 +33,10 @@ pub fn App.new() -> App {
   App { basins: Basins.new(tabletop, Grid.fitting(tabletop, 1, 1)) }
 }
 
+// Every change to the table or the grid goes through here.
 fn App.start_over(edit self, tabletop: Tabletop, grid: Grid) {
+  proved require if @carried is some(hue) { tabletop.magnet(hue) == @pointer }
+
   @basins = Basins.new(tabletop, grid)
 }
 
@@ -29,4 +52,86 @@ pub fn App.paint_next(edit self) { @basins.paint_next() }
 pub fn App.change_friction(edit self, change: Int) {
   friction = Friction.of(@basins.tabletop.friction + change) else return
   @start_over(@basins.tabletop.with_friction(friction), @basins.grid)
+}
+
+pub fn App.cursor(self) -> Cell { @basins.grid.nearest_inside(@basins.grid.cell_at(@pointer)) }
+
+// Moves the cursor and any magnet that it carries, as far as the screen's edge. It stops and fails
+// if the magnet meets an obstacle.
+pub fn App.move(edit self, direction: Direction, cells: Size) {
+  grid = @basins.grid
+  for _ in 0..cells {
+    from = @cursor()
+    to = Cell { column: from.column + direction.columns, row: from.row + direction.rows }
+    if not grid.has(to) { return }
+
+    spot = grid.center_of(to)
+    if @carried is some(hue) { @carry_to(hue, spot) } else { @pointer = spot }
+  }
+}
+
+fn App.carry_to(edit self, hue: Hue, spot: Spot) {
+  @put_magnet(hue, spot)
+  @pointer = spot
+  @carried = hue
+}
+
+// Afterward no magnet is being carried, since the cursor may not be where this one went.
+fn App.put_magnet(edit self, hue: Hue, spot: Spot) {
+  tabletop = @basins.tabletop.with_magnet(hue, spot) catch e { fail Refusal.blocked(e) }
+  @carried = none
+  @start_over(tabletop, @basins.grid)
+}
+
+pub fn App.add_magnet(edit self) {
+  claim if fails { @basins == old @basins }
+
+  hue = @basins.tabletop.unused_hue() else fail Refusal.no_color_left
+  @put_magnet(hue, @basins.grid.center_of(@cursor()))
+}
+
+// A magnet can be grabbed from anywhere that's too close to add another.
+pub fn App.magnet_in_reach(self) -> (Hue, Spot)? {
+  claim if result is some((hue, spot)) { @basins.tabletop.magnet(hue) == spot }
+
+  if @carried is some(hue) { return (hue, @pointer) }
+  here = @basins.grid.center_of(@cursor())
+  (hue, spot) = try @basins.tabletop.nearest_magnet(here)
+  is_near = here.distance_squared(spot) < magnet_spacing * magnet_spacing
+  if is_near or @basins.grid.cell_at(spot) == @cursor() { (hue, spot) } else { none }
+}
+
+// Picking a magnet up doesn't move it, so the map stays as it is.
+pub fn App.pick_up_or_put_down(edit self) {
+  claim @basins == old @basins
+
+  if @carried is not none {
+    @carried = none
+    return
+  }
+
+  (hue, spot) = @magnet_in_reach() else fail Refusal.no_magnet_here
+  @pointer = spot
+  @carried = hue
+}
+
+pub fn App.remove_magnet(edit self) {
+  claim if fails { @basins == old @basins }
+
+  (hue, _) = @magnet_in_reach() else fail Refusal.no_magnet_here
+  @carried = none
+  @start_over(@basins.tabletop.without_magnet(hue), @basins.grid)
+}
+
+// Puts down any magnet that's being carried, and goes to the one with the next color.
+pub fn App.jump_to_next_magnet(edit self) {
+  first = if @magnet_in_reach() is some((hue, _)) { Int(hue) + 1 } else { 0 }
+  for index in first..first + Hue.all.size {
+    spot = @basins.tabletop.magnet(Hue.all[index % Hue.all.size]) else continue
+    @carried = none
+    @pointer = spot
+    return
+  }
+
+  fail Refusal.no_magnets
 }

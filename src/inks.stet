@@ -6,7 +6,7 @@ import ./tabletop { Hue }
 // Longer swings get deeper shades, which bring out the ripples inside a pool.
 pub type Shade = Int where 0 <= it < 4
 
-pub type Ink = blank | guess(Outcome) | finished(Outcome, Shade)
+pub type Ink = blank | guess(Outcome) | finished(Outcome, Shade) | cursor
 
 // These are among the terminal's 256 numbered colors, which its theme doesn't change.
 type Dye { shades: [u8; 4], guess: u8 }
@@ -22,10 +22,12 @@ table dye(outcome: Outcome) -> Dye {
 }
 
 const black: Color = :numbered(16)
+const white: Color = :numbered(231)
 
 pub fn Ink.color(self) -> Color {
   match self {
     :blank => black
+    :cursor => white
     :guess(outcome) => :numbered(dye(outcome).guess)
     :finished(outcome, shade) => :numbered(dye(outcome).shades[shade])
   }

@@ -6,8 +6,7 @@ import io
 import screen_io { ScreenIo }
 import terminal
 import extra/term_ui as ui
-import ./app { App }
-import ./view
+import ./view { Exhibit }
 
 // Maps where a pendulum comes to rest among magnets. The keys are listed on the screen.
 data Options is cli.Cli {}
@@ -16,9 +15,10 @@ data Options is cli.Cli {}
 const time_to_stop = 5s
 
 // Takes over the terminal, runs the view until it ends, and then puts the terminal back.
-fn run_on_screen(edit app: App) -> ui.Ending {
+fn run_on_screen(edit exhibit: Exhibit) -> ui.Ending {
   (ending, received) = terminal.full_screen(time_to_stop, screen => with ScreenIo = screen.io() {
-    ui.run(edit app, (edit draft, edit provider) => with ui.View = edit provider {
+    options = ui.Options { uses_mouse: false, uses_alt: false }
+    ui.run(edit exhibit, options, (edit draft, edit provider) => with ui.View = edit provider {
       view.show(edit draft)
     })
   })
@@ -30,8 +30,8 @@ fn run_on_screen(edit app: App) -> ui.Ending {
 
 fn main() -> u8 {
   _ = cli.read<Options>("pendulum") catch e { return cli.report(e) }
-  var app = App.new()
-  ending = run_on_screen(edit app) catch e {
+  var exhibit = Exhibit {}
+  ending = run_on_screen(edit exhibit) catch e {
     return io.report(1, "pendulum: can't use the terminal: {e}")
   }
 

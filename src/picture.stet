@@ -1,5 +1,5 @@
 // Draws the tabletop. Each character of the screen shows two cells, one above the other.
-import extra/tui { Frame }
+import extra/tui { Frame, Style }
 import ./app { App }
 import ./basins { Basins }
 import ./grid { Cell }
@@ -29,24 +29,45 @@ fn map_ink(basins: Basins, cell: Cell) -> Ink {
   if basins.guess(cell) is some(outcome) { :guess(outcome) } else { :blank }
 }
 
-fn draw_magnets(edit frame: Frame, basins: Basins) {
-  for hue in Hue.all {
-    cell = basins.grid.cell_at(basins.tabletop.magnet(hue) else continue)
-    label = "({inks.initial(hue)})"
-    frame.put(cell.column - 1, cell.row / cells_per_character, label, inks.magnet_style(hue))
+// What's drawn over the map.
+type Marks = Map<Cell, Ink>
+
+// The cursor is a ring, so that the color of its own cell shows through.
+fn mark_cursor(edit marks: Marks, cursor: Cell) {
+  for row in cursor.row - 1..=cursor.row + 1 {
+    for column in cursor.column - 1..=cursor.column + 1 {
+      if (column, row) != (cursor.column, cursor.row) { marks[Cell { column, row }] = :cursor }
+    }
   }
 }
 
+// The magnet that the cursor could grab has square brackets, and one that it carries is lit up.
+fn draw_magnets(edit frame: Frame, app: App) {
+  for hue in Hue.all {
+    cell = app.basins.grid.cell_at(app.basins.tabletop.magnet(hue) else continue)
+    is_in_reach = app.magnet_in_reach() is some((near, _)) and near == hue
+    label = if is_in_reach { "[{inks.initial(hue)}]" } else { "({inks.initial(hue)})" }
+    style = Style { ..inks.magnet_style(hue), reverse: app.carried == hue }
+    frame.put(cell.column - 1, cell.row / cells_per_character, label, style)
+  }
+}
+
+fn ink_at(basins: Basins, marks: Marks, cell: Cell) -> Ink {
+  marks.get(cell) else map_ink(basins, cell)
+}
+
 pub fn draw(edit frame: Frame, app: App) {
+  var marks: Marks = Map()
+  mark_cursor(edit marks, app.cursor())
   for line in 0..frame.rows {
     row = line * cells_per_character
     for column in 0..frame.columns {
-      upper = map_ink(app.basins, Cell { column, row })
-      lower = map_ink(app.basins, Cell { column, row: row + 1 })
+      upper = ink_at(app.basins, marks, Cell { column, row })
+      lower = ink_at(app.basins, marks, Cell { column, row: row + 1 })
       (text, style) = inks.glyph(upper, lower)
       frame.put(column, line, text, style)
     }
   }
 
-  draw_magnets(edit frame, app.basins)
+  draw_magnets(edit frame, app)
 }

@@ -1,7 +1,9 @@
-// What the screen shows, and what each key does.
+// The screen's layout, and the timer that keeps it moving.
 import extra/term_ui as ui
 import extra/tui { Style }
-import ./app { App }
+import ./app { App, Refusal }
+import ./captions
+import ./keys
 import ./picture
 import ./tabletop { max_friction }
 
@@ -14,20 +16,35 @@ const paint_time = 20ms
 // Even a fast machine takes this many frames over a map, so that the visitor sees it sharpen.
 const least_frames_per_map = 75
 
+pub data Exhibit {
+  app: App = App.new(),
+  refusal: Refusal? = none,  // of the latest key
+}
+
 // This runs again after every key or timer, so it changes the state only inside a handler, or to
 // follow the screen's size.
-pub fn show(edit app: App) {
+pub fn show(edit exhibit: Exhibit) {
+  ui.intercept_keys(event => {
+    command = keys.command_for(event) else return false
+    exhibit.refusal = none
+    keys.obey(edit exhibit.app, command) catch refusal { exhibit.refusal = refusal }
+    true
+  })
+
+  edit app = exhibit.app
   title_line(app)
   ui.with_size((columns, lines) => {
     app.resize(max(columns, 1), max(lines, 1) * picture.cells_per_character)
     ui.canvas((edit frame) => picture.draw(edit frame, app))
   })
 
-  ui.key_help()
+  if exhibit.refusal is some(refusal) {
+    ui.label(captions.for_refusal(refusal), style: Style { bold: true })
+  } else {
+    ui.label(captions.status(app))
+  }
 
-  if ui.is_pressed(:char('+'), help: "more friction") { app.change_friction(1) }
-  if ui.is_pressed(:char('-'), help: "less friction") { app.change_friction(-1) }
-  if ui.is_pressed(:char('q'), help: "quit") { ui.quit() }
+  ui.styled_text(keys.help())
   if not app.basins.is_finished() and ui.every("frame", frame_time) { paint_a_little(edit app) }
 }
 

@@ -5,16 +5,19 @@ import ./inks { Ink }
 import ./pendulum { Outcome }
 import ./tabletop { Hue }
 
-type Kiosk { app: App, session: ui.Session }
+const right = "\x1b[C"
+const shift_up = "\x1b[1;2A"
+
+type Kiosk { exhibit: Exhibit, session: ui.Session }
 
 fn Kiosk.new(columns: Int = 80, lines: Int = 24) -> Kiosk {
-  var kiosk = Kiosk { app: App.new(), session: ui.Session.new((columns, lines)) }
+  var kiosk = Kiosk { exhibit: Exhibit {}, session: ui.Session.new((columns, lines)) }
   _ = kiosk.screen()
   kiosk
 }
 
 fn Kiosk.screen(edit self) -> Frame {
-  @session.render((edit provider) => with ui.View = edit provider { show(edit @app) })
+  @session.render((edit provider) => with ui.View = edit provider { show(edit @exhibit) })
 }
 
 // Returns the text on the screen after these keys.
@@ -39,7 +42,7 @@ fn Kiosk.wait_for_calm(edit self) {
 fn Kiosk.colors(edit self) -> Map<Cell, Color> {
   var colors = Map<Cell, Color>()
   lines = @screen().runs()
-  for line, runs in lines[1..1 + @app.basins.grid.rows / 2] {
+  for line, runs in lines[1..1 + @exhibit.app.basins.grid.rows / 2] {
     var column = 0
     for run in runs {
       for char in run.text.chars {
@@ -67,6 +70,16 @@ fn Kiosk.has_map_colors(edit self) -> Bool {
   }))
 }
 
+fn Kiosk.is_beside_cursor(self, cell: Cell) -> Bool {
+  cursor = @exhibit.app.cursor()
+  max((cell.column - cursor.column).abs(), (cell.row - cursor.row).abs()) == 1
+}
+
+fn Kiosk.magnet_cell(self, hue: Hue) -> Cell? {
+  basins = @exhibit.app.basins
+  basins.grid.cell_at(try basins.tabletop.magnet(hue))
+}
+
 test "+ and - change the friction, and stop at its ends" {
   var kiosk = Kiosk.new()
   expect kiosk.press("++-").contains("friction 6/10")
@@ -86,8 +99,8 @@ test "a finished map shows each cell's own outcome, and then the program rests" 
   kiosk.wait_for_calm()
   expect kiosk.press("").contains("map finished")
   for cell, color in kiosk.colors() {
-    ending = kiosk.app.basins.ending(cell) else panic("the map is finished")
-    expect is_color_of(color, ending.outcome)
+    ending = kiosk.exhibit.app.basins.ending(cell) else panic("the map is finished")
+    expect is_color_of(color, ending.outcome) or kiosk.is_beside_cursor(cell)
   }
 }
 
@@ -95,7 +108,7 @@ test "a change clears the colors at once" {
   var kiosk = Kiosk.new()
   kiosk.wait_frames(5)
   expect kiosk.has_map_colors()
-  expect kiosk.press(each("+", "-")).contains("painting 0%")
+  expect kiosk.press(each("+", "-", "a", "\tx", "\tch")).contains("painting 0%")
   expect not kiosk.has_map_colors()
 }
 
@@ -103,11 +116,62 @@ test "so does a resize" {
   var kiosk = Kiosk.new()
   kiosk.wait_frames(5)
   kiosk.session.resize((60, 30))
-  expect not kiosk.has_map_colors() and kiosk.app.basins.grid.columns == 60
+  expect not kiosk.has_map_colors() and kiosk.exhibit.app.basins.grid.columns == 60
 }
 
 test "a screen of any shape can be drawn" {
   var kiosk = Kiosk.new(each(0, 1, 2, 7, 300), each(0, 1, 3, 4, 5, 60))
   kiosk.wait_frames(2)
   expect kiosk.screen() succeeds
+}
+
+test "keys that change nothing keep the map" {
+  var kiosk = Kiosk.new()
+  kiosk.wait_frames(5)
+  before = kiosk.exhibit.app.basins
+  _ = kiosk.press(each("hjkl", "x", "c", "\tcc", "\ta", "z"))
+  expect kiosk.exhibit.app.basins == before
+}
+
+test "the cursor moves by one cell or by five, and stops at the edge" {
+  var kiosk = Kiosk.new()
+  _ = kiosk.press("H".repeat(20) + "J".repeat(20))
+  expect kiosk.exhibit.app.cursor() == Cell { column: 0, row: 41 }
+  _ = kiosk.press(right + "l" + shift_up)
+  expect kiosk.exhibit.app.cursor() == Cell { column: 2, row: 36 }
+  for cell, color in kiosk.colors() {
+    expect (color == Ink.cursor.color()) == kiosk.is_beside_cursor(cell)
+  }
+}
+
+test "a magnet is added, carried, put down and removed" {
+  var kiosk = Kiosk.new()
+  start = kiosk.exhibit.app.cursor()
+  expect kiosk.press("a").contains("[Y]") and kiosk.magnet_cell(:yellow) == start
+  expect kiosk.press("cLj").contains("Carrying the yellow magnet")
+  expect kiosk.press("cLL").contains("(Y)")
+  expect kiosk.magnet_cell(:yellow) == Cell { column: start.column + 5, row: start.row + 1 }
+  expect kiosk.press("x").contains("no magnet here")
+  _ = kiosk.press("HHx")
+  expect kiosk.magnet_cell(:yellow) is none
+}
+
+test "a carried magnet bumps into another, and can back away" {
+  var kiosk = Kiosk.new()
+  expect kiosk.press("\t\tcLLLLL").contains("too close to the blue magnet")
+  expect kiosk.press("h").contains("Carrying the green magnet")
+}
+
+test "a seventh magnet is refused, and all six can be removed" {
+  var kiosk = Kiosk.new()
+  expect kiosk.press("aLaLaLa").contains("All six magnets")
+  expect kiosk.press("\tx".repeat(6) + "\t").contains("no magnets")
+}
+
+test "a magnet near the edge stays in view when the screen narrows" {
+  var kiosk = Kiosk.new()
+  _ = kiosk.press("LLLLac")
+  kiosk.session.resize((40, 40))
+  expect kiosk.press("").contains("[Y")
+  expect kiosk.magnet_cell(:yellow) == kiosk.exhibit.app.cursor()
 }

@@ -1,0 +1,32 @@
+// The sentence under the map.
+import ./app { App, Refusal }
+import ./pendulum { Outcome }
+
+pub fn for_refusal(refusal: Refusal) -> Text {
+  match refusal {
+    :blocked(:too_close_to(hue)) => "That's too close to the {hue.name} magnet."
+    :blocked(:too_far_out) => "That's too far out for a magnet to hold the bob."
+    :no_color_left => "All six magnets are on the table. Carry or remove one."
+    :no_magnet_here => "There's no magnet here. Tab jumps to one."
+    :no_magnets => "There are no magnets on the table. Press a to add one."
+  }
+}
+
+fn promise(outcome: Outcome) -> Text {
+  match outcome {
+    :captured(hue) => "From here the bob settles on the {hue.name} magnet."
+    :stalled => "From here the bob stalls away from every magnet."
+    :unsettled => "From here the bob doesn't settle."
+  }
+}
+
+pub fn status(state: App) -> Text {
+  if state.carried is some(hue) {
+    return "Carrying the {hue.name} magnet. Move it, and press c to put it down."
+  }
+
+  ending = state.basins.ending(state.cursor())
+    else return "This cell isn't finished. Dark colors are only guesses."
+
+  promise(ending.outcome)
+}

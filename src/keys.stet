@@ -1,0 +1,71 @@
+// What each key does.
+import extra/term_ui as ui
+import extra/tui { Event, Key, Run, Style }
+import ./app { App, Direction }
+
+// How many cells the cursor moves with Shift.
+const leap = 5
+
+pub type Command =
+  | move(Direction, cells: Size)
+  | next_magnet
+  | add
+  | carry
+  | remove
+  | change_friction(Int)
+  | quit
+
+table plain_command(key: Key) -> Command? {
+  :left or :char('h')                       => :move(:left, 1)
+  :down or :char('j')                       => :move(:down, 1)
+  :up or :char('k')                         => :move(:up, 1)
+  :right or :char('l')                      => :move(:right, 1)
+  :char('H')                                => :move(:left, leap)
+  :char('J')                                => :move(:down, leap)
+  :char('K')                                => :move(:up, leap)
+  :char('L')                                => :move(:right, leap)
+  :tab                                      => :next_magnet
+  :char('a' | 'A')                          => :add
+  :char('c' | 'C') or :enter                => :carry
+  :char('x' | 'X') or :delete or :backspace => :remove
+  :char('+' | '=')                          => :change_friction(1)
+  :char('-' | '_')                          => :change_friction(-1)
+  :char('q' | 'Q')                          => :quit
+  else                                      => none
+}
+
+pub fn command_for(event: Event) -> Command? {
+  match event {
+    :key(key, :plain) => plain_command(key)
+    :key(key, :shift) if plain_command(key) is some(:move(direction, _)) => :move(direction, leap)
+    else => none
+  }
+}
+
+pub fn obey(edit state: App, command: Command) {
+  match command {
+    :move(direction, cells) => state.move(direction, cells)
+    :next_magnet => state.jump_to_next_magnet()
+    :add => state.add_magnet()
+    :carry => state.pick_up_or_put_down()
+    :remove => state.remove_magnet()
+    :change_friction(change) => state.change_friction(change)
+    :quit => ui.quit()
+  }
+}
+
+const hints = [
+  ("←↑↓→", "move"),
+  ("a", "add"),
+  ("c", "carry"),
+  ("x", "remove"),
+  ("+-", "friction"),
+  ("q", "quit"),
+]
+
+pub fn help() -> List<Run> {
+  hints.flat_map(((key, action)) => [
+    Run { text: key, style: Style { bold: true } },
+    Run { text: " {action}  ", style: Style { dim: true } },
+  ])
+}
