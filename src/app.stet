@@ -2,6 +2,7 @@
 import ./arrangements { Arrangement }
 import ./basins { Basins }
 import ./grid { Cell, Extent, Grid }
+import ./swing { Swing }
 import ./tabletop { Friction, Hue, Obstacle, Spot, Tabletop, magnet_spacing }
 
 // The cursor starts where the borders are tangled.
@@ -23,9 +24,22 @@ pub type App {
   // The cursor is a place on the table, so that it survives a resize.
   pointer: Spot = first_pointer,
   pub readonly carried: Hue? = none,
+  pub readonly swing: Swing? = none,
 }
+  // A swing is never left over from another table or another screen size.
+  claim if @swing is some(watched) {
+    watched.tabletop == @basins.tabletop and watched.grid == @basins.grid
+  }
+
   // A magnet that's being carried is on the table, right at the cursor.
   claim if @carried is some(hue) { @basins.tabletop.magnet(hue) == @pointer }
+
+// A bob that's released from a finished cell ends just as that cell promised.
+pub proof fn the_map_keeps_its_promise(state: App) {
+  claim if state.swing is some(watched) and watched.ending() is some(actual) {
+    if state.basins.ending(watched.start) is some(promised) { actual == promised }
+  }
+}
 
 // The map is a single cell until `resize` gives it the screen's size.
 pub fn App.new() -> App {
@@ -38,6 +52,7 @@ fn App.start_over(edit self, tabletop: Tabletop, grid: Grid) {
   proved require if @carried is some(hue) { tabletop.magnet(hue) == @pointer }
 
   @basins = Basins.new(tabletop, grid)
+  @swing = none
 }
 
 // Does nothing if the size is the same.
@@ -134,4 +149,20 @@ pub fn App.jump_to_next_magnet(edit self) {
   }
 
   fail Refusal.no_magnets
+}
+
+// Replaces any earlier swing.
+pub fn App.release(edit self) {
+  claim @swing is some(watched) and watched.start == @cursor()
+  claim @basins == old @basins
+
+  @swing = Swing.new(@basins, @cursor())
+}
+
+pub fn App.clear_swing(edit self) { @swing = none }
+
+pub fn App.is_swinging(self) -> Bool { @swing is some(watched) and watched.ending() is none }
+
+pub fn App.play_swing(edit self) {
+  if edit @swing is some(watched) { watched.play() }
 }

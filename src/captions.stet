@@ -20,9 +20,33 @@ fn promise(outcome: Outcome) -> Text {
   }
 }
 
+fn report(outcome: Outcome) -> Text {
+  match outcome {
+    :captured(hue) => "The bob settled on the {hue.name} magnet."
+    :stalled => "The bob stalled away from every magnet."
+    :unsettled => "The bob was still swinging when its time ran out."
+  }
+}
+
+fn forecast(outcome: Outcome) -> Text {
+  match outcome {
+    :captured(hue) => "The map promises {hue.name}."
+    :stalled | :unsettled => "The map promises no winner."
+  }
+}
+
 pub fn status(state: App) -> Text {
   if state.carried is some(hue) {
     return "Carrying the {hue.name} magnet. Move it, and press c to put it down."
+  }
+
+  if state.swing is some(watched) {
+    actual = watched.ending() else {
+      promised = state.basins.ending(watched.start) else return "Swinging…"
+      return "Swinging… {forecast(promised.outcome)}"
+    }
+
+    if watched.start == state.cursor() { return "{report(actual.outcome)} Esc clears its path." }
   }
 
   ending = state.basins.ending(state.cursor())

@@ -6,7 +6,7 @@ import ./tabletop { Hue }
 // Longer swings get deeper shades, which bring out the ripples inside a pool.
 pub type Shade = Int where 0 <= it < 4
 
-pub type Ink = blank | guess(Outcome) | finished(Outcome, Shade) | cursor
+pub type Ink = blank | guess(Outcome) | finished(Outcome, Shade) | cursor | fresh_path | old_path
 
 // These are among the terminal's 256 numbered colors, which its theme doesn't change.
 type Dye { shades: [u8; 4], guess: u8 }
@@ -26,8 +26,8 @@ const white: Color = :numbered(231)
 
 pub fn Ink.color(self) -> Color {
   match self {
-    :blank => black
-    :cursor => white
+    :blank | :old_path => black
+    :cursor | :fresh_path => white
     :guess(outcome) => :numbered(dye(outcome).guess)
     :finished(outcome, shade) => :numbered(dye(outcome).shades[shade])
   }
@@ -42,6 +42,8 @@ pub fn glyph(upper: Ink, lower: Ink) -> (Str, Style) {
 pub fn magnet_style(hue: Hue) -> Style {
   Style { color: Ink.finished(:captured(hue), 0).color(), background: black, bold: true }
 }
+
+pub const bob_style = Style { color: white, background: black, bold: true }
 
 pub fn initial(hue: Hue) -> Text { hue.name[..1].upper_ascii() }
 

@@ -13,6 +13,8 @@ pub type Command =
   | carry
   | remove
   | change_friction(Int)
+  | release
+  | clear_path
   | quit
 
 table plain_command(key: Key) -> Command? {
@@ -30,6 +32,8 @@ table plain_command(key: Key) -> Command? {
   :char('x' | 'X') or :delete or :backspace => :remove
   :char('+' | '=')                          => :change_friction(1)
   :char('-' | '_')                          => :change_friction(-1)
+  :char(' ')                                => :release
+  :escape                                   => :clear_path
   :char('q' | 'Q')                          => :quit
   else                                      => none
 }
@@ -50,12 +54,15 @@ pub fn obey(edit state: App, command: Command) {
     :carry => state.pick_up_or_put_down()
     :remove => state.remove_magnet()
     :change_friction(change) => state.change_friction(change)
+    :release => state.release()
+    :clear_path => state.clear_swing()
     :quit => ui.quit()
   }
 }
 
 const hints = [
   ("←↑↓→", "move"),
+  ("space", "swing"),
   ("a", "add"),
   ("c", "carry"),
   ("x", "remove"),

@@ -52,6 +52,14 @@ pub type Bob {
 
 pub fn Bob.released_at(start: Spot) -> Bob { Bob { position: Vector.of(start) } }
 
+pub fn Bob.spot(self) -> Spot {
+  Spot { x: millimeters(@position.x), y: millimeters(@position.y) }
+}
+
+fn millimeters(meters: F64) -> Int {
+  (meters * 1000.0).round().to_int() else panic("gravity keeps the bob near the table")
+}
+
 fn Bob.acceleration(self, tabletop: Tabletop) -> Vector {
   var pull = @position * -gravity_pull, drag = 1.0
   for magnet in tabletop.magnets {

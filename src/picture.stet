@@ -4,9 +4,13 @@ import ./app { App }
 import ./basins { Basins }
 import ./grid { Cell }
 import ./inks { Ink, Shade }
+import ./swing { Swing }
 import ./tabletop { Friction, Hue }
 
 pub const cells_per_character = 2
+
+// How many of the bob's latest steps make its bright tail.
+const tail_steps = 40
 
 // Friction ends a swing sooner in proportion, so steps times friction is about the same on any
 // table.
@@ -32,13 +36,31 @@ fn map_ink(basins: Basins, cell: Cell) -> Ink {
 // What's drawn over the map.
 type Marks = Map<Cell, Ink>
 
+fn mark_path(edit marks: Marks, watched: Swing) {
+  path = watched.path
+  for step in 1..path.size {
+    ink: Ink = if step >= path.size - tail_steps { :fresh_path } else { :old_path }
+    mark_line(edit marks, path[step - 1], path[step], ink)
+  }
+}
+
+// A fast bob crosses several cells in a step. This leaves out `from`, which the step before marked.
+fn mark_line(edit marks: Marks, from: Cell, to: Cell, ink: Ink) {
+  (across, down) = (to.column - from.column, to.row - from.row)
+  length = max(across.abs(), down.abs())
+  for part in 1..=length {
+    column = from.column + across * part / length
+    marks[Cell { column, row: from.row + down * part / length }] = ink
+  }
+}
+
 // The cursor is a ring, so that the color of its own cell shows through.
 fn mark_cursor(edit marks: Marks, cursor: Cell) {
   for row in cursor.row - 1..=cursor.row + 1 {
-    for column in cursor.column - 1..=cursor.column + 1 {
-      if (column, row) != (cursor.column, cursor.row) { marks[Cell { column, row }] = :cursor }
-    }
+    for column in cursor.column - 1..=cursor.column + 1 { marks[Cell { column, row }] = :cursor }
   }
+
+  _ = marks.swap_remove(cursor)
 }
 
 // The magnet that the cursor could grab has square brackets, and one that it carries is lit up.
@@ -58,6 +80,7 @@ fn ink_at(basins: Basins, marks: Marks, cell: Cell) -> Ink {
 
 pub fn draw(edit frame: Frame, app: App) {
   var marks: Marks = Map()
+  if app.swing is some(watched) { mark_path(edit marks, watched) }
   mark_cursor(edit marks, app.cursor())
   for line in 0..frame.rows {
     row = line * cells_per_character
@@ -70,4 +93,7 @@ pub fn draw(edit frame: Frame, app: App) {
   }
 
   draw_magnets(edit frame, app)
+  if app.swing?.bob_cell() is some(bob) {
+    frame.put(bob.column, bob.row.floor_div(cells_per_character), "●", inks.bob_style)
+  }
 }

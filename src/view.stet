@@ -45,7 +45,11 @@ pub fn show(edit exhibit: Exhibit) {
   }
 
   ui.styled_text(keys.help())
-  if not app.basins.is_finished() and ui.every("frame", frame_time) { paint_a_little(edit app) }
+  is_busy = app.is_swinging() or not app.basins.is_finished()
+  if is_busy and ui.every("frame", frame_time) {
+    app.play_swing()
+    paint_a_little(edit app)
+  }
 }
 
 fn paint_a_little(edit app: App) {

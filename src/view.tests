@@ -175,3 +175,45 @@ test "a magnet near the edge stays in view when the screen narrows" {
   expect kiosk.press("").contains("[Y")
   expect kiosk.magnet_cell(:yellow) == kiosk.exhibit.app.cursor()
 }
+
+// Returns the column and the line of the bob on the screen.
+fn Kiosk.bob_place(edit self) -> (Int, Int)? {
+  for line, text in @press("").lines() {
+    if text.char_list().find('●') is some(column) { return (column, line) }
+  }
+
+  none
+}
+
+test "the bob is seen to end on the magnet whose color was under the cursor" {
+  var kiosk = Kiosk.new()
+  _ = kiosk.press(each("", "l", "j", "LLL", "HHHHHHHHHHJJJJJ"))
+  kiosk.wait_for_calm()
+  color = kiosk.colors().get(kiosk.exhibit.app.cursor()) else panic("the cursor's cell is in view")
+  hue = Hue.all.first_where(hue => is_color_of(color, :captured(hue))) else panic("it has a color")
+  expect kiosk.press("").contains("settles on the {hue.name} magnet")
+  expect kiosk.press(" ").contains("The map promises {hue.name}")
+
+  kiosk.wait_for_calm()
+  expect kiosk.press("").contains("settled on the {hue.name} magnet")
+  magnet = kiosk.magnet_cell(hue) else panic("it's on the table")
+  (column, line) = kiosk.bob_place() else panic("the bob is in view")
+  expect (column - magnet.column).abs() <= 1 and (line - 1 - magnet.row / 2).abs() <= 1
+}
+
+test "a bob that stalls or never settles starts from a gray cell" {
+  (keys, report) = each(("\tx\tx\txKKL", "stalled away"), ("------LLL", "still swinging"))
+  var kiosk = Kiosk.new(60, 8)
+  _ = kiosk.press(keys + " ")
+  kiosk.wait_for_calm()
+  expect kiosk.press("").contains(report)
+  expect kiosk.colors().get(kiosk.exhibit.app.cursor()) == Color.numbered(243)
+}
+
+test "a change or Esc takes the bob away, and moving the cursor doesn't" {
+  var kiosk = Kiosk.new()
+  _ = kiosk.press(" ")
+  kiosk.wait_frames(5)
+  expect kiosk.press("L").contains("●")
+  expect not kiosk.press(each("+", "a", "\tx", "\tch", "\x1b")).contains("●")
+}

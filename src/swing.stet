@@ -1,0 +1,44 @@
+// A swing that the visitor watches, a few steps in each frame.
+import ./basins { Basins, true_ending }
+import ./grid { Cell, Grid }
+import ./pendulum { Bob, Ending }
+import ./tabletop { Tabletop }
+
+pub type Swing {
+  pub readonly tabletop: Tabletop,
+  pub readonly grid: Grid,
+  pub readonly start: Cell,
+  bob: Bob,
+  pub readonly path: List<Cell>,  // where the bob was released, and where it was after each step
+} where path.size > 0
+  // Wherever the bob has got to, it's bound for the ending that the map gives its starting cell.
+  claim @bob.fate(@tabletop) == true_ending(@tabletop, @grid, @start)
+
+pub fn Swing.new(map: Basins, start: Cell) -> Swing {
+  claim result.tabletop == map.tabletop and result.grid == map.grid and result.start == start
+
+  bob = Bob.released_at(map.grid.center_of(start))
+  Swing { tabletop: map.tabletop, grid: map.grid, start, bob, path: [start] }
+}
+
+// Returns none while the bob is still swinging.
+pub fn Swing.ending(self) -> Ending? {
+  claim result is none or result == true_ending(@tabletop, @grid, @start)
+
+  @bob.ending(@tabletop)
+}
+
+pub fn Swing.bob_cell(self) -> Cell { @path[@path.size - 1] }
+
+// Plays one frame. It starts slowly enough to follow, and speeds up so that even a swing that never
+// settles is over in half a minute.
+pub fn Swing.play(edit self) {
+  claim @tabletop == old @tabletop and @grid == old @grid and @start == old @start
+  claim @ending() is not none or @bob.steps > old @bob.steps
+
+  for _ in 0..2 + @bob.steps / 150 {
+    if @ending() is not none { return }
+    @bob = @bob.next(@tabletop)
+    @path.push(@grid.cell_at(@bob.spot()))
+  }
+}
