@@ -21,6 +21,7 @@ pub type Refusal = blocked(Obstacle) | no_color_left | no_magnet_here | no_magne
 // The table is kept only inside its map, so there's no way to change it and keep the old colors.
 pub type App {
   pub readonly basins: Basins,
+  arrangement: Arrangement,  // the one that the visitor last started from
   // The cursor is a place on the table, so that it survives a resize.
   pointer: Spot = first_pointer,
   pub readonly carried: Hue? = none,
@@ -43,8 +44,9 @@ pub proof fn the_map_keeps_its_promise(state: App) {
 
 // The map is a single cell until `resize` gives it the screen's size.
 pub fn App.new() -> App {
-  tabletop = Arrangement.triangle.tabletop()
-  App { basins: Basins.new(tabletop, Grid.fitting(tabletop, 1, 1)) }
+  arrangement = Arrangement.triangle
+  tabletop = arrangement.tabletop()
+  App { basins: Basins.new(tabletop, Grid.fitting(tabletop, 1, 1)), arrangement }
 }
 
 // Every change to the table or the grid goes through here.
@@ -59,6 +61,13 @@ fn App.start_over(edit self, tabletop: Tabletop, grid: Grid) {
 pub fn App.resize(edit self, columns: Extent, rows: Extent) {
   if columns == @basins.grid.columns and rows == @basins.grid.rows { return }
   @start_over(@basins.tabletop, Grid.fitting(@basins.tabletop, columns, rows))
+}
+
+pub fn App.next_arrangement(edit self) {
+  @arrangement = @arrangement.next()
+  @carried = none
+  tabletop = @arrangement.tabletop()
+  @start_over(tabletop, Grid.fitting(tabletop, @basins.grid.columns, @basins.grid.rows))
 }
 
 pub fn App.paint_next(edit self) { @basins.paint_next() }

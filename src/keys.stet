@@ -13,6 +13,7 @@ pub type Command =
   | carry
   | remove
   | change_friction(Int)
+  | next_arrangement
   | release
   | clear_path
   | quit
@@ -32,6 +33,7 @@ table plain_command(key: Key) -> Command? {
   :char('x' | 'X') or :delete or :backspace => :remove
   :char('+' | '=')                          => :change_friction(1)
   :char('-' | '_')                          => :change_friction(-1)
+  :char('n' | 'N')                          => :next_arrangement
   :char(' ')                                => :release
   :escape                                   => :clear_path
   :char('q' | 'Q')                          => :quit
@@ -54,6 +56,7 @@ pub fn obey(edit state: App, command: Command) {
     :carry => state.pick_up_or_put_down()
     :remove => state.remove_magnet()
     :change_friction(change) => state.change_friction(change)
+    :next_arrangement => state.next_arrangement()
     :release => state.release()
     :clear_path => state.clear_swing()
     :quit => ui.quit()
@@ -67,6 +70,7 @@ const hints = [
   ("c", "carry"),
   ("x", "remove"),
   ("+-", "friction"),
+  ("n", "new"),
   ("q", "quit"),
 ]
 

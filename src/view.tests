@@ -108,7 +108,7 @@ test "a change clears the colors at once" {
   var kiosk = Kiosk.new()
   kiosk.wait_frames(5)
   expect kiosk.has_map_colors()
-  expect kiosk.press(each("+", "-", "a", "\tx", "\tch")).contains("painting 0%")
+  expect kiosk.press(each("+", "-", "n", "a", "\tx", "\tch")).contains("painting 0%")
   expect not kiosk.has_map_colors()
 }
 
@@ -215,5 +215,13 @@ test "a change or Esc takes the bob away, and moving the cursor doesn't" {
   _ = kiosk.press(" ")
   kiosk.wait_frames(5)
   expect kiosk.press("L").contains("●")
-  expect not kiosk.press(each("+", "a", "\tx", "\tch", "\x1b")).contains("●")
+  expect not kiosk.press(each("+", "n", "a", "\tx", "\tch", "\x1b")).contains("●")
+}
+
+test "n goes around the arrangements, and forgets the visitor's changes" {
+  var kiosk = Kiosk.new()
+  first = kiosk.exhibit.app.basins
+  expect not kiosk.press("a+cn").contains("(B)") and kiosk.exhibit.app.carried is none
+  _ = kiosk.press("nnnnn")
+  expect kiosk.exhibit.app.basins == first
 }
