@@ -5,7 +5,7 @@ type Side = Int where 1 <= it <= 20
 fn blank_map(columns: Side, rows: Side) -> Basins {
   tabletop = Tabletop.new()
     .with_magnet(:red, Spot { x: -1000, y: 0 })
-    .with_magnet(:green, Spot { x: 1000, y: 0 })
+    .with_magnet(:blue, Spot { x: 1000, y: 0 })
   Basins.new(tabletop, Grid.fitting(tabletop, columns, rows))
 }
 

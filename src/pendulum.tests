@@ -23,7 +23,7 @@ fn outcome_from(start: (Tenths, Tenths), tabletop: Tabletop) -> Outcome {
 test "a bob released beside a magnet settles on it" {
   tabletop = tabletop_with([(-10, 0), (10, 0)], each(1..=10))
   expect outcome_from((-11, 1), tabletop) == :captured(:red)
-  expect outcome_from((11, 1), tabletop) == :captured(:green)
+  expect outcome_from((11, 1), tabletop) == :captured(:blue)
 }
 
 test "with no magnets, the bob stalls" {

@@ -11,8 +11,9 @@ pub type Friction = Int where 0 <= it <= max_friction
 pub const max_friction = 10
 const usual_friction = 5
 
-// A magnet is known by its color, so there's at most one of each.
-pub type Hue = red | green | blue | yellow | magenta | cyan
+// A magnet is known by its color, so there's at most one of each. They're used in this order, which
+// begins with three that most color-blind visitors can tell apart.
+pub type Hue = red | blue | yellow | green | magenta | cyan
 
 // A place on the table, in millimeters right of and below the pendulum's pivot.
 pub data Spot { x: Int, y: Int }

@@ -1,19 +1,19 @@
 const middle = Spot { x: 0, y: 0 }
 
 test "a magnet is added, moved and removed" {
-  added = Tabletop.new().with_magnet(:blue, middle)
-  expect added.magnet(:blue) == middle and added.magnet(:red) is none
+  added = Tabletop.new().with_magnet(:yellow, middle)
+  expect added.magnet(:yellow) == middle and added.magnet(:red) is none
 
   // A magnet isn't in its own way.
-  moved = added.with_magnet(:blue, Spot { x: 1, y: 0 })
-  expect moved.magnet(:blue) == Spot { x: 1, y: 0 }
-  expect moved.without_magnet(:blue) == Tabletop.new()
+  moved = added.with_magnet(:yellow, Spot { x: 1, y: 0 })
+  expect moved.magnet(:yellow) == Spot { x: 1, y: 0 }
+  expect moved.without_magnet(:yellow) == Tabletop.new()
 }
 
 test "magnets stay half a meter apart" {
   tabletop = Tabletop.new().with_magnet(:red, middle)
-  expect tabletop.with_magnet(:green, Spot { x: 300, y: 399 }) fails :too_close_to(:red)
-  expect tabletop.with_magnet(:green, Spot { x: 300, y: 400 }).magnet(:green) is not none
+  expect tabletop.with_magnet(:blue, Spot { x: 300, y: 399 }) fails :too_close_to(:red)
+  expect tabletop.with_magnet(:blue, Spot { x: 300, y: 400 }).magnet(:blue) is not none
 }
 
 test "a magnet stays within six meters of the middle" {
@@ -29,5 +29,5 @@ test "there are six colors, and a removed one is used again" {
   }
 
   expect tabletop.unused_hue() is none
-  expect tabletop.without_magnet(:green).unused_hue() == :green
+  expect tabletop.without_magnet(:blue).unused_hue() == :blue
 }

@@ -147,19 +147,19 @@ test "the cursor moves by one cell or by five, and stops at the edge" {
 test "a magnet is added, carried, put down and removed" {
   var kiosk = Kiosk.new()
   start = kiosk.exhibit.app.cursor()
-  expect kiosk.press("a").contains("[Y]") and kiosk.magnet_cell(:yellow) == start
-  expect kiosk.press("cLj").contains("Carrying the yellow magnet")
-  expect kiosk.press("cLL").contains("(Y)")
-  expect kiosk.magnet_cell(:yellow) == Cell { column: start.column + 5, row: start.row + 1 }
+  expect kiosk.press("a").contains("[G]") and kiosk.magnet_cell(:green) == start
+  expect kiosk.press("cLj").contains("Carrying the green magnet")
+  expect kiosk.press("cLL").contains("(G)")
+  expect kiosk.magnet_cell(:green) == Cell { column: start.column + 5, row: start.row + 1 }
   expect kiosk.press("x").contains("no magnet here")
   _ = kiosk.press("HHx")
-  expect kiosk.magnet_cell(:yellow) is none
+  expect kiosk.magnet_cell(:green) is none
 }
 
 test "a carried magnet bumps into another, and can back away" {
   var kiosk = Kiosk.new()
-  expect kiosk.press("\t\tcLLLLL").contains("too close to the blue magnet")
-  expect kiosk.press("h").contains("Carrying the green magnet")
+  expect kiosk.press("\t\tcLLLLL").contains("too close to the yellow magnet")
+  expect kiosk.press("h").contains("Carrying the blue magnet")
 }
 
 test "a seventh magnet is refused, and all six can be removed" {
@@ -172,8 +172,8 @@ test "a magnet near the edge stays in view when the screen narrows" {
   var kiosk = Kiosk.new()
   _ = kiosk.press("LLLLac")
   kiosk.session.resize((40, 40))
-  expect kiosk.press("").contains("[Y")
-  expect kiosk.magnet_cell(:yellow) == kiosk.exhibit.app.cursor()
+  expect kiosk.press("").contains("[G")
+  expect kiosk.magnet_cell(:green) == kiosk.exhibit.app.cursor()
 }
 
 // Returns the column and the line of the bob on the screen.
@@ -221,7 +221,7 @@ test "a change or Esc takes the bob away, and moving the cursor doesn't" {
 test "n goes around the arrangements, and forgets the visitor's changes" {
   var kiosk = Kiosk.new()
   first = kiosk.exhibit.app.basins
-  expect not kiosk.press("a+cn").contains("(B)") and kiosk.exhibit.app.carried is none
+  expect not kiosk.press("a+cn").contains("(Y)") and kiosk.exhibit.app.carried is none
   _ = kiosk.press("nnnnn")
   expect kiosk.exhibit.app.basins == first
 }
