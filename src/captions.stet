@@ -50,7 +50,7 @@ pub fn status(state: App) -> Text {
   }
 
   ending = state.basins.ending(state.cursor())
-    else return "This cell isn't finished. Dark colors are only guesses."
+    else return "This cell isn't finished, so its color is only a guess."
 
   promise(ending.outcome)
 }

@@ -1,4 +1,5 @@
 // What a cell can show, and how that looks on a terminal.
+import colors { ColorSupport }
 import extra/tui { Color, Style }
 import ./pendulum { Outcome }
 import ./tabletop { Hue }
@@ -8,48 +9,107 @@ pub type Shade = Int where 0 <= it < 4
 
 pub type Ink = blank | guess(Outcome) | finished(Outcome, Shade) | cursor | fresh_path | old_path
 
-// These are among the terminal's 256 numbered colors, which its theme doesn't change.
-type Dye { shades: [u8; 4], guess: u8 }
+// A terminal with few colors gets a palette of its own. If it were left to pick the nearest color,
+// a deep shade could turn into another magnet's.
+pub type Palette = rich | basic | letters
 
-table dye(outcome: Outcome) -> Dye {
-  :captured(:red)        => Dye { shades: [203, 196, 160, 124], guess: 52 }
-  :captured(:green)      => Dye { shades: [83, 40, 34, 28], guess: 22 }
-  :captured(:blue)       => Dye { shades: [69, 33, 27, 26], guess: 17 }
-  :captured(:yellow)     => Dye { shades: [227, 226, 220, 178], guess: 58 }
-  :captured(:magenta)    => Dye { shades: [213, 207, 164, 127], guess: 53 }
-  :captured(:cyan)       => Dye { shades: [123, 51, 44, 37], guess: 23 }
-  :stalled or :unsettled => Dye { shades: [243, 243, 243, 243], guess: 236 }
+pub table palette_for(support: ColorSupport) -> Palette {
+  :true_color or :ansi256 => :rich
+  :ansi16                 => :basic
+  :no_color or :plain     => :letters
 }
 
-const black: Color = :numbered(16)
-const white: Color = :numbered(231)
+// These are the terminal's numbered colors.
+type Dye { shades: [u8; 4], guess: u8 }
 
-pub fn Ink.color(self) -> Color {
-  match self {
-    :blank | :old_path => black
-    :cursor | :fresh_path => white
-    :guess(outcome) => :numbered(dye(outcome).guess)
-    :finished(outcome, shade) => :numbered(dye(outcome).shades[shade])
+table rich_dye(outcome: Outcome) -> Dye {
+  :captured(:red)        => Dye { shades: [203, 196, 160, 124], guess: 52 }
+  :captured(:blue)       => Dye { shades: [69, 33, 27, 26], guess: 17 }
+  :captured(:yellow)     => Dye { shades: [227, 226, 220, 178], guess: 58 }
+  :captured(:green)      => Dye { shades: [83, 40, 34, 28], guess: 22 }
+  :captured(:magenta)    => Dye { shades: [213, 207, 164, 127], guess: 53 }
+  :captured(:cyan)       => Dye { shades: [123, 51, 44, 37], guess: 23 }
+  :stalled or :unsettled => Dye { shades: [243; 4], guess: 236 }
+}
+
+table basic_dye(outcome: Outcome) -> Dye {
+  :captured(:red)        => Dye { shades: [9; 4], guess: 1 }
+  :captured(:blue)       => Dye { shades: [12; 4], guess: 4 }
+  :captured(:yellow)     => Dye { shades: [11; 4], guess: 3 }
+  :captured(:green)      => Dye { shades: [10; 4], guess: 2 }
+  :captured(:magenta)    => Dye { shades: [13; 4], guess: 5 }
+  :captured(:cyan)       => Dye { shades: [14; 4], guess: 6 }
+  :stalled or :unsettled => Dye { shades: [7; 4], guess: 8 }
+}
+
+fn dye(outcome: Outcome, palette: Palette) -> Dye {
+  if palette is :rich { rich_dye(outcome) } else { basic_dye(outcome) }
+}
+
+pub fn Ink.color(self, palette: Palette) -> Color {
+  :numbered(match self {
+    :blank | :old_path => if palette is :rich { 16 } else { 0 }
+    :cursor | :fresh_path => if palette is :rich { 231 } else { 15 }
+    :guess(outcome) => dye(outcome, palette).guess
+    :finished(outcome, shade) => dye(outcome, palette).shades[shade]
+  })
+}
+
+// Only a cell that's finished, and won by this magnet, ever has one of its colors.
+pub proof fn colors_tell_outcomes_apart(hue: Hue, shade: Shade, other: Ink, palette: Palette) {
+  claim if Ink.finished(:captured(hue), shade).color(palette) == other.color(palette) {
+    other is :finished(:captured(same), _) and same == hue
   }
 }
 
 // Returns the character that shows two cells, one above the other.
-pub fn glyph(upper: Ink, lower: Ink) -> (Str, Style) {
-  if upper.color() == lower.color() { return (" ", Style { background: upper.color() }) }
-  ("▀", Style { color: upper.color(), background: lower.color() })
+pub fn glyph(upper: Ink, lower: Ink, palette: Palette) -> (Str, Style) {
+  if palette is :letters { return (letter_glyph(upper, lower), Style {}) }
+
+  (top, bottom) = (upper.color(palette), lower.color(palette))
+  if top == bottom { return (" ", Style { background: top }) }
+  ("▀", Style { color: top, background: bottom })
 }
 
-pub fn magnet_style(hue: Hue) -> Style {
-  Style { color: Ink.finished(:captured(hue), 0).color(), background: black, bold: true }
+pub table initials(outcome: Outcome) -> (Str, Str) {
+  :captured(:red)        => ("R", "r")
+  :captured(:blue)       => ("B", "b")
+  :captured(:yellow)     => ("Y", "y")
+  :captured(:green)      => ("G", "g")
+  :captured(:magenta)    => ("M", "m")
+  :captured(:cyan)       => ("C", "c")
+  :stalled or :unsettled => ("-", ".")
 }
 
-pub const bob_style = Style { color: white, background: black, bold: true }
+fn Ink.is_mark(self) -> Bool { self is :cursor | :fresh_path | :old_path }
 
-pub fn initial(hue: Hue) -> Text { hue.name[..1].upper_ascii() }
-
-// A color that looked the same for two outcomes would promise the wrong one.
-pub proof fn colors_tell_outcomes_apart(hue: Hue, shade: Shade, other: Ink) {
-  claim if Ink.finished(:captured(hue), shade).color() == other.color() {
-    other is :finished(:captured(same), _) and same == hue
+// One letter has to stand for both cells, so it's a capital only if both are finished and agree.
+fn letter_glyph(upper: Ink, lower: Ink) -> Str {
+  if upper.is_mark() {
+    return if lower.is_mark() { "█" } else { "▀" }
   }
+
+  if lower.is_mark() { return "▄" }
+
+  match (upper, lower) {
+    (:finished(top, _), :finished(bottom, _)) => {
+      if initials(top) == initials(bottom) { initials(top).0 } else { ":" }
+    }
+    (:finished(outcome, _) | :guess(outcome), _) => initials(outcome).1
+    else => " "
+  }
+}
+
+// The style of a label that's written over the map.
+pub fn label_style(ink: Ink, palette: Palette) -> Style {
+  if palette is :letters { return Style { reverse: true } }
+  Style { color: ink.color(palette), background: Ink.blank.color(palette), bold: true }
+}
+
+test "without colors, a capital letter is true of both its cells" {
+  red = Ink.finished(:captured(:red), 0)
+  expect letter_glyph(red, :finished(:captured(:red), 3)) == "R"
+  expect letter_glyph(red, :finished(:captured(:blue), 0)) == ":"
+  expect letter_glyph(red, :guess(:captured(:red))) == "r"
+  expect letter_glyph(:finished(:stalled, 0), :finished(:unsettled, 0)) == "-"
 }

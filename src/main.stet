@@ -6,6 +6,7 @@ import io
 import screen_io { ScreenIo }
 import terminal
 import extra/term_ui as ui
+import ./inks
 import ./view { Exhibit }
 
 // Maps where a pendulum comes to rest among magnets. The keys are listed on the screen.
@@ -17,6 +18,7 @@ const time_to_stop = 5s
 // Takes over the terminal, runs the view until it ends, and then puts the terminal back.
 fn run_on_screen(edit exhibit: Exhibit) -> ui.Ending {
   (ending, received) = terminal.full_screen(time_to_stop, screen => with ScreenIo = screen.io() {
+    exhibit.palette = inks.palette_for(ScreenIo.palette())
     options = ui.Options { uses_mouse: false, uses_alt: false }
     ui.run(edit exhibit, options, (edit draft, edit provider) => with ui.View = edit provider {
       view.show(edit draft)

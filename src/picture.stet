@@ -3,7 +3,7 @@ import extra/tui { Frame, Style }
 import ./app { App }
 import ./basins { Basins }
 import ./grid { Cell }
-import ./inks { Ink, Shade }
+import ./inks { Ink, Palette, Shade }
 import ./swing { Swing }
 import ./tabletop { Friction, Hue }
 
@@ -64,12 +64,14 @@ fn mark_cursor(edit marks: Marks, cursor: Cell) {
 }
 
 // The magnet that the cursor could grab has square brackets, and one that it carries is lit up.
-fn draw_magnets(edit frame: Frame, app: App) {
+fn draw_magnets(edit frame: Frame, app: App, palette: Palette) {
   for hue in Hue.all {
     cell = app.basins.grid.cell_at(app.basins.tabletop.magnet(hue) else continue)
     is_in_reach = app.magnet_in_reach() is some((near, _)) and near == hue
-    label = if is_in_reach { "[{inks.initial(hue)}]" } else { "({inks.initial(hue)})" }
-    style = Style { ..inks.magnet_style(hue), reverse: app.carried == hue }
+    (initial, _) = inks.initials(:captured(hue))
+    label = if is_in_reach { "[{initial}]" } else { "({initial})" }
+    var style = inks.label_style(:finished(:captured(hue), 0), palette)
+    if app.carried == hue { style.reverse = not style.reverse }
     frame.put(cell.column - 1, cell.row / cells_per_character, label, style)
   }
 }
@@ -78,7 +80,7 @@ fn ink_at(basins: Basins, marks: Marks, cell: Cell) -> Ink {
   marks.get(cell) else map_ink(basins, cell)
 }
 
-pub fn draw(edit frame: Frame, app: App) {
+pub fn draw(edit frame: Frame, app: App, palette: Palette) {
   var marks: Marks = Map()
   if app.swing is some(watched) { mark_path(edit marks, watched) }
   mark_cursor(edit marks, app.cursor())
@@ -87,13 +89,18 @@ pub fn draw(edit frame: Frame, app: App) {
     for column in 0..frame.columns {
       upper = ink_at(app.basins, marks, Cell { column, row })
       lower = ink_at(app.basins, marks, Cell { column, row: row + 1 })
-      (text, style) = inks.glyph(upper, lower)
+      (text, style) = inks.glyph(upper, lower, palette)
       frame.put(column, line, text, style)
     }
   }
 
-  draw_magnets(edit frame, app)
+  draw_magnets(edit frame, app, palette)
   if app.swing?.bob_cell() is some(bob) {
-    frame.put(bob.column, bob.row.floor_div(cells_per_character), "●", inks.bob_style)
+    frame.put(
+      bob.column,
+      bob.row.floor_div(cells_per_character),
+      "●",
+      inks.label_style(:fresh_path, palette),
+    )
   }
 }

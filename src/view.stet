@@ -3,6 +3,7 @@ import extra/term_ui as ui
 import extra/tui { Style }
 import ./app { App, Refusal }
 import ./captions
+import ./inks { Palette }
 import ./keys
 import ./picture
 import ./tabletop { max_friction }
@@ -18,6 +19,7 @@ const least_frames_per_map = 75
 
 pub data Exhibit {
   app: App = App.new(),
+  palette: Palette = :rich,
   refusal: Refusal? = none,  // of the latest key
 }
 
@@ -35,7 +37,7 @@ pub fn show(edit exhibit: Exhibit) {
   title_line(app)
   ui.with_size((columns, lines) => {
     app.resize(max(columns, 1), max(lines, 1) * picture.cells_per_character)
-    ui.canvas((edit frame) => picture.draw(edit frame, app))
+    ui.canvas((edit frame) => picture.draw(edit frame, app, exhibit.palette))
   })
 
   if exhibit.refusal is some(refusal) {

@@ -61,12 +61,12 @@ fn Kiosk.colors(edit self) -> Map<Cell, Color> {
 }
 
 fn is_color_of(color: Color, outcome: Outcome) -> Bool {
-  [0, 1, 2, 3].any(shade => Ink.finished(outcome, shade).color() == color)
+  [0, 1, 2, 3].any(shade => Ink.finished(outcome, shade).color(:rich) == color)
 }
 
 fn Kiosk.has_map_colors(edit self) -> Bool {
   @colors().any((_, color) => Hue.all.any(hue => {
-    is_color_of(color, :captured(hue)) or color == Ink.guess(:captured(hue)).color()
+    is_color_of(color, :captured(hue)) or color == Ink.guess(:captured(hue)).color(:rich)
   }))
 }
 
@@ -91,7 +91,7 @@ test "the whole screen is sketched in long before it's finished" {
   var kiosk = Kiosk.new()
   kiosk.wait_frames(2)
   expect kiosk.press("").contains("painting 2%")
-  expect kiosk.colors().count((_, color) => color == Ink.blank.color()) == 0
+  expect kiosk.colors().count((_, color) => color == Ink.blank.color(:rich)) == 0
 }
 
 test "a finished map shows each cell's own outcome, and then the program rests" {
@@ -140,7 +140,7 @@ test "the cursor moves by one cell or by five, and stops at the edge" {
   _ = kiosk.press(right + "l" + shift_up)
   expect kiosk.exhibit.app.cursor() == Cell { column: 2, row: 36 }
   for cell, color in kiosk.colors() {
-    expect (color == Ink.cursor.color()) == kiosk.is_beside_cursor(cell)
+    expect (color == Ink.cursor.color(:rich)) == kiosk.is_beside_cursor(cell)
   }
 }
 
@@ -224,4 +224,21 @@ test "n goes around the arrangements, and forgets the visitor's changes" {
   expect not kiosk.press("a+cn").contains("(Y)") and kiosk.exhibit.app.carried is none
   _ = kiosk.press("nnnnn")
   expect kiosk.exhibit.app.basins == first
+}
+
+test "a terminal with 16 colors is sent no others" {
+  var kiosk = Kiosk.new()
+  kiosk.exhibit.palette = :basic
+  _ = kiosk.press("nnnnn ")
+  kiosk.wait_frames(30)
+  expect kiosk.colors().all((_, color) => color is :numbered(number) and number < 16)
+}
+
+test "a terminal with no colors gets a map of letters" {
+  var kiosk = Kiosk.new()
+  kiosk.exhibit.palette = :letters
+  kiosk.wait_frames(2)
+  expect kiosk.press("").contains("rrrr")
+  kiosk.wait_for_calm()
+  expect kiosk.press("").contains("RRR(R)RRR")
 }
