@@ -53,7 +53,12 @@ pub fn App.new() -> App {
 fn App.start_over(edit self, tabletop: Tabletop, grid: Grid) {
   proved require if @carried is some(hue) { tabletop.magnet(hue) == @pointer }
 
-  @basins = Basins.new(tabletop, grid)
+  @basins = if grid == @basins.grid {
+    @basins.blank_for(tabletop)
+  } else {
+    Basins.new(tabletop, grid)
+  }
+
   @swing = none
 }
 

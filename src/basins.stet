@@ -12,8 +12,8 @@ const block_sizes = [8, 4, 2, 1]
 pub type Basins {
   pub readonly tabletop: Tabletop,
   pub readonly grid: Grid,
-  endings: List<Ending?>,  // row by row
-  order: List<Size>,       // positions in `endings`, in the order that they're tried
+  endings: List<Ending?>,     // row by row
+  order: Frozen<List<Size>>,  // positions in `endings`, in the order that they're tried
   pub readonly finished_count: Size = 0,
 }
   claim @endings.size == @grid.columns * @grid.rows
@@ -57,7 +57,16 @@ pub fn Basins.new(tabletop: Tabletop, grid: Grid) -> Basins {
   count = grid.columns * grid.rows
   var order = List.filled_by(count, index => Size(index))
   order.sort_by_int(index => turn_key(grid, cell_of(grid, index)))
-  Basins { tabletop, grid, endings: List.filled(count, none), order }
+  Basins { tabletop, grid, endings: List.filled(count, none), order: Frozen.of(order) }
+}
+
+// Returns a blank map of another table on the same grid. It reuses the order of the cells, which on
+// a large screen takes too long to sort at every key.
+pub fn Basins.blank_for(self, tabletop: Tabletop) -> Basins {
+  claim result.tabletop == tabletop and result.grid == @grid and result.finished_count == 0
+  claim every cell: Cell { result.ending(cell) is none }
+
+  Basins { tabletop, grid: @grid, endings: List.filled(@order.size, none), order: @order }
 }
 
 pub fn Basins.cell_count(self) -> Size { @order.size }
