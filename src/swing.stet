@@ -28,7 +28,15 @@ pub fn Swing.ending(self) -> Ending? {
   @bob.ending(@tabletop)
 }
 
-pub fn Swing.bob_cell(self) -> Cell { @path[@path.size - 1] }
+// A captured bob rests a hair off its magnet, which may be over a cell's border. It's shown on the
+// magnet, so that it doesn't look like a near miss.
+pub fn Swing.bob_cell(self) -> Cell {
+  if @ending()?.outcome is some(:captured(hue)) {
+    return @grid.cell_at(@tabletop.magnet(hue) else panic("the winner is on the table"))
+  }
+
+  @path[@path.size - 1]
+}
 
 // Plays one frame. It starts slowly enough to follow, and speeds up so that even a swing that never
 // settles is over in half a minute.

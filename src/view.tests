@@ -197,8 +197,11 @@ test "the bob is seen to end on the magnet whose color was under the cursor" {
   kiosk.wait_for_calm()
   expect kiosk.press("").contains("settled on the {hue.name} magnet")
   magnet = kiosk.magnet_cell(hue) else panic("it's on the table")
-  (column, line) = kiosk.bob_place() else panic("the bob is in view")
-  expect (column - magnet.column).abs() <= 1 and (line - 1 - magnet.row / 2).abs() <= 1
+  expect kiosk.bob_place() == (magnet.column, 1 + magnet.row / 2)
+
+  // The path that was drawn leads there too.
+  last = kiosk.exhibit.app.swing?.path.last() else panic("the swing is still shown")
+  expect (last.column - magnet.column).abs() <= 1 and (last.row - magnet.row).abs() <= 1
 }
 
 test "a bob that stalls or never settles starts from a gray cell" {
