@@ -2,6 +2,7 @@
 import sockets { FakeSignals }
 import system { FakeEnv, FakeLog, FakeStdin, FakeStdout }
 import unix { FakeTerminal }
+import extra/tui
 
 with Env = FakeEnv.new(),
   Log = FakeLog.new(),
@@ -17,6 +18,20 @@ test "q quits, and the terminal is put back" {
   Stdin.after(2s, "q")
   expect main() == 0 and Terminal.mode is :normal
   expect Stdout.out.contains("friction")
+}
+
+test "a visitor's swing is played to its end while the map paints" {
+  run_as_written()
+  Stdin.after(100ms, " ")
+  Stdin.after(40s, "q")
+  expect main() == 0
+
+  // The screen is read as it was just before the program left it.
+  (drawn, _) = Stdout.out.cut_bytes("\x1b[?1049l")
+  var pane = tui.Pane.new(80, 24, 0)
+  _ = pane.push(drawn)
+  screen = pane.frame(0).text()
+  expect screen.contains("map finished") and screen.contains("The bob settled on the")
 }
 
 test "Ctrl-C isn't a success" {

@@ -2,7 +2,7 @@
 import extra/tui { Color, Frame }
 import ./grid { Cell }
 import ./inks { Ink }
-import ./pendulum { Outcome }
+import ./pendulum { Outcome, swing_from }
 import ./tabletop { Hue }
 
 const right = "\x1b[C"
@@ -244,4 +244,37 @@ test "a terminal with no colors gets a map of letters" {
   expect kiosk.press("").contains("rrrr")
   kiosk.wait_for_calm()
   expect kiosk.press("").contains("RRR(R)RRR")
+}
+
+const every_key = "hjklHJKL\tacx+-n \x1b"
+
+type KeyNumber = Int where 0 <= it < 17
+type Side = Int where 5 <= it <= 40
+type Step = press(KeyNumber) | wait | resize(Side, Side)
+
+test "whatever a visitor does, the magnets are in view and no color is stale" (steps: List<Step>) {
+  set_time_limit(120s)
+  var kiosk = Kiosk.new(30, 12)
+  for step in steps {
+    match step {
+      :press(key) => _ = kiosk.press(every_key[key..key + 1])
+      :wait => kiosk.wait_frames(1)
+      :resize(columns, lines) => {
+        kiosk.session.resize((columns, lines))
+        _ = kiosk.screen()
+      }
+    }
+
+    basins = kiosk.exhibit.app.basins
+    for hue in Hue.all {
+      if kiosk.magnet_cell(hue) is some(cell) { expect basins.grid.has(cell) }
+    }
+  }
+
+  basins = kiosk.exhibit.app.basins
+  for cell, color in kiosk.colors() {
+    if Hue.all.first_where(hue => is_color_of(color, :captured(hue))) is some(hue) {
+      expect swing_from(basins.grid.center_of(cell), basins.tabletop).outcome == :captured(hue)
+    }
+  }
 }

@@ -1,6 +1,5 @@
 // Types into the built program, PROGRAM, on a terminal of its own, and checks what it draws.
-//
-// Keep this to starting, a key or two and quitting. Test whole screens with a ui.Session.
+// Only here is time real, so this is where keys are timed.
 import exec
 import net
 import settings
@@ -9,10 +8,22 @@ import extra/tui
 
 // Plays the program's output on `screen`, which is a terminal emulator, until that shows `text`.
 fn wait_for(terminal: net.Conn, edit screen: tui.Pane, text: Str) {
+  deadline = Clock.monotonic() + 2m
   while not screen.frame(0).text().contains(text) {
+    if Clock.monotonic() > deadline { panic("it kept drawing, but never showed {text}") }
     output = tasks.limit_waits(10s, () => terminal.next()) catch _ { none }
     _ = screen.push(output else panic("it didn't show {text}, but {screen.frame(0).text()}"))
   }
+}
+
+// An answer takes about 30 ms. The limit leaves room for a slow or busy machine.
+fn expect_quick_answer(terminal: net.Conn, edit screen: tui.Pane, key: Str, text: Str) {
+  _ = tasks.sleep(50ms)
+  pressed = Clock.monotonic()
+  terminal.add(key.bytes)
+  wait_for(terminal, edit screen, text)
+  delay = Clock.monotonic() - pressed
+  if delay > 1s { panic("it took {delay} to show {text}") }
 }
 
 fn main() {
@@ -20,18 +31,28 @@ fn main() {
   options = exec.Start {
     input: :terminal,
     output: :terminal,
-    rows: 24,
-    columns: 80,
+    rows: 55,
+    columns: 200,
     input_permit: exec.any_input(),
   }
 
-  // To pass arguments, write "{program} ARG" in place of `program`.
   :started(child) = exec.start(program, options) else panic("it didn't start")
   terminal = Exec.stream(child, :input) else panic("it has no terminal")
-  var screen = tui.Pane.new(80, 24, 0)
+  var screen = tui.Pane.new(200, 55, 0)
   wait_for(terminal, edit screen, "friction 5/10")
-  terminal.add("+".bytes)
-  wait_for(terminal, edit screen, "friction 6/10")
+  terminal.add(" ".bytes)
+  wait_for(terminal, edit screen, "The bob settled on the")
+  wait_for(terminal, edit screen, "map finished")
+
+  // Six magnets and no friction make the slowest map, which takes about half a minute at this size.
+  terminal.add("nnnnn-------".bytes)
+  wait_for(terminal, edit screen, "friction 0/10")
+  for _ in 0..5 {
+    expect_quick_answer(terminal, edit screen, " ", "Swinging")
+    expect_quick_answer(terminal, edit screen, "x", "no magnet here")
+  }
+
+  wait_for(terminal, edit screen, "painting")
   terminal.add("q".bytes)
 
   // Read to the end, since it can't end while the terminal's buffer is full.
