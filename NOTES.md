@@ -4,7 +4,10 @@
 - **What is a cell?** Here it's half of a character, the upper or the lower, so that cells are square
   and the map has twice the detail. The cursor moves by these cells.
 - **May a coarse color be wrong?** Here it may, since it's borrowed from a cell nearby. It's drawn
-  darker than any finished cell, and promises nothing.
+  darker than a finished cell of that color, and promises nothing.
+- **When has the bob really settled?** Here, when it has stayed under 3 cm/s for a simulated second.
+  It's on a magnet if that's within 12 cm, on a table about 5 m deep. A bob that balances that long
+  on a ridge between magnets counts as stalled, though it might have rolled off later.
 
 ## Rules that must always hold
 1. A bob that I release from a finished cell ends where that cell's color promised.
@@ -15,3 +18,19 @@
 5. Every swing ends, and if I leave the map alone, every cell gets finished.
 6. I can always tell the magnets apart and reach them: no two share a color or a place, and none is
    lost off the screen.
+
+## Other rules
+- A swing that hasn't settled after five simulated minutes never settles. With no friction, that's
+  nearly every swing.
+- A watched swing speeds up as it goes, so that the longest takes about half a minute. It may leave
+  the screen and come back. A new release replaces it.
+- There are at most six magnets, one of each color, and there may be none.
+- A magnet can't go more than 6 m from the pivot. A carried one stops when it bumps into another, or
+  into that limit, and the caption says why.
+- The cursor grabs the nearest magnet within half a meter, which is shown in square brackets.
+- Moving the cursor, picking a magnet up and putting it down keep the map. Each step of a carried
+  magnet clears it, and so does a resize.
+- A resize zooms out if that's needed to keep every magnet in view.
+- `n` brings the arrangement's own friction, and drops the visitor's changes. Nothing is saved.
+- Without colors, a character stands for two cells. It's a magnet's capital if both are finished and
+  agree, `:` if they differ, `-` if both are neutral, and a small letter or `.` for a guess.
