@@ -24,8 +24,8 @@ colors, works in 16, and draws the map in letters under `NO_COLOR`.
 
 ## What's proved
 - A bob that's released from a finished cell ends just as the map has recorded for that cell.
-- A magnet wins only when the bob is on it and has been nearly still for a whole simulated second.
-  A bob that has come to rest on a magnet always has a winner.
+- A magnet wins only when the bob is on it and has been nearly still for an unbroken run of steps,
+  and such a bob always has a winner. That the limits for this are strict enough is only tested.
 - Every finished cell, and the swing being shown, belong to the present magnets, friction and screen
   size.
 - Working out a cell always ends, and the map counts as finished only when every cell is.

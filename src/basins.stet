@@ -1,5 +1,4 @@
-// The map of where a swing from each cell ends. It's worked out one cell at a time, coarse to
-// fine.
+// The map of where a swing from each cell ends. It's worked out cell by cell, coarse to fine.
 //
 // A map belongs to one table and one grid for life, so a change to either takes a new, blank map.
 import ./grid { Cell, Grid }

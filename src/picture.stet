@@ -5,15 +5,14 @@ import ./basins { Basins }
 import ./grid { Cell }
 import ./inks { Ink, Palette, Shade }
 import ./swing { Swing }
-import ./tabletop { Friction, Hue }
+import ./tabletop { Hue }
 
 pub const cells_per_character = 2
 
 // How many of the bob's latest steps make its bright tail.
 const tail_steps = 40
 
-// Friction ends a swing sooner in proportion, so steps times friction is about the same on any
-// table.
+// Twice the friction ends a swing in half the steps, so their product suits any table.
 table shade_for(steps_times_friction: Int) -> Shade {
   0..=3200    => 0
   3201..=4200 => 1
