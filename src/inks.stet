@@ -47,6 +47,9 @@ fn dye(outcome: Outcome, palette: Palette) -> Dye {
 }
 
 pub fn Ink.color(self, palette: Palette) -> Color {
+  // A terminal with 16 colors is sent no others.
+  claim if palette is :basic { result is :numbered(number) and number < 16 }
+
   :numbered(match self {
     :blank | :old_path => if palette is :rich { 16 } else { 0 }
     :cursor | :fresh_path => if palette is :rich { 231 } else { 15 }
@@ -62,8 +65,75 @@ pub proof fn colors_tell_outcomes_apart(hue: Hue, shade: Shade, other: Ink, pale
   }
 }
 
+// The red, green and blue light in a numbered color, from 0 to 255 each. These are the terminal's
+// own rules for its numbers, so they judge the dyes without reading them.
+spec fn light_in(color: Color) -> (Int, Int, Int) {
+  :numbered(code) = color else return (0, 0, 0)
+  number = Int(code)
+  if number >= 232 { return gray(8 + 10 * (number - 232)) }
+  if number >= 16 {
+    place = number - 16
+    return (cube_level(place / 36), cube_level(place / 6 % 6), cube_level(place % 6))
+  }
+
+  if number == 8 { return gray(127) }
+  level = if number < 8 { 205 } else { 255 }
+  (level * (number % 2), level * (number / 2 % 2), level * (number / 4 % 2))
+}
+
+spec fn gray(level: Int) -> (Int, Int, Int) { (level, level, level) }
+
+spec fn cube_level(step: Int) -> Int {
+  if step == 0 { 0 } else { 55 + 40 * step }
+}
+
+spec fn brightness(color: Color) -> Int {
+  (red, green, blue) = light_in(color)
+  max(red, max(green, blue))
+}
+
+// What a visitor would call a color, going by the lights that are nearly as strong as its
+// strongest. It's none for black, gray and white.
+spec fn hue_seen_in(color: Color) -> Hue? {
+  (red, green, blue) = light_in(color)
+  strong = brightness(color) * 2 / 3
+  match (red > strong, green > strong, blue > strong) {
+    (true, false, false) => :red
+    (false, true, false) => :green
+    (false, false, true) => :blue
+    (true, true, false) => :yellow
+    (true, false, true) => :magenta
+    (false, true, true) => :cyan
+    else => none
+  }
+}
+
+// A magnet's cells look like the color that it's named for, and nothing else has a hue at all.
+pub proof fn a_color_names_its_magnet(ink: Ink, palette: Palette) {
+  claim hue_seen_in(ink.color(palette)) == match ink {
+    :finished(:captured(hue), _) | :guess(:captured(hue)) => some(hue)
+    else => none
+  }
+}
+
+// A guess is darker than any finished cell with that outcome, and lighter than a blank one.
+pub proof fn guesses_are_darker(outcome: Outcome, shade: Shade, palette: Palette) {
+  spec guess = brightness(Ink.guess(outcome).color(palette))
+  claim brightness(Ink.blank.color(palette)) < guess
+  claim guess < brightness(Ink.finished(outcome, shade).color(palette))
+}
+
 // Returns the character that shows two cells, one above the other.
 pub fn glyph(upper: Ink, lower: Ink, palette: Palette) -> (Str, Style) {
+  // Each half of the character is seen in its own cell's color.
+  claim if palette is not :letters {
+    (result.0 == "▀" or result.0 == " ")
+      and not result.1.reverse
+      and (if result.0 == "▀" { result.1.color } else { result.1.background })
+        == upper.color(palette)
+      and result.1.background == lower.color(palette)
+  }
+
   if palette is :letters { return (letter_glyph(upper, lower), Style {}) }
 
   (top, bottom) = (upper.color(palette), lower.color(palette))

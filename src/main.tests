@@ -20,18 +20,39 @@ test "q quits, and the terminal is put back" {
   expect Stdout.out.contains("friction")
 }
 
+// Returns the screen as it was just before the program left it.
+fn last_screen() -> tui.Frame {
+  (drawn, _) = Stdout.out.cut_bytes("\x1b[?1049l")
+  var pane = tui.Pane.new(80, 24, 0)
+  _ = pane.push(drawn)
+  pane.frame(0)
+}
+
 test "a visitor's swing is played to its end while the map paints" {
   run_as_written()
   Stdin.after(100ms, " ")
   Stdin.after(40s, "q")
   expect main() == 0
-
-  // The screen is read as it was just before the program left it.
-  (drawn, _) = Stdout.out.cut_bytes("\x1b[?1049l")
-  var pane = tui.Pane.new(80, 24, 0)
-  _ = pane.push(drawn)
-  screen = pane.frame(0).text()
+  screen = last_screen().text()
   expect screen.contains("map finished") and screen.contains("The bob settled on the")
+}
+
+test "each kind of terminal gets its own palette" {
+  run_as_written()
+  (variable, value, red_guess) = each(
+    ("COLORTERM", "truecolor", tui.Color.numbered(52)),
+    ("TERM", "xterm-256color", tui.Color.numbered(52)),
+    ("TERM", "xterm", tui.Color.red),
+    ("NO_COLOR", "1", tui.Color.usual),
+  )
+
+  Env.vars["TERM"] = "xterm"
+  Env.vars[variable] = value
+  Stdin.after(200ms, "q")
+  expect main() == 0
+  screen = last_screen()
+  expect screen.runs().any(line => line.any(run => run.style.background == red_guess))
+  expect screen.text().contains("rrr") == (variable == "NO_COLOR")
 }
 
 test "Ctrl-C isn't a success" {
