@@ -123,6 +123,10 @@ pub proof fn guesses_are_darker(outcome: Outcome, shade: Shade, palette: Palette
   claim guess < brightness(Ink.finished(outcome, shade).color(palette))
 }
 
+spec fn is_won_by(ink: Ink, hue: Hue) -> Bool {
+  ink is :finished(:captured(winner), _) and winner == hue
+}
+
 // Returns the character that shows two cells, one above the other.
 pub fn glyph(upper: Ink, lower: Ink, palette: Palette) -> (Str, Style) {
   // Each half of the character is seen in its own cell's color.
@@ -132,6 +136,12 @@ pub fn glyph(upper: Ink, lower: Ink, palette: Palette) -> (Str, Style) {
       and (if result.0 == "▀" { result.1.color } else { result.1.background })
         == upper.color(palette)
       and result.1.background == lower.color(palette)
+  }
+
+  // Without colors, it's a magnet's capital just when that magnet has won both cells.
+  claim every hue: Hue {
+    (result.0 == initials(:captured(hue)).0)
+      == (palette is :letters and is_won_by(upper, hue) and is_won_by(lower, hue))
   }
 
   if palette is :letters { return (letter_glyph(upper, lower), Style {}) }
@@ -149,6 +159,19 @@ pub table initials(outcome: Outcome) -> (Str, Str) {
   :captured(:magenta)    => ("M", "m")
   :captured(:cyan)       => ("C", "c")
   :stalled or :unsettled => ("-", ".")
+}
+
+// Without colors, letters are all that tell one magnet from another, or from a neutral cell.
+pub proof fn letters_tell_outcomes_apart(hue: Hue, other: Outcome) {
+  (capital, small) = (initials(:captured(hue)).0, initials(:captured(hue)).1)
+  claim capital != initials(other).1 and small != initials(other).0
+  claim if capital == initials(other).0 or small == initials(other).1 { other == :captured(hue) }
+}
+
+// A magnet's letters are the first of the name that captions call it by.
+pub proof fn a_letter_names_its_magnet(hue: Hue) {
+  (capital, small) = (initials(:captured(hue)).0, initials(:captured(hue)).1)
+  claim small.bytes == [hue.name[0]] and capital.bytes == [hue.name[0] - 'a' + 'A']
 }
 
 fn Ink.is_mark(self) -> Bool { self is :cursor | :fresh_path | :old_path }
@@ -182,4 +205,15 @@ test "without colors, a capital letter is true of both its cells" {
   expect letter_glyph(red, :finished(:captured(:blue), 0)) == ":"
   expect letter_glyph(red, :guess(:captured(:red))) == "r"
   expect letter_glyph(:finished(:stalled, 0), :finished(:unsettled, 0)) == "-"
+}
+
+test "without colors, a guess is a small letter or a dot, and a mark fills its half" {
+  expect letter_glyph(:guess(:captured(:cyan)), :guess(:captured(:cyan))) == "c"
+  expect letter_glyph(:guess(:stalled), :finished(:stalled, 0)) == "."
+  expect letter_glyph(:finished(:stalled, 0), :finished(:captured(:cyan), 0)) == ":"
+  expect letter_glyph(:blank, :blank) == " "
+
+  mark = each(Ink.cursor, Ink.fresh_path, Ink.old_path)
+  expect letter_glyph(mark, :blank) == "▀" and letter_glyph(:blank, mark) == "▄"
+  expect letter_glyph(mark, mark) == "█"
 }
