@@ -1,5 +1,6 @@
 // The sentence under the map.
 import ./app { App, Refusal }
+import ./basins { true_ending }
 import ./pendulum { Outcome }
 
 pub fn for_refusal(refusal: Refusal) -> Text {
@@ -35,7 +36,44 @@ fn forecast(outcome: Outcome) -> Text {
   }
 }
 
+spec fn is_at_ended_swing(state: App) -> Bool {
+  state.swing is some(watched) and watched.ending() is not none and watched.start == state.cursor()
+}
+
 pub fn status(state: App) -> Text {
+  // While the bob swings, the promise is about the cell that it left, wherever the cursor has gone.
+  claim if state.carried is none and state.swing is some(watched) and watched.ending() is none {
+    if state.basins.ending(watched.start) is none {
+      result == "Swinging…"
+    } else if watched.outcome() is :captured(hue) {
+      result == "Swinging… The map promises {hue.name}."
+    } else {
+      result == "Swinging… The map promises no winner."
+    }
+  }
+
+  // Once it has ended, a cursor on that cell is told what happened.
+  claim if state.carried is none and is_at_ended_swing(state) and state.swing is some(watched) {
+    match watched.outcome() {
+      :captured(hue) => result == "The bob settled on the {hue.name} magnet. Esc clears its path."
+      :stalled => result.starts_with("The bob stalled")
+      :unsettled => result.starts_with("The bob was still swinging")
+    }
+  }
+
+  // Any other cursor is told what a swing from its own cell would do, if that cell is finished.
+  claim if state.carried is none and not state.is_swinging() and not is_at_ended_swing(state) {
+    if state.basins.ending(state.cursor()) is none {
+      result.starts_with("This cell isn't finished")
+    } else {
+      match true_ending(state.basins.tabletop, state.basins.grid, state.cursor()).outcome {
+        :captured(hue) => result == "From here the bob settles on the {hue.name} magnet."
+        :stalled => result.starts_with("From here the bob stalls")
+        :unsettled => result.starts_with("From here the bob doesn't settle")
+      }
+    }
+  }
+
   if state.carried is some(hue) {
     return "Carrying the {hue.name} magnet. Move it, and press c to put it down."
   }

@@ -1,7 +1,7 @@
 // A swing that the visitor watches, a few steps in each frame.
 import ./basins { Basins, true_ending }
 import ./grid { Cell, Grid }
-import ./pendulum { Bob, Ending }
+import ./pendulum { Bob, Ending, Outcome }
 import ./tabletop { Tabletop }
 
 pub type Swing {
@@ -20,6 +20,9 @@ pub fn Swing.new(map: Basins, start: Cell) -> Swing {
   bob = Bob.released_at(map.grid.center_of(start))
   Swing { tabletop: map.tabletop, grid: map.grid, start, bob, path: [start] }
 }
+
+// What will become of the bob, or already has.
+pub spec fn Swing.outcome(self) -> Outcome { @bob.fate(@tabletop).outcome }
 
 // Returns none while the bob is still swinging.
 pub fn Swing.ending(self) -> Ending? {

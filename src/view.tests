@@ -204,6 +204,19 @@ test "the bob is seen to end on the magnet whose color was under the cursor" {
   expect (last.column - magnet.column).abs() <= 1 and (last.row - magnet.row).abs() <= 1
 }
 
+test "moving the cursor doesn't change what's promised for the bob in flight" {
+  var kiosk = Kiosk.new()
+  _ = kiosk.press("\t")
+  kiosk.wait_for_calm()
+  expect kiosk.press(" ").contains("The map promises red")
+  expect kiosk.press("\t").contains("The map promises red")
+
+  // Afterward the caption goes with the cursor again.
+  kiosk.wait_for_calm()
+  expect kiosk.press("").contains("From here the bob settles on the blue magnet")
+  expect kiosk.press("\t\t").contains("The bob settled on the red magnet")
+}
+
 test "a bob that stalls or never settles starts from a gray cell" {
   (keys, report) = each(("\tx\tx\txKKL", "stalled away"), ("------LLL", "still swinging"))
   var kiosk = Kiosk.new(60, 8)
