@@ -20,6 +20,7 @@
    lost off the screen.
 
 ## Other rules
+- Painting keeps a key waiting for at most 30 ms, and the one cell that's being worked out.
 - A swing that hasn't settled after five simulated minutes never settles. With no friction, that's
   nearly every swing.
 - A watched swing speeds up as it goes, so that the longest takes about half a minute. It may leave

@@ -71,6 +71,7 @@ pub fn Basins.blank_for(self, tabletop: Tabletop) -> Basins {
 pub fn Basins.cell_count(self) -> Size { @order.size }
 
 pub fn Basins.is_finished(self) -> Bool {
+  claim result == (@finished_count == @grid.columns * @grid.rows)
   claim if result {
     every cell: Cell {
       if @grid.has(cell) { @ending(cell) is not none }

@@ -55,6 +55,9 @@ pub fn show(edit exhibit: Exhibit) {
 }
 
 fn paint_a_little(edit app: App) {
+  // However slow the machine, each frame brings the map nearer to its end.
+  claim app.basins.is_finished() or app.basins.finished_count > old app.basins.finished_count
+
   deadline = Clock.monotonic() + paint_time
   for _ in 0..app.basins.cell_count().ceil_div(least_frames_per_map) {
     app.paint_next()

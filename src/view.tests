@@ -1,4 +1,5 @@
 // A Session runs the view with no terminal.
+import clock { FakeClock }
 import extra/tui { Color, Frame }
 import ./grid { Cell }
 import ./inks { Ink }
@@ -92,6 +93,38 @@ test "the whole screen is sketched in long before it's finished" {
   kiosk.wait_frames(2)
   expect kiosk.press("").contains("painting 2%")
   expect kiosk.colors().count((_, color) => color == Ink.blank.color(:rich)) == 0
+}
+
+// Tests take no time on their usual clock. This one moves on at each reading, as if every cell took
+// that long, so the cells that a frame finishes say how long it would keep a key waiting.
+test "a frame paints for at most 30 ms, and the cell in hand" with Clock = FakeClock.new() {
+  var kiosk = Kiosk.new(200, 55)
+  cell_ms = each(1, 7, 1000)
+  Clock.step = cell_ms
+  for _ in 0..3 {
+    before = kiosk.exhibit.app.basins.finished_count
+    kiosk.wait_frames(1)
+    painted = kiosk.exhibit.app.basins.finished_count - before
+    expect painted >= 1 and (painted - 1) * cell_ms <= 30
+  }
+}
+
+test "a key is answered without any painting first" {
+  var kiosk = Kiosk.new()
+  _ = kiosk.press(each("l", " ", "+", "n", "a", "\tx", "\tch"))
+  expect kiosk.exhibit.app.basins.finished_count == 0
+}
+
+test "painting goes on during a swing, a carry or a refusal" {
+  var kiosk = Kiosk.new(40, 14)
+  _ = kiosk.press(each(" ", "\tc", "x"))
+  for frame in 1..=3 {
+    kiosk.wait_frames(1)
+    expect kiosk.exhibit.app.basins.finished_count >= frame
+  }
+
+  kiosk.wait_for_calm()
+  expect kiosk.press("").contains("map finished")
 }
 
 test "a finished map shows each cell's own outcome, and then the program rests" {

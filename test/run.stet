@@ -16,14 +16,19 @@ fn wait_for(terminal: net.Conn, edit screen: tui.Pane, text: Str) {
   }
 }
 
-// An answer takes about 30 ms. The limit leaves room for a slow or busy machine.
-fn expect_quick_answer(terminal: net.Conn, edit screen: tui.Pane, key: Str, text: Str) {
+// An answer takes about 30 ms, and as long again to emulate here. The limits leave room for a slow
+// or busy machine, which may hold up any one key but hardly most of them.
+const longest_delay = 1s
+const longest_usual_delay = 250ms
+
+fn time_answer(terminal: net.Conn, edit screen: tui.Pane, key: Str, text: Str) -> Duration {
   _ = tasks.sleep(50ms)
   pressed = Clock.monotonic()
   terminal.add(key.bytes)
   wait_for(terminal, edit screen, text)
   delay = Clock.monotonic() - pressed
-  if delay > 1s { panic("it took {delay} to show {text}") }
+  if delay > longest_delay { panic("it took {delay} to show {text}") }
+  delay
 }
 
 fn main() {
@@ -47,10 +52,14 @@ fn main() {
   // Six magnets and no friction make the slowest map, which takes about half a minute at this size.
   terminal.add("nnnnn-------".bytes)
   wait_for(terminal, edit screen, "friction 0/10")
-  for _ in 0..5 {
-    expect_quick_answer(terminal, edit screen, " ", "Swinging")
-    expect_quick_answer(terminal, edit screen, "x", "no magnet here")
+  var delays = List<Duration>()
+  for _ in 0..10 {
+    delays.push(time_answer(terminal, edit screen, " ", "Swinging"))
+    delays.push(time_answer(terminal, edit screen, "x", "no magnet here"))
   }
+
+  median = delays.sorted()[delays.size / 2]
+  if median > longest_usual_delay { panic("half of the keys took {median} or more") }
 
   wait_for(terminal, edit screen, "painting")
   terminal.add("q".bytes)
