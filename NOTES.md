@@ -31,7 +31,8 @@
 - The cursor grabs the nearest magnet within half a meter, which is shown in square brackets.
 - Moving the cursor, picking a magnet up and putting it down keep the map. Each step of a carried
   magnet clears it, and so does a resize.
-- A resize zooms out if that's needed to keep every magnet in view.
+- A resize zooms out if that's needed to keep every magnet in view. A map is at least two columns wide
+  and a line tall, so a screen with less room than that shows only part of it.
 - `n` brings the arrangement's own friction, and drops the visitor's changes. Nothing is saved.
 - Without colors, a character stands for two cells. It's a magnet's capital if both are finished and
   agree, `:` if they differ, `-` if both are neutral, and a small letter or `.` for a guess.

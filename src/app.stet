@@ -1,7 +1,7 @@
 // The exhibit's state, and what a visitor can do to it. It knows nothing about keys or the screen.
 import ./arrangements { Arrangement }
 import ./basins { Basins }
-import ./grid { Cell, Extent, Grid }
+import ./grid { Cell, Extent, Grid, least_extent }
 import ./swing { Swing }
 import ./tabletop { Friction, Hue, Obstacle, Spot, Tabletop, magnet_spacing }
 
@@ -35,6 +35,9 @@ pub type App {
   // A magnet that's being carried is on the table, right at the cursor.
   claim if @carried is some(hue) { @basins.tabletop.magnet(hue) == @pointer }
 
+  // No magnet is lost off the screen.
+  claim @basins.grid.shows_every_magnet(@basins.tabletop)
+
 // A bob that's released from a finished cell ends just as that cell promised.
 pub proof fn the_map_keeps_its_promise(state: App) {
   claim if state.swing is some(watched) and watched.ending() is some(actual) {
@@ -42,16 +45,20 @@ pub proof fn the_map_keeps_its_promise(state: App) {
   }
 }
 
-// The map is a single cell until `resize` gives it the screen's size.
+// The map is as small as can be until `resize` gives it the screen's size.
 pub fn App.new() -> App {
   arrangement = Arrangement.triangle
   tabletop = arrangement.tabletop()
-  App { basins: Basins.new(tabletop, Grid.fitting(tabletop, 1, 1)), arrangement }
+  grid = Grid.fitting(tabletop, least_extent, least_extent)
+  App { basins: Basins.new(tabletop, grid), arrangement }
 }
 
 // Every change to the table or the grid goes through here.
 fn App.start_over(edit self, tabletop: Tabletop, grid: Grid) {
   proved require if @carried is some(hue) { tabletop.magnet(hue) == @pointer }
+  proved require grid.shows_every_magnet(tabletop)
+
+  claim @basins.tabletop == tabletop and @basins.grid == grid
 
   @basins = if grid == @basins.grid {
     @basins.blank_for(tabletop)
@@ -90,6 +97,8 @@ pub fn App.cursor(self) -> Cell { @basins.grid.nearest_inside(@basins.grid.cell_
 pub fn App.move(edit self, direction: Direction, cells: Size) {
   grid = @basins.grid
   for _ in 0..cells {
+    invariant @basins.grid == grid
+
     from = @cursor()
     to = Cell { column: from.column + direction.columns, row: from.row + direction.rows }
     if not grid.has(to) { return }
@@ -100,6 +109,10 @@ pub fn App.move(edit self, direction: Direction, cells: Size) {
 }
 
 fn App.carry_to(edit self, hue: Hue, spot: Spot) {
+  proved require @basins.grid.shows(spot)
+
+  claim @basins.grid == old @basins.grid
+
   @put_magnet(hue, spot)
   @pointer = spot
   @carried = hue
@@ -107,6 +120,10 @@ fn App.carry_to(edit self, hue: Hue, spot: Spot) {
 
 // Afterward no magnet is being carried, since the cursor may not be where this one went.
 fn App.put_magnet(edit self, hue: Hue, spot: Spot) {
+  proved require @basins.grid.shows(spot)
+
+  claim @basins.grid == old @basins.grid
+
   tabletop = @basins.tabletop.with_magnet(hue, spot) catch e { fail Refusal.blocked(e) }
   @carried = none
   @start_over(tabletop, @basins.grid)

@@ -1,6 +1,6 @@
 import ./tabletop { Spot }
 
-type Side = Int where 1 <= it <= 20
+type Side = Int where 2 <= it <= 20
 
 fn blank_map(columns: Side, rows: Side) -> Basins {
   tabletop = Tabletop.new()

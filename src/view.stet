@@ -3,6 +3,7 @@ import extra/term_ui as ui
 import extra/tui { Style }
 import ./app { App, Refusal }
 import ./captions
+import ./grid { least_extent }
 import ./inks { Palette }
 import ./keys
 import ./picture
@@ -36,7 +37,7 @@ pub fn show(edit exhibit: Exhibit) {
   edit app = exhibit.app
   title_line(app)
   ui.with_size((columns, lines) => {
-    app.resize(max(columns, 1), max(lines, 1) * picture.cells_per_character)
+    app.resize(max(columns, least_extent), max(lines * picture.cells_per_character, least_extent))
     ui.canvas((edit frame) => picture.draw(edit frame, app, exhibit.palette))
   })
 

@@ -152,10 +152,13 @@ test "so does a resize" {
   expect not kiosk.has_map_colors() and kiosk.exhibit.app.basins.grid.columns == 60
 }
 
-test "a screen of any shape can be drawn" {
+test "a screen of any shape can be drawn, and its map has every magnet" {
   var kiosk = Kiosk.new(each(0, 1, 2, 7, 300), each(0, 1, 3, 4, 5, 60))
   kiosk.wait_frames(2)
   expect kiosk.screen() succeeds
+  for hue in Hue.all {
+    if kiosk.magnet_cell(hue) is some(cell) { expect kiosk.exhibit.app.basins.grid.has(cell) }
+  }
 }
 
 test "keys that change nothing keep the map" {
