@@ -28,7 +28,8 @@
 - There are at most six magnets, one of each color, and there may be none.
 - A magnet can't go more than 6 m from the pivot. A carried one stops when it bumps into another, or
   into that limit, and the caption says why.
-- The cursor grabs the nearest magnet within half a meter, which is shown in square brackets.
+- The cursor grabs the nearest magnet within half a meter, which is shown in square brackets. After
+  Tab it's always the one that was jumped to.
 - Moving the cursor, picking a magnet up and putting it down keep the map. Each step of a carried
   magnet clears it, and so does a resize.
 - A resize zooms out if that's needed to keep every magnet in view. A map is at least two columns wide

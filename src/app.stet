@@ -136,11 +136,22 @@ pub fn App.add_magnet(edit self) {
   @put_magnet(hue, @basins.grid.center_of(@cursor()))
 }
 
+// Whether the cursor is exactly on this magnet, and not just near it.
+spec fn App.is_at(self, hue: Hue) -> Bool { @basins.tabletop.magnet(hue) == @pointer }
+
 // A magnet can be grabbed from anywhere that's too close to add another.
 pub fn App.magnet_in_reach(self) -> (Hue, Spot)? {
   claim if result is some((hue, spot)) { @basins.tabletop.magnet(hue) == spot }
 
-  if @carried is some(hue) { return (hue, @pointer) }
+  // A magnet that's carried or jumped to is the one in reach, even if its cell holds another.
+  claim every hue: Hue {
+    if @is_at(hue) { result == (hue, @pointer) }
+  }
+
+  for hue in Hue.all {
+    if @basins.tabletop.magnet(hue) == @pointer { return (hue, @pointer) }
+  }
+
   here = @basins.grid.center_of(@cursor())
   (hue, spot) = try @basins.tabletop.nearest_magnet(here)
   is_near = here.distance_squared(spot) < magnet_spacing * magnet_spacing
@@ -169,8 +180,30 @@ pub fn App.remove_magnet(edit self) {
   @start_over(@basins.tabletop.without_magnet(hue), @basins.grid)
 }
 
+spec fn is_next_magnet(tabletop: Tabletop, from: Hue, to: Hue) -> Bool {
+  every other: Hue {
+    tabletop.magnet(other) is none or hues_between(from, to) <= hues_between(from, other)
+  }
+}
+
+// Counts onward from one hue to another, and around from the last to the first.
+spec fn hues_between(from: Hue, to: Hue) -> Int { (Int(to) - Int(from) + 5) % 6 }
+
 // Puts down any magnet that's being carried, and goes to the one with the next color.
 pub fn App.jump_to_next_magnet(edit self) {
+  claim @basins == old @basins
+  claim fails == every hue: Hue { @basins.tabletop.magnet(hue) is none }
+  claim if succeeds {
+    @carried is none and any hue: Hue { @is_at(hue) }
+  }
+
+  // It passes over no magnet, so six jumps reach them all.
+  claim every from: Hue {
+    every to: Hue {
+      if (old self).is_at(from) and @is_at(to) { is_next_magnet(@basins.tabletop, from, to) }
+    }
+  }
+
   first = if @magnet_in_reach() is some((hue, _)) { Int(hue) + 1 } else { 0 }
   for index in first..first + Hue.all.size {
     spot = @basins.tabletop.magnet(Hue.all[index % Hue.all.size]) else continue

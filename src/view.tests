@@ -212,6 +212,22 @@ test "a magnet near the edge stays in view when the screen narrows" {
   expect kiosk.magnet_cell(:green) == kiosk.exhibit.app.cursor()
 }
 
+// On a short screen a cell is so large that its center may be nearer to another magnet.
+test "Tab reaches each magnet in turn, however short the screen" {
+  var kiosk = Kiosk.new()
+  _ = kiosk.press(each("aLaLa", "nnnnn") + "\t")
+  kiosk.session.resize((80, each(4..10)))
+  _ = kiosk.screen()
+  var reached = Set<Hue>()
+  for _ in Hue.all {
+    _ = kiosk.press("\t")
+    (hue, _) = kiosk.exhibit.app.magnet_in_reach() else panic("Tab goes to a magnet")
+    reached.add(hue)
+  }
+
+  expect reached.size == 6
+}
+
 // Returns the column and the line of the bob on the screen.
 fn Kiosk.bob_place(edit self) -> (Int, Int)? {
   for line, text in @press("").lines() {
