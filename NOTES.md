@@ -30,6 +30,8 @@
   into that limit, and the caption says why.
 - The cursor grabs the nearest magnet within half a meter, which is shown in square brackets. After
   Tab it's always the one that was jumped to.
+- On a very small screen, magnets may share a character. The one that the cursor would grab is shown
+  on top. The bob hides the letter of the magnet that it rests on, until its path is cleared.
 - Moving the cursor, picking a magnet up and putting it down keep the map. Each step of a carried
   magnet clears it, and so does a resize.
 - A resize zooms out if that's needed to keep every magnet in view. A map is at least two columns wide

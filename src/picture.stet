@@ -62,17 +62,26 @@ fn mark_cursor(edit marks: Marks, cursor: Cell) {
   _ = marks.swap_remove(cursor)
 }
 
-// The magnet that the cursor could grab has square brackets, and one that it carries is lit up.
+// The magnet that the cursor could grab has square brackets. On a small screen labels overlap, so
+// that magnet goes over the others, and every letter goes over the brackets.
 fn draw_magnets(edit frame: Frame, app: App, palette: Palette) {
-  for hue in Hue.all {
-    cell = app.basins.grid.cell_at(app.basins.tabletop.magnet(hue) else continue)
-    is_in_reach = app.magnet_in_reach() is some((near, _)) and near == hue
-    (initial, _) = inks.initials(:captured(hue))
-    label = if is_in_reach { "[{initial}]" } else { "({initial})" }
-    var style = inks.label_style(:finished(:captured(hue), 0), palette)
-    if app.carried == hue { style.reverse = not style.reverse }
-    frame.put(cell.column - 1, cell.row / cells_per_character, label, style)
+  in_reach = app.magnet_in_reach().map(((hue, _)) => hue)
+  hues = Hue.all.sorted_by(hue => in_reach == hue)
+  for hue in hues {
+    put_label(edit frame, app, hue, if in_reach == hue { "[ ]" } else { "( )" }, palette)
   }
+
+  for hue in hues {
+    put_label(edit frame, app, hue, inks.initials(:captured(hue)).0, palette)
+  }
+}
+
+// Centers the text on this magnet, if it's on the table. One that's being carried is lit up.
+fn put_label(edit frame: Frame, app: App, hue: Hue, text: Str, palette: Palette) {
+  cell = app.basins.grid.cell_at(app.basins.tabletop.magnet(hue) else return)
+  var style = inks.label_style(:finished(:captured(hue), 0), palette)
+  if app.carried == hue { style.reverse = not style.reverse }
+  frame.put(cell.column - text.size / 2, cell.row / cells_per_character, text, style)
 }
 
 fn ink_at(basins: Basins, marks: Marks, cell: Cell) -> Ink {

@@ -228,6 +228,43 @@ test "Tab reaches each magnet in turn, however short the screen" {
   expect reached.size == 6
 }
 
+// Returns the letter that's shown at a magnet's place, and its style.
+fn Kiosk.label_at(edit self, hue: Hue) -> (Char, Style) {
+  cell = @magnet_cell(hue) else panic("it's on the table")
+  line = @screen().runs()[1 + cell.row / 2]
+  line.flat_map(run => run.text.char_list().map(char => (char, run.style)))[cell.column]
+}
+
+const magnet_letters = "RBYGMC"
+
+test "each magnet shows its own letter and color, even right beside another" {
+  var kiosk = Kiosk.new(80, each(6, 7, 24))
+  _ = kiosk.press("nnnnn")
+  for hue in Hue.all {
+    (letter, style) = kiosk.label_at(hue)
+    expect letter == Char(magnet_letters[Int(hue)]) and is_color_of(style.color, :captured(hue))
+  }
+}
+
+test "of magnets that share a character, the one in reach is shown" {
+  var kiosk = Kiosk.new(80, 4)
+  _ = kiosk.press("nnnnn")
+  for _ in Hue.all {
+    _ = kiosk.press("\t")
+    (hue, _) = kiosk.exhibit.app.magnet_in_reach() else panic("Tab goes to a magnet")
+    expect kiosk.label_at(hue).0 == Char(magnet_letters[Int(hue)])
+  }
+}
+
+test "a carried magnet is lit up" {
+  var kiosk = Kiosk.new()
+  kiosk.exhibit.palette = each(Palette.all)
+  _ = kiosk.press("\t")
+  resting = kiosk.label_at(:red).1
+  _ = kiosk.press("c")
+  expect kiosk.label_at(:red).1 == Style { ..resting, reverse: not resting.reverse }
+}
+
 // Returns the column and the line of the bob on the screen.
 fn Kiosk.bob_place(edit self) -> (Int, Int)? {
   for line, text in @press("").lines() {
