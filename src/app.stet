@@ -71,6 +71,9 @@ fn App.start_over(edit self, tabletop: Tabletop, grid: Grid) {
 
 // Does nothing if the size is the same.
 pub fn App.resize(edit self, columns: Extent, rows: Extent) {
+  claim @basins.grid.columns == columns and @basins.grid.rows == rows
+  claim @basins.tabletop == old @basins.tabletop
+
   if columns == @basins.grid.columns and rows == @basins.grid.rows { return }
   @start_over(@basins.tabletop, Grid.fitting(@basins.tabletop, columns, rows))
 }
@@ -86,6 +89,13 @@ pub fn App.paint_next(edit self) { @basins.paint_next() }
 
 // Does nothing at either end of the range.
 pub fn App.change_friction(edit self, change: Int) {
+  claim if 0 <= old @basins.tabletop.friction + change <= 10 {
+    @basins.tabletop.friction == old @basins.tabletop.friction + change
+      and @basins.tabletop.magnets == old @basins.tabletop.magnets
+  } else {
+    @basins == old @basins
+  }
+
   friction = Friction.of(@basins.tabletop.friction + change) else return
   @start_over(@basins.tabletop.with_friction(friction), @basins.grid)
 }
@@ -123,6 +133,7 @@ fn App.put_magnet(edit self, hue: Hue, spot: Spot) {
   proved require @basins.grid.shows(spot)
 
   claim @basins.grid == old @basins.grid
+  claim succeeds == (old @basins.tabletop).has_room(hue, spot)
 
   tabletop = @basins.tabletop.with_magnet(hue, spot) catch e { fail Refusal.blocked(e) }
   @carried = none
@@ -131,6 +142,18 @@ fn App.put_magnet(edit self, hue: Hue, spot: Spot) {
 
 pub fn App.add_magnet(edit self) {
   claim if fails { @basins == old @basins }
+
+  // It's refused only if there's no color or no room for it, and it never replaces a magnet.
+  claim if (old @basins.tabletop).unused_hue() is some(hue) {
+    spot = @basins.grid.center_of((old self).cursor())
+    succeeds == (old @basins.tabletop).has_room(hue, spot)
+      and if succeeds {
+        @basins.tabletop.magnet(hue) == spot
+          and @basins.tabletop.differs_only_in(old @basins.tabletop, hue)
+      }
+  } else {
+    fails
+  }
 
   hue = @basins.tabletop.unused_hue() else fail Refusal.no_color_left
   @put_magnet(hue, @basins.grid.center_of(@cursor()))
@@ -173,7 +196,13 @@ pub fn App.pick_up_or_put_down(edit self) {
 }
 
 pub fn App.remove_magnet(edit self) {
-  claim if fails { @basins == old @basins }
+  claim if (old self).magnet_in_reach() is some((hue, _)) {
+    succeeds
+      and @basins.tabletop.magnet(hue) is none
+      and @basins.tabletop.differs_only_in(old @basins.tabletop, hue)
+  } else {
+    fails and @basins == old @basins
+  }
 
   (hue, _) = @magnet_in_reach() else fail Refusal.no_magnet_here
   @carried = none

@@ -38,6 +38,27 @@ pub type Tabletop {
     }
   }
 
+  claim every magnet in @magnets {
+    if magnet is some(spot) { is_within_six_meters(spot) }
+  }
+
+// Whether this magnet could be put here, by the rules above.
+pub spec fn Tabletop.has_room(self, hue: Hue, spot: Spot) -> Bool {
+  is_within_six_meters(spot) and every other: Hue {
+    if other != hue and @magnet(other) is some(taken) { are_apart(spot, taken) }
+  }
+}
+
+// Whether the two tables are the same, apart from this one magnet.
+pub spec fn Tabletop.differs_only_in(self, other: Tabletop, hue: Hue) -> Bool {
+  @friction == other.friction
+    and every kept: Hue { kept == hue or @magnet(kept) == other.magnet(kept) }
+}
+
+spec fn is_within_six_meters(spot: Spot) -> Bool {
+  spot.x * spot.x + spot.y * spot.y <= 6000 * 6000
+}
+
 spec fn are_apart(a: Spot, b: Spot) -> Bool {
   (a.x - b.x) * (a.x - b.x) + (a.y - b.y) * (a.y - b.y) >= 500 * 500
 }
@@ -48,6 +69,12 @@ pub fn Tabletop.new() -> Tabletop { Tabletop {} }
 pub fn Tabletop.magnet(self, hue: Hue) -> Spot? { @magnets[Int(hue)] }
 
 pub fn Tabletop.unused_hue(self) -> Hue? {
+  claim if result is some(hue) {
+    @magnet(hue) is none
+  } else {
+    every hue: Hue { @magnet(hue) is not none }
+  }
+
   for hue in Hue.all {
     if @magnet(hue) is none { return hue }
   }
@@ -64,11 +91,9 @@ pub fn Tabletop.nearest_magnet(self, place: Spot) -> (Hue, Spot)? {
 
 // Returns the table with this magnet added or moved, or fails with the Obstacle that's in its way.
 pub fn Tabletop.with_magnet(self, hue: Hue, spot: Spot) -> Tabletop {
-  claim if succeeds { result.magnet(hue) == spot and result.friction == @friction }
+  claim succeeds == @has_room(hue, spot)
   claim if succeeds {
-    every other: Hue {
-      if other != hue { result.magnet(other) == @magnet(other) }
-    }
+    result.magnet(hue) == spot and result.differs_only_in(self, hue)
   }
 
   if spot.distance_squared(Spot { x: 0, y: 0 }) > max_magnet_distance * max_magnet_distance {
