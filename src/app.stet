@@ -38,6 +38,13 @@ pub type App {
   // No magnet is lost off the screen.
   claim @basins.grid.shows_every_magnet(@basins.tabletop)
 
+  // Any change leaves a blank map and no swing, even in a method that's added later.
+  claim every method {
+    if @basins.tabletop != old @basins.tabletop or @basins.grid != old @basins.grid {
+      @basins.is_blank() and @swing is none
+    }
+  }
+
 // A bob that's released from a finished cell ends just as that cell promised.
 pub proof fn the_map_keeps_its_promise(state: App) {
   claim if state.swing is some(watched) and watched.ending() is some(actual) {
@@ -59,6 +66,7 @@ fn App.start_over(edit self, tabletop: Tabletop, grid: Grid) {
   proved require grid.shows_every_magnet(tabletop)
 
   claim @basins.tabletop == tabletop and @basins.grid == grid
+  claim @basins.is_blank() and @swing is none
 
   @basins = if grid == @basins.grid {
     @basins.blank_for(tabletop)
@@ -105,9 +113,15 @@ pub fn App.cursor(self) -> Cell { @basins.grid.nearest_inside(@basins.grid.cell_
 // Moves the cursor and any magnet that it carries, as far as the screen's edge. It stops and fails
 // if the magnet meets an obstacle.
 pub fn App.move(edit self, direction: Direction, cells: Size) {
+  claim if old @carried is none {
+    succeeds and identical(self, App { ..old self, pointer: @pointer })
+  }
+
   grid = @basins.grid
   for _ in 0..cells {
     invariant @basins.grid == grid
+    invariant identical(self, App { ..old self, pointer: @pointer })
+      or (old @carried is not none and @basins.is_blank() and @swing is none)
 
     from = @cursor()
     to = Cell { column: from.column + direction.columns, row: from.row + direction.rows }

@@ -32,6 +32,10 @@ pub spec fn true_ending(tabletop: Tabletop, grid: Grid, cell: Cell) -> Ending {
   Bob.released_at(grid.center_of(cell)).fate(tabletop)
 }
 
+pub spec fn Basins.is_blank(self) -> Bool {
+  @finished_count == 0 and every cell: Cell { @ending(cell) is none }
+}
+
 fn cell_of(grid: Grid, index: Size) -> Cell {
   Cell { column: index % grid.columns, row: index / grid.columns }
 }
@@ -50,8 +54,7 @@ fn turn_key(grid: Grid, cell: Cell) -> Int {
 }
 
 pub fn Basins.new(tabletop: Tabletop, grid: Grid) -> Basins {
-  claim result.tabletop == tabletop and result.grid == grid and result.finished_count == 0
-  claim every cell: Cell { result.ending(cell) is none }
+  claim result.tabletop == tabletop and result.grid == grid and result.is_blank()
 
   count = grid.columns * grid.rows
   var order = List.filled_by(count, index => Size(index))
@@ -62,8 +65,7 @@ pub fn Basins.new(tabletop: Tabletop, grid: Grid) -> Basins {
 // Returns a blank map of another table on the same grid. It reuses the order of the cells, which on
 // a large screen takes too long to sort at every key.
 pub fn Basins.blank_for(self, tabletop: Tabletop) -> Basins {
-  claim result.tabletop == tabletop and result.grid == @grid and result.finished_count == 0
-  claim every cell: Cell { result.ending(cell) is none }
+  claim result.tabletop == tabletop and result.grid == @grid and result.is_blank()
 
   Basins { tabletop, grid: @grid, endings: List.filled(@order.size, none), order: @order }
 }
@@ -90,6 +92,8 @@ pub fn Basins.ending(self, cell: Cell) -> Ending? {
 
 // Returns the outcome of the smallest block around this cell that has been tried.
 pub fn Basins.guess(self, cell: Cell) -> Outcome? {
+  claim if @is_blank() { result is none }
+
   for size in reverse block_sizes {
     if @ending(block_corner(cell, size)) is some(ending) { return ending.outcome }
   }
@@ -101,6 +105,11 @@ pub fn Basins.guess(self, cell: Cell) -> Outcome? {
 pub fn Basins.paint_next(edit self) {
   claim @tabletop == old @tabletop and @grid == old @grid
   claim @finished_count == min(old @finished_count + 1, @cell_count())
+
+  // A finished cell stays finished.
+  claim every cell: Cell {
+    if (old self).ending(cell) is not none { @ending(cell) is not none }
+  }
 
   index = @order.get(@finished_count) else return
   @endings[index] = swing_from(@grid.center_of(cell_of(@grid, index)), @tabletop)

@@ -25,6 +25,9 @@ fn map_ink(basins: Basins, cell: Cell) -> Ink {
   claim (result is :finished(_, _)) == (basins.ending(cell) is not none)
   claim if result is :finished(outcome, _) { basins.ending(cell)?.outcome == outcome }
 
+  // Not even a guess shows on a map that a change has cleared.
+  claim if basins.is_blank() { result is :blank }
+
   if basins.ending(cell) is some(ending) {
     return :finished(ending.outcome, shade_for(ending.steps * basins.tabletop.friction))
   }
