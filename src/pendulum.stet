@@ -85,6 +85,9 @@ pub fn Bob.next(self, tabletop: Tabletop) -> Bob {
   claim result.steps == @steps + 1
   claim result.slow_steps == if result.is_slow() { @slow_steps + 1 } else { 0 }
 
+  // The speed that's judged is the one that it really moved at, for a fiftieth of a second.
+  claim identical(result.position, @position + result.velocity * 0.02)
+
   velocity = @velocity + @acceleration(tabletop) * step_seconds
   Bob {
     position: @position + velocity * step_seconds,
@@ -98,7 +101,17 @@ pub fn Bob.next(self, tabletop: Tabletop) -> Bob {
   }
 }
 
-spec fn Bob.is_slow(self) -> Bool { @velocity.length_squared() < rest_speed * rest_speed }
+// This and the other spec functions spell out the limits in NOTES.md, so that a slip in a constant
+// can't change the rule along with the code.
+spec fn Bob.is_slow(self) -> Bool {
+  @velocity.x * @velocity.x + @velocity.y * @velocity.y < 0.03 * 0.03
+}
+
+spec fn Bob.is_within_12_cm(self, magnet: Spot) -> Bool {
+  across = F64(magnet.x) / 1000.0 - @position.x
+  down = F64(magnet.y) / 1000.0 - @position.y
+  across * across + down * down < 0.12 * 0.12
+}
 
 fn Bob.is_on(self, magnet: Spot) -> Bool {
   (Vector.of(magnet) - @position).length_squared() < capture_radius * capture_radius
@@ -140,14 +153,55 @@ pub spec fn Bob.fate(self, tabletop: Tabletop) -> Ending {
   @ending(tabletop) else @next(tabletop).fate(tabletop)
 }
 
+spec fn bob_after(start: Spot, tabletop: Tabletop, steps: Int) -> Bob {
+  require 0 <= steps <= max_steps
+
+  claim result.steps == steps
+
+  if steps == 0 {
+    Bob.released_at(start)
+  } else {
+    bob_after(start, tabletop, steps - 1).next(tabletop)
+  }
+}
+
+// Whether the bob was slow for the whole second up to this step. It doesn't trust the bob's count.
+spec fn has_settled(start: Spot, tabletop: Tabletop, steps: Steps) -> Bool {
+  steps >= 50 and every step in steps - 49..=steps { bob_after(start, tabletop, step).is_slow() }
+}
+
+spec fn is_on_magnet(start: Spot, tabletop: Tabletop, steps: Steps, hue: Hue) -> Bool {
+  tabletop.magnet(hue) is some(spot) and bob_after(start, tabletop, steps).is_within_12_cm(spot)
+}
+
 // Runs a whole swing at once.
 pub fn swing_from(start: Spot, tabletop: Tabletop) -> Ending {
   claim result == Bob.released_at(start).fate(tabletop)
   claim terminates
 
+  // Each outcome means what NOTES.md says, of the path that the bob really took.
+  claim match result.outcome {
+    :captured(hue) => has_settled(start, tabletop, result.steps)
+      and is_on_magnet(start, tabletop, result.steps, hue)
+    :stalled => has_settled(start, tabletop, result.steps)
+      and every hue: Hue { not is_on_magnet(start, tabletop, result.steps, hue) }
+    :unsettled => result.steps == 5 * 60 * 50 and not has_settled(start, tabletop, result.steps)
+  }
+
+  // It ends as soon as it has settled.
+  claim every step in 0..result.steps { not has_settled(start, tabletop, step) }
+
   var bob = Bob.released_at(start)
   loop {
     invariant bob.fate(tabletop) == Bob.released_at(start).fate(tabletop)
+    invariant identical(bob, bob_after(start, tabletop, bob.steps))
+    invariant every step in bob.steps - bob.slow_steps + 1..=bob.steps {
+      bob_after(start, tabletop, step).is_slow()
+    }
+
+    invariant bob.slow_steps == bob.steps
+      or not bob_after(start, tabletop, bob.steps - bob.slow_steps).is_slow()
+    invariant every step in 0..bob.steps { not has_settled(start, tabletop, step) }
     decreases max_steps - bob.steps
 
     if bob.ending(tabletop) is some(ending) { return ending }
