@@ -1,4 +1,5 @@
-import ./tabletop { Spot }
+import ./arrangements { Arrangement }
+import ./tabletop { Hue, Spot }
 
 type Side = Int where 2 <= it <= 20
 
@@ -35,5 +36,18 @@ test "in the end, each cell gets its own swing" (columns: Side, rows: Side) {
   while not basins.is_finished() { basins.paint_next() }
   for cell in cells(basins.grid) {
     expect basins.ending(cell) == swing_from(basins.grid.center_of(cell), basins.tabletop)
+  }
+}
+
+test "in every arrangement, each magnet has a pool, and few cells are neutral" {
+  tabletop = each(Arrangement.all).tabletop()
+  var basins = Basins.new(tabletop, Grid.fitting(tabletop, 30, 20))
+  while not basins.is_finished() { basins.paint_next() }
+  outcomes = cells(basins.grid).filter_map(cell => basins.ending(cell)?.outcome)
+  expect outcomes.count(outcome => outcome is :captured(_)) >= 570
+  for hue in Hue.all {
+    spot = tabletop.magnet(hue) else continue
+    expect basins.ending(basins.grid.cell_at(spot))?.outcome == :captured(hue)
+    expect outcomes.count(outcome => outcome == :captured(hue)) >= 20
   }
 }

@@ -1,3 +1,4 @@
+import ./arrangements { Arrangement }
 import ./tabletop { Friction }
 
 // A coordinate in steps of a tenth of a meter.
@@ -77,4 +78,40 @@ test "nor would one among six magnets that are packed together" {
   for x in -2000..2000 by 410 {
     for y in -2000..2000 by 390 { expect_no_escape(Spot { x, y }, tabletop) }
   }
+}
+
+test "nor in any arrangement, with little friction or much" {
+  tabletop = each(Arrangement.all).tabletop().with_friction(each(1, 10))
+  for x in -2300..2400 by 1130 {
+    for y in -2300..2400 by 1170 { expect_no_escape(Spot { x, y }, tabletop) }
+  }
+}
+
+// The bob's energy, written from the model at the top of pendulum.stet. The pulls are its slope.
+fn energy(bob: Bob, tabletop: Tabletop) -> F64 {
+  var total = bob.velocity.length_squared() / 2.0 + bob.position.length_squared() / 4.0
+  for magnet in tabletop.magnets {
+    spot = magnet else continue
+    total -= 1.0 / ((Vector.of(spot) - bob.position).length_squared() + 0.2 * 0.2).sqrt()
+  }
+
+  total
+}
+
+// A magnet's well is 5 deep. Steps of a fixed size blur the energy while the bob crosses one.
+test "with no friction, the bob neither gains nor loses energy" {
+  tabletop = each(Arrangement.all).tabletop().with_friction(0)
+  var bob = Bob.released_at(Spot { x: 2000, y: -1300 })
+  at_release = energy(bob, tabletop)
+  while bob.steps < max_steps {
+    bob = bob.next(tabletop)
+    expect (energy(bob, tabletop) - at_release).abs() < 0.5
+  }
+}
+
+test "more friction stops the bob sooner" {
+  friction = each(1..10)
+  start = spot_at((20, 10))
+  slower = swing_from(start, tabletop_with([], friction))
+  expect swing_from(start, tabletop_with([], friction + 1)).steps < slower.steps
 }
