@@ -3,7 +3,7 @@ import clock { FakeClock }
 import extra/tui { Color, Frame }
 import ./grid { Cell }
 import ./inks { Ink }
-import ./pendulum { Outcome, swing_from }
+import ./pendulum { Bob, Outcome, swing_from }
 import ./tabletop { Hue }
 
 const right = "\x1b[C"
@@ -152,6 +152,14 @@ test "so does a resize" {
   expect not kiosk.has_map_colors() and kiosk.exhibit.app.basins.grid.columns == 60
 }
 
+test "the map fills the room between the title and the caption" {
+  (columns, lines) = each((80, 24), (81, 25), (200, 55))
+  var kiosk = Kiosk.new(columns, lines)
+  grid = kiosk.exhibit.app.basins.grid
+  expect grid.columns == columns and grid.rows == 2 * (lines - 3)
+  expect kiosk.press("").lines()[lines - 2].contains("This cell isn't finished")
+}
+
 test "a screen of any shape can be drawn, and its map has every magnet" {
   var kiosk = Kiosk.new(each(0, 1, 2, 7, 300), each(0, 1, 3, 4, 5, 60))
   kiosk.wait_frames(2)
@@ -293,6 +301,44 @@ test "the bob is seen to end on the magnet whose color was under the cursor" {
   expect (last.column - magnet.column).abs() <= 1 and (last.row - magnet.row).abs() <= 1
 }
 
+fn is_path_color(color: Color) -> Bool {
+  color == Ink.fresh_path.color(:rich) or color == Ink.old_path.color(:rich)
+}
+
+fn are_touching(a: Cell, b: Cell) -> Bool {
+  (a.column - b.column).abs() <= 1 and (a.row - b.row).abs() <= 1
+}
+
+test "the bob and its path are drawn where it has really been, and Esc leaves no trace" {
+  var kiosk = Kiosk.new()
+  kiosk.wait_for_calm()
+  before = kiosk.colors()
+  _ = kiosk.press(" ")
+  kiosk.wait_frames(each(10, 60))
+
+  // The swing is run again here, with no Swing.
+  app = kiosk.exhibit.app
+  watched = app.swing else panic("it was released")
+  grid = app.basins.grid
+  var bob = Bob.released_at(grid.center_of(app.cursor())), visited = [app.cursor()] + List<Cell>()
+  for _ in 1..watched.path.size {
+    bob = bob.next(app.basins.tabletop)
+    visited.push(grid.cell_at(bob.spot()))
+  }
+
+  now = visited[visited.size - 1]
+  expect now != app.cursor() and kiosk.bob_place() == (now.column, 1 + now.row / 2)
+  for cell, color in kiosk.colors() {
+    if are_touching(cell, app.cursor()) { continue }
+    if visited.has(cell) { expect is_path_color(color) }
+    if visited.last_items(10).has(cell) { expect color == Ink.fresh_path.color(:rich) }
+    if not visited.any(step => are_touching(step, cell)) { expect color == before[cell] }
+  }
+
+  _ = kiosk.press("\x1b")
+  expect kiosk.colors() == before
+}
+
 test "moving the cursor doesn't change what's promised for the bob in flight" {
   var kiosk = Kiosk.new()
   _ = kiosk.press("\t")
@@ -346,6 +392,17 @@ test "a terminal with no colors gets a map of letters" {
   expect kiosk.press("").contains("rrrr")
   kiosk.wait_for_calm()
   expect kiosk.press("").contains("RRR(R)RRR")
+
+  // Each capital is true of both cells at its place.
+  basins = kiosk.exhibit.app.basins
+  for line, text in kiosk.press("").lines()[1..22] {
+    for column, char in text.char_list() {
+      hue = Hue.all.first_where(hue => char == Char(magnet_letters[Int(hue)])) else continue
+      for row in [2 * line, 2 * line + 1] {
+        expect basins.ending(Cell { column, row })?.outcome == :captured(hue)
+      }
+    }
+  }
 }
 
 const every_key = "hjklHJKL\tacx+-n \x1b"
@@ -358,6 +415,7 @@ test "whatever a visitor does, the magnets are in view and no color is stale" (s
   set_time_limit(120s)
   var kiosk = Kiosk.new(30, 12)
   for step in steps {
+    before = kiosk.exhibit.app.basins
     match step {
       :press(key) => _ = kiosk.press(every_key[key..key + 1])
       :wait => kiosk.wait_frames(1)
@@ -370,6 +428,11 @@ test "whatever a visitor does, the magnets are in view and no color is stale" (s
     basins = kiosk.exhibit.app.basins
     for hue in Hue.all {
       if kiosk.magnet_cell(hue) is some(cell) { expect basins.grid.has(cell) }
+    }
+
+    // Whatever has moved, nothing that was on the screen before is left.
+    if basins.tabletop != before.tabletop or basins.grid != before.grid {
+      expect not kiosk.has_map_colors() and kiosk.bob_place() is none
     }
   }
 
