@@ -55,6 +55,13 @@ test "each kind of terminal gets its own palette" {
   expect screen.text().contains("rrr") == (variable == "NO_COLOR")
 }
 
+test "a key that comes right after Esc isn't lost" {
+  run_as_written()
+  Stdin.after(100ms, "\x1b+")
+  Stdin.after(200ms, "q")
+  expect main() == 0 and last_screen().text().contains("friction 6/10")
+}
+
 test "Ctrl-C isn't a success" {
   run_as_written()
   Stdin.after(1s, "\x03")

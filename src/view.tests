@@ -206,6 +206,26 @@ test "a carried magnet bumps into another, and can back away" {
   expect kiosk.press("h").contains("Carrying the blue magnet")
 }
 
+test "a carried magnet stops six meters from the pivot" {
+  var kiosk = Kiosk.new(120, 24)
+  expect kiosk.press("\t\t\tc" + "L".repeat(12)).contains("too far out")
+  spot = kiosk.exhibit.app.basins.tabletop.magnet(:yellow) else panic("it's still on the table")
+  expect 5850 < spot.x < 6000 and kiosk.exhibit.app.carried == Hue.yellow
+}
+
+// A cell is 115 mm wide here.
+test "a magnet can be grabbed from half a meter, and another added from beyond that" {
+  var kiosk = Kiosk.new()
+  expect kiosk.press("allll").contains("[G]")
+  expect kiosk.press("a").contains("too close to the green magnet")
+  expect kiosk.press("l").contains("(G)")
+  expect kiosk.press("a").contains("[M]")
+
+  // Between the two, it's the nearer one.
+  expect kiosk.press("hh").contains("[M]")
+  expect kiosk.press("h").contains("[G]")
+}
+
 test "a seventh magnet is refused, and all six can be removed" {
   var kiosk = Kiosk.new()
   expect kiosk.press("aLaLaLa").contains("All six magnets")
@@ -375,6 +395,11 @@ test "n goes around the arrangements, and forgets the visitor's changes" {
   expect not kiosk.press("a+cn").contains("(Y)") and kiosk.exhibit.app.carried is none
   _ = kiosk.press("nnnnn")
   expect kiosk.exhibit.app.basins == first
+}
+
+test "n brings the arrangement's own friction" {
+  var kiosk = Kiosk.new()
+  expect kiosk.press("+++n").contains("friction 4/10")
 }
 
 test "a terminal with 16 colors is sent no others" {
