@@ -123,6 +123,18 @@ pub proof fn guesses_are_darker(outcome: Outcome, shade: Shade, palette: Palette
   claim guess < brightness(Ink.finished(outcome, shade).color(palette))
 }
 
+// The cursor and the bob's tail show up on any cell, and a magnet's letter on its background.
+pub proof fn marks_stand_out(under: Ink, hue: Hue, palette: Palette) {
+  label = label_style(:finished(:captured(hue), 0), palette)
+  claim if under is :blank | :guess(_) | :finished(_, _) {
+    under.color(palette) != Ink.cursor.color(palette)
+      and under.color(palette) != Ink.fresh_path.color(palette)
+  }
+
+  claim palette is :letters
+    or (hue_seen_in(label.color) == hue and brightness(label.background) == 0)
+}
+
 spec fn is_won_by(ink: Ink, hue: Hue) -> Bool {
   ink is :finished(:captured(winner), _) and winner == hue
 }

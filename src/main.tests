@@ -55,6 +55,19 @@ test "each kind of terminal gets its own palette" {
   expect screen.text().contains("rrr") == (variable == "NO_COLOR")
 }
 
+// Left to pick the nearest of its colors, such a terminal would show a deep shade as a guess.
+test "a terminal with 16 colors shows a finished map in bright ones" {
+  run_as_written()
+  Env.vars["TERM"] = "xterm"
+  Stdin.after(10s, "q")
+  expect main() == 0
+  screen = last_screen()
+  expect screen.text().contains("map finished")
+  for line in screen.runs() {
+    expect not line.any(run => run.style.background is :red | :blue | :yellow)
+  }
+}
+
 test "a key that comes right after Esc isn't lost" {
   run_as_written()
   Stdin.after(100ms, "\x1b+")

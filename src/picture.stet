@@ -24,6 +24,7 @@ fn map_ink(basins: Basins, cell: Cell) -> Ink {
   // A cell is drawn as finished just when it is, and then with its own outcome.
   claim (result is :finished(_, _)) == (basins.ending(cell) is not none)
   claim if result is :finished(outcome, _) { basins.ending(cell)?.outcome == outcome }
+  claim if result is :guess(outcome) { basins.guess(cell) == outcome }
 
   // Not even a guess shows on a map that a change has cleared.
   claim if basins.is_blank() { result is :blank }
