@@ -15,3 +15,9 @@ test "the shorter side sets the scale" {
   expect Grid.fitting(Tabletop.new(), 80, 40).pitch == 121
   expect Grid.fitting(Tabletop.new(), 40, 80).pitch == 121
 }
+
+test "the pivot is at a corner of four cells, so no swing starts on an axis" {
+  grid = Grid { columns: each(8, 9), rows: each(4, 5), pitch: 100 }
+  expect grid.center_of(Cell { column: 4, row: 2 }) == Spot { x: 50, y: 50 }
+  expect grid.center_of(Cell { column: 3, row: 1 }) == Spot { x: -50, y: -50 }
+}

@@ -21,6 +21,10 @@ fn outcome_from(start: (Tenths, Tenths), tabletop: Tabletop) -> Outcome {
   swing_from(spot_at(start), tabletop).outcome
 }
 
+test "the bob is where it was released, to the millimeter" (x: i16, y: i16) {
+  expect Bob.released_at(Spot { x, y }).spot() == Spot { x, y }
+}
+
 test "a bob released beside a magnet settles on it" {
   tabletop = tabletop_with([(-10, 0), (10, 0)], each(1..=10))
   expect outcome_from((-11, 1), tabletop) == :captured(:red)

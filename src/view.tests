@@ -137,6 +137,16 @@ test "a finished map shows each cell's own outcome, and then the program rests" 
   }
 }
 
+test "the title says that the map is finished only once it is" {
+  var kiosk = Kiosk.new(40, 14)
+  while not kiosk.exhibit.app.basins.is_finished() {
+    expect kiosk.press("").contains("painting")
+    kiosk.exhibit.app.paint_next()
+  }
+
+  expect kiosk.press("").contains("map finished")
+}
+
 test "a change clears the colors at once" {
   var kiosk = Kiosk.new()
   kiosk.wait_frames(5)
@@ -224,6 +234,12 @@ test "a magnet can be grabbed from half a meter, and another added from beyond t
   // Between the two, it's the nearer one.
   expect kiosk.press("hh").contains("[M]")
   expect kiosk.press("h").contains("[G]")
+}
+
+test "a magnet in the cursor's cell can be grabbed, however large the cell" {
+  var kiosk = Kiosk.new(80, 4)
+  expect kiosk.magnet_cell(:red) == kiosk.exhibit.app.cursor()
+  expect kiosk.press("c").contains("Carrying the red magnet")
 }
 
 test "a seventh magnet is refused, and all six can be removed" {
@@ -334,7 +350,7 @@ test "the bob and its path are drawn where it has really been, and Esc leaves no
   kiosk.wait_for_calm()
   before = kiosk.colors()
   _ = kiosk.press(" ")
-  kiosk.wait_frames(each(10, 60))
+  kiosk.wait_frames(each(10, 60, 120))
 
   // The swing is run again here, with no Swing.
   app = kiosk.exhibit.app
@@ -357,6 +373,27 @@ test "the bob and its path are drawn where it has really been, and Esc leaves no
 
   _ = kiosk.press("\x1b")
   expect kiosk.colors() == before
+}
+
+test "the bob is shown just when it's over the map" {
+  var kiosk = Kiosk.new(80, 14)
+  _ = kiosk.press("------" + "J".repeat(5) + "L".repeat(2) + " ")
+  var has_been_just_above = false
+  while kiosk.exhibit.app.is_swinging() and not has_been_just_above {
+    kiosk.wait_frames(1)
+    cell = kiosk.exhibit.app.swing?.bob_cell() else panic("it was released")
+    expect (kiosk.bob_place() is not none) == kiosk.exhibit.app.basins.grid.has(cell)
+    has_been_just_above = cell.row == -1
+  }
+
+  expect has_been_just_above
+}
+
+test "a swing goes on while a magnet is held still" {
+  var kiosk = Kiosk.new(40, 14)
+  _ = kiosk.press(" \tc")
+  kiosk.wait_frames(900)
+  expect kiosk.exhibit.app.swing?.ending() is not none and kiosk.exhibit.app.carried is not none
 }
 
 test "moving the cursor doesn't change what's promised for the bob in flight" {
