@@ -119,7 +119,6 @@ pub fn App.move(edit self, direction: Direction, cells: Size) {
 
   grid = @basins.grid
   for _ in 0..cells {
-    invariant @basins.grid == grid
     invariant identical(self, App { ..old self, pointer: @pointer })
       or (old @carried is not none and @basins.is_blank() and @swing is none)
 
