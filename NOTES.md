@@ -8,6 +8,9 @@
 - **When has the bob really settled?** Here, when it has stayed under 3 cm/s for a simulated second.
   It's on a magnet if that's within 12 cm, on a table about 5 m deep. A bob that balances that long
   on a ridge between magnets counts as stalled, though it might have rolled off later.
+- **What if two magnets fall in one character?** That can happen on a screen of under about 14
+  lines, or one that has zoomed far out. Here the one that the cursor would grab is shown on top, and
+  Tab still reaches each.
 
 ## Rules that must always hold
 1. A bob that I release from a finished cell ends where that cell's color promised.
@@ -30,8 +33,7 @@
   into that limit, and the caption says why.
 - The cursor grabs the nearest magnet within half a meter, which is shown in square brackets. After
   Tab it's always the one that was jumped to.
-- On a very small screen, magnets may share a character. The one that the cursor would grab is shown
-  on top. The bob hides the letter of the magnet that it rests on, until its path is cleared.
+- The bob hides the letter of the magnet that it rests on, until its path is cleared.
 - Moving the cursor, picking a magnet up and putting it down keep the map. Each step of a carried
   magnet clears it, and so does a resize.
 - A resize zooms out if that's needed to keep every magnet in view. A map is at least two columns wide

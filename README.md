@@ -23,18 +23,45 @@ Gray means that the bob stalled away from every magnet, or never settled. It loo
 colors, works in 16, and draws the map in letters under `NO_COLOR`.
 
 ## What's proved
-- A bob that's released from a finished cell ends just as the map has recorded for that cell.
-- A magnet wins only when the bob is on it and has been nearly still for an unbroken run of steps,
-  and such a bob always has a winner. That the limits for this are strict enough is only tested.
-- Every finished cell, and the swing being shown, belong to the present magnets, friction and screen
-  size.
-- Working out a cell always ends, and the map counts as finished only when every cell is.
-- A magnet's bright colors are never the ones chosen for a guess, a neutral cell or another magnet.
-- No two magnets are closer than half a meter.
+Each proof is about calls that return, so none of them rules out a panic.
+
+- **The promise.** A bob that's released from a finished cell ends just as the map has recorded for
+  that cell. The caption names that ending: for the cell that the bob left while it swings, and for
+  the cursor's cell otherwise. An unfinished cell promises nothing. Which cell the cursor is on, and
+  putting the caption on the screen, are only tested.
+- **Settling.** A magnet wins only if the bob has stayed under 3 cm/s for a whole second and is
+  within 12 cm of it, and the first such second always ends the swing. It's neutral only if that
+  happened on no magnet, or not in five minutes. The forces are only tested, and so is that a
+  captured bob would never have escaped later.
+- **Changes.** Every finished cell, and the swing being shown, belong to the present magnets,
+  friction and map size. A change to any of those leaves no color, no guess and no swing. Moving an
+  empty cursor, jumping to a magnet, picking it up and putting it down keep the map.
+- **Finishing.** Working out a cell always ends, each turn at painting finishes another cell, and
+  the map counts as finished only when every cell is. That the timer keeps giving those turns is
+  only tested.
+- **Colors.** In 256 colors and in 16, a magnet's cells look like the color that it's named for,
+  and nothing else has a hue. A guess is darker than a finished cell with the same outcome, and no
+  cell has the cursor's color. That's by xterm's usual palette, which a terminal's theme can change.
+- **Letters.** Each magnet has its own letters, which begin its name. Without colors, two cells that
+  no mark covers get its capital just when it has won both.
+- **Magnets.** No two are closer than half a meter, and each is within 6 m of the pivot and inside
+  the map, whatever is carried or resized. Adding one is refused only for want of a color or of
+  room, and adding or removing one touches no other. From one magnet, Tab goes to the next, which
+  is then the one that the cursor would grab.
 
 ## What's only tested
-- The forces, and that a bob which counts as settled would never have escaped later.
-- The keys, the captions, and putting each color, magnet and path at the right place on the screen.
-- That magnets stay in view after a resize, and that the terminal is put back at the end.
-- That keys are answered while the map paints. Measured by hand, that takes up to 30 ms on a screen
-  of 200 by 55, and about 100 ms on one of 480 by 135.
+- Which key does what, how the cursor and a carried magnet move, and which magnet the cursor grabs
+  when it's only near one.
+- Putting each color, letter, magnet and path at the right place on the screen, the title, the
+  refusals' words, and choosing the palette for a terminal.
+- That each arrangement gives every magnet a pool, and that a watched swing is over in half a minute.
+- That the terminal is put back at the end.
+- That keys are answered while the map paints. On a simulated clock, a frame has to stop painting
+  after 30 ms. In the built program, on the slowest map at 200 by 55, half of the keys have to be
+  answered within 250 ms and all within a second, which leaves room for a busy machine. Measured by
+  hand, it takes up to 30 ms at that size, and about 100 ms at 480 by 135.
+
+## What's checked as it runs
+Arithmetic and indexes that the compiler can't prove safe, that an arrangement's magnets fit on the
+table, and that the bob's place is a number that can be drawn. If one of these fails during a key or
+a frame, that key or frame is undone and the last line says so.
