@@ -91,6 +91,24 @@ test "nor in any arrangement, with little friction or much" {
   }
 }
 
+fn tabletop_of(places: [(Int, Int)]) -> Tabletop {
+  var tabletop = Tabletop.new()
+  for index, (x, y) in places {
+    tabletop = tabletop.with_magnet(Hue.all[index], Spot { x, y })
+  }
+
+  tabletop
+}
+
+// Gravity and the other four all but cancel the red magnet's pull, 11 cm from it.
+test "a bob that lingers beside a magnet and then rolls away isn't won by it" {
+  tabletop =
+    tabletop_of([(-2703, -1293), (-2233, -1105), (-2327, -588), (-1716, -1293), (-1763, -729)])
+  start = Spot { x: -2609, y: -1246 }
+  expect_no_escape(start, tabletop)
+  expect swing_from(start, tabletop).outcome != :captured(:red)
+}
+
 // The bob's energy, written from the model at the top of pendulum.stet. The pulls are its slope.
 fn energy(bob: Bob, tabletop: Tabletop) -> F64 {
   var total = bob.velocity.length_squared() / 2.0 + bob.position.length_squared() / 4.0
