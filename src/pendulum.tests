@@ -109,6 +109,62 @@ test "a bob that lingers beside a magnet and then rolls away isn't won by it" {
   expect swing_from(start, tabletop).outcome != :captured(:red)
 }
 
+// The places 8 to 12 cm to the right of a magnet where the pulls on a still bob nearly cancel.
+fn lingering_spots(magnet: Spot, tabletop: Tabletop) -> List<Spot> {
+  var spots = List<Spot>()
+  for across in 80..120 by 4 {
+    for down in -40..=40 by 4 {
+      spot = Spot { x: magnet.x + across, y: magnet.y + down }
+      pull = Bob.released_at(spot).acceleration(tabletop)
+      if pull.length_squared() < 0.1 * 0.1 { spots.push(spot) }
+    }
+  }
+
+  spots
+}
+
+// Whether the bob stays within 12 cm of the magnet until its time is up.
+fn never_leaves(start: Spot, magnet: Spot, tabletop: Tabletop) -> Bool {
+  var bob = Bob.released_at(start)
+  while bob.is_on(magnet) and bob.steps < max_steps { bob = bob.next(tabletop) }
+  bob.is_on(magnet)
+}
+
+type Gap = Int where 0 <= it <= 30
+type Nudge = Int where 0 <= it <= 150
+
+// A crowd of magnets is slid away from the pivot, until they and gravity together overpower the
+// outermost. On the way its hollow gets shallower and vanishes, and there a bob can linger.
+test "a crowded magnet wins a lingering bob just when the bob would never leave it" (
+  gap: Gap,
+  nudges: [Nudge; 3],
+  friction: Friction,
+) {
+  set_time_limit(120s)
+  crowd = [
+    (0, 0),
+    (500 + gap, 0),
+    (800 + nudges[0], 450),
+    (800 + nudges[1], -450),
+    (1250 + nudges[2], 0),
+  ]
+
+  var tried = 0
+  for distance in 0..6000 by 100 {
+    tabletop = tabletop_of(crowd.map(((x, y)) => (x - distance, y))).with_friction(friction)
+    magnet = Spot { x: -distance, y: 0 }
+    for start in lingering_spots(magnet, tabletop) {
+      tried += 1
+      expect_no_escape(start, tabletop)
+      if friction > 0 and never_leaves(start, magnet, tabletop) {
+        expect swing_from(start, tabletop).outcome == :captured(:red)
+      }
+    }
+  }
+
+  expect tried > 0
+}
+
 // The bob's energy, written from the model at the top of pendulum.stet. The pulls are its slope.
 fn energy(bob: Bob, tabletop: Tabletop) -> F64 {
   var total = bob.velocity.length_squared() / 2.0 + bob.position.length_squared() / 4.0
