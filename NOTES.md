@@ -6,8 +6,9 @@
 - **May a coarse color be wrong?** Here it may, since it's borrowed from a cell nearby. It's drawn
   darker than a finished cell of that color, and promises nothing.
 - **When has the bob really settled?** Here, when it has stayed under 3 cm/s for a simulated second.
-  It's on a magnet if that's within 12 cm, on a table about 5 m deep. A bob that balances that long
-  on a ridge between magnets counts as stalled, though it might have rolled off later.
+  It's on a magnet if that's within 12 cm, on a table about 5 m deep, and there it also has to be in a
+  hollow that it can't climb out of. A bob that balances that long on a ridge between magnets counts
+  as stalled, though it might have rolled off later.
 - **What if two magnets fall in one character?** That can happen on a screen of under about 14
   lines, or one that has zoomed far out. Here the one that the cursor would grab is shown on top, and
   Tab still reaches each.

@@ -29,10 +29,11 @@ Each proof is about calls that return, so none of them rules out a panic.
   that cell. The caption names that ending: for the cell that the bob left while it swings, and for
   the cursor's cell otherwise. An unfinished cell promises nothing. Which cell the cursor is on, and
   putting the caption on the screen, are only tested.
-- **Settling.** A magnet wins only if the bob has stayed under 3 cm/s for a whole second and is
-  within 12 cm of it, and the first such second always ends the swing. It's neutral only if that
-  happened on no magnet, or not in five minutes. The forces are only tested, and so is that a
-  captured bob would never have escaped later.
+- **Settling.** A magnet wins only if the bob has stayed under 3 cm/s for a whole second, is within
+  12 cm of it, and is judged unable to climb out. A swing is neutral only if it spent such a second
+  on no magnet, or hadn't settled in five minutes. It ends as soon as it has settled. The forces are
+  only tested, and so is that judgment: that a captured bob would never leave, and that one that
+  would never leave is captured.
 - **Changes.** Every finished cell, and the swing being shown, belong to the present magnets,
   friction and map size. A change to any of those leaves no color, no guess and no swing. Moving an
   empty cursor, jumping to a magnet, picking it up and putting it down keep the map.

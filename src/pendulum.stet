@@ -24,6 +24,10 @@ const rest_steps = 50
 // A resting bob is on a magnet if it's this near.
 const capture_radius = 0.12
 
+// No table's stiffness changes by more than this per meter, where a bob is on a magnet. That magnet
+// accounts for up to 1,210 of it, and each of the others for under 80.
+const max_stiffness_change = 2000.0
+
 // A swing is given up after five minutes.
 const max_steps = 15_000
 
@@ -32,7 +36,7 @@ pub type Steps = Int where 0 <= it <= max_steps
 pub type Outcome =
   | captured(Hue)
   | stalled    // at rest, but on no magnet
-  | unsettled  // still moving when its time ran out
+  | unsettled  // not yet settled when its time ran out
 
 pub data Ending { outcome: Outcome, steps: Steps }
 
@@ -77,6 +81,37 @@ fn Bob.acceleration(self, tabletop: Tabletop) -> Vector {
   pull - @velocity * (drag * drag_per_friction * F64(tabletop.friction))
 }
 
+// How fast the pull back grows for each meter that the bob is pushed, in the direction where that's
+// least. It's positive in a hollow, and negative on a ridge.
+fn Bob.stiffness(self, tabletop: Tabletop) -> F64 {
+  var xx = gravity_pull, yy = gravity_pull, xy = 0.0  // the slopes of the pull
+  for magnet in tabletop.magnets {
+    spot = magnet else continue
+    toward = Vector.of(spot) - @position
+    distance_squared = toward.length_squared() + magnet_depth * magnet_depth
+    strength = 1.0 / (distance_squared * distance_squared.sqrt())
+    fading = 3.0 * strength / distance_squared
+    xx += strength - fading * toward.x * toward.x
+    yy += strength - fading * toward.y * toward.y
+    xy -= fading * toward.x * toward.y
+  }
+
+  (xx + yy - ((xx - yy) * (xx - yy) + 4.0 * xy * xy).sqrt()) / 2.0
+}
+
+// Whether the bob is in a hollow that it hasn't the energy to climb out of. Being slow isn't
+// enough: where other pulls all but cancel a magnet's own, a bob can creep past it for seconds.
+fn Bob.is_held(self, tabletop: Tabletop) -> Bool {
+  stiffness = @stiffness(tabletop)
+  if stiffness <= 0.0 { return false }
+
+  // The hollow goes on for at least `reach` on every side, and takes at least `climb` to cross.
+  reach = stiffness / max_stiffness_change
+  pull = Bob { position: @position }.acceleration(tabletop).length_squared().sqrt()
+  climb = stiffness * reach * reach / 3.0 - pull * reach
+  @velocity.length_squared() / 2.0 < climb
+}
+
 // Returns the bob one step later. The new velocity is used for the move, which keeps a swing from
 // gaining energy as the steps add up.
 pub fn Bob.next(self, tabletop: Tabletop) -> Bob {
@@ -117,30 +152,40 @@ fn Bob.is_on(self, magnet: Spot) -> Bool {
   (Vector.of(magnet) - @position).length_squared() < capture_radius * capture_radius
 }
 
+fn Bob.magnet_below(self, tabletop: Tabletop) -> Hue? {
+  for hue in Hue.all {
+    if tabletop.magnet(hue) is some(spot) and @is_on(spot) { return hue }
+  }
+
+  none
+}
+
+spec fn Bob.may_slip_off(self, tabletop: Tabletop) -> Bool {
+  not @is_held(tabletop) and any hue: Hue {
+    tabletop.magnet(hue) is some(spot) and @is_within_12_cm(spot)
+  }
+}
+
 // Returns how the swing has ended, or none if it goes on.
 pub fn Bob.ending(self, tabletop: Tabletop) -> Ending? {
-  claim (result is none) == (@slow_steps < rest_steps and @steps < max_steps)
+  spec is_settled = @slow_steps >= rest_steps and not @may_slip_off(tabletop)
+  claim (result is none) == (not is_settled and @steps < max_steps)
 
   // A magnet wins only if the bob has come to rest on it.
   claim if result?.outcome is some(:captured(hue)) {
-    @slow_steps >= rest_steps and tabletop.magnet(hue) is some(spot) and @is_on(spot)
+    is_settled and tabletop.magnet(hue) is some(spot) and @is_on(spot)
   }
 
   // A bob that has come to rest on a magnet never gets the neutral mark.
   claim every hue: Hue {
-    if @slow_steps >= rest_steps and tabletop.magnet(hue) is some(spot) and @is_on(spot) {
+    if is_settled and tabletop.magnet(hue) is some(spot) and @is_on(spot) {
       result?.outcome is some(:captured(_))
     }
   }
 
   if @slow_steps >= rest_steps {
-    for hue in Hue.all {
-      if tabletop.magnet(hue) is some(spot) and @is_on(spot) {
-        return Ending { outcome: :captured(hue), steps: @steps }
-      }
-    }
-
-    return Ending { outcome: :stalled, steps: @steps }
+    hue = @magnet_below(tabletop) else return Ending { outcome: :stalled, steps: @steps }
+    if @is_held(tabletop) { return Ending { outcome: :captured(hue), steps: @steps } }
   }
 
   if @steps == max_steps { Ending { outcome: :unsettled, steps: @steps } } else { none }
@@ -165,9 +210,12 @@ spec fn bob_after(start: Spot, tabletop: Tabletop, steps: Int) -> Bob {
   }
 }
 
-// Whether the bob was slow for the whole second up to this step. It doesn't trust the bob's count.
+// Whether the bob was slow for the whole second up to this step, and any magnet that it's on holds
+// it. It doesn't trust the bob's count.
 spec fn has_settled(start: Spot, tabletop: Tabletop, steps: Steps) -> Bool {
-  steps >= 50 and every step in steps - 49..=steps { bob_after(start, tabletop, step).is_slow() }
+  steps >= 50
+    and not bob_after(start, tabletop, steps).may_slip_off(tabletop)
+    and every step in steps - 49..=steps { bob_after(start, tabletop, step).is_slow() }
 }
 
 spec fn is_on_magnet(start: Spot, tabletop: Tabletop, steps: Steps, hue: Hue) -> Bool {

@@ -113,7 +113,7 @@ test "a bob that lingers beside a magnet and then rolls away isn't won by it" {
 fn lingering_spots(magnet: Spot, tabletop: Tabletop) -> List<Spot> {
   var spots = List<Spot>()
   for across in 80..120 by 4 {
-    for down in -40..=40 by 4 {
+    for down in -40..=40 {
       spot = Spot { x: magnet.x + across, y: magnet.y + down }
       pull = Bob.released_at(spot).acceleration(tabletop)
       if pull.length_squared() < 0.1 * 0.1 { spots.push(spot) }
@@ -185,6 +185,36 @@ test "with no friction, the bob neither gains nor loses energy" {
     bob = bob.next(tabletop)
     expect (energy(bob, tabletop) - at_release).abs() < 0.5
   }
+}
+
+// How sharply the energy of a still bob curves upward, in the direction where it does so least.
+fn least_curve(position: Vector, tabletop: Tabletop) -> F64 {
+  here = energy(Bob { position }, tabletop)
+  var least = F64.infinity()
+  for degrees in 0..180 {
+    angle = F64(degrees).to_radians()
+    push = Vector { x: angle.cos(), y: angle.sin() } * 0.0001
+    ahead = energy(Bob { position: position + push }, tabletop)
+    behind = energy(Bob { position: position - push }, tabletop)
+    least = min(least, (ahead + behind - 2.0 * here) / push.length_squared())
+  }
+
+  least
+}
+
+type Beside = Int where -120 <= it <= 120
+
+test "stiffness is the energy's least curve, and changes no faster than its limit" (
+  x: Beside,
+  y: Beside,
+) {
+  tabletop = tabletop_of([(0, 0), (500, 0), (250, 434), (-250, 434), (-500, 0), (250, -434)])
+  bob = Bob.released_at(Spot { x, y })
+  expect (bob.stiffness(tabletop) - least_curve(bob.position, tabletop)).abs() < 0.02
+
+  a_millimeter_on = Bob.released_at(Spot { x: x + 1, y })
+  change = (a_millimeter_on.stiffness(tabletop) - bob.stiffness(tabletop)) * 1000.0
+  expect change.abs() < max_stiffness_change
 }
 
 test "more friction stops the bob sooner" {
