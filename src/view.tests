@@ -242,6 +242,12 @@ test "a magnet in the cursor's cell can be grabbed, however large the cell" {
   expect kiosk.press("c").contains("Carrying the red magnet")
 }
 
+test "Backspace removes a magnet on a terminal that sends it as Ctrl-H" {
+  var kiosk = Kiosk.new()
+  _ = kiosk.press("\t\x08")
+  expect kiosk.magnet_cell(:red) is none
+}
+
 test "a seventh magnet is refused, and all six can be removed" {
   var kiosk = Kiosk.new()
   expect kiosk.press("aLaLaLa").contains("All six magnets")
