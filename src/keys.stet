@@ -44,6 +44,7 @@ pub fn command_for(event: Event) -> Command? {
   match event {
     :key(key, :plain) => plain_command(key)
     :key(key, :shift) if plain_command(key) is some(:move(direction, _)) => :move(direction, leap)
+    :key(:char('h'), :ctrl) => plain_command(:backspace)  // as some terminals send that key
     else => none
   }
 }
