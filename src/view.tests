@@ -242,6 +242,16 @@ test "a magnet in the cursor's cell can be grabbed, however large the cell" {
   expect kiosk.press("c").contains("Carrying the red magnet")
 }
 
+test "a magnet in the cursor's cell can be grabbed, even if one next door is nearer its middle" {
+  var kiosk = Kiosk.new()
+  _ = kiosk.press("\tx\tx\tx" + "H".repeat(16) + "K".repeat(9))
+  _ = kiosk.press("L".repeat(8) + "JJJJj" + "a" + "hJa" + "l")
+  kiosk.session.resize((80, 5))
+  _ = kiosk.screen()
+  expect kiosk.magnet_cell(:red) == kiosk.exhibit.app.cursor()
+  expect kiosk.press("c").contains("Carrying the red magnet")
+}
+
 test "Backspace removes a magnet on a terminal that sends it as Ctrl-H" {
   var kiosk = Kiosk.new()
   _ = kiosk.press("\t\x08")
