@@ -175,6 +175,15 @@ pub fn App.add_magnet(edit self) {
 // Whether the cursor is exactly on this magnet, and not just near it.
 spec fn App.is_at(self, hue: Hue) -> Bool { @basins.tabletop.magnet(hue) == @pointer }
 
+// From the middle of the cursor's cell, in square millimeters.
+spec fn App.distance_squared_to(self, spot: Spot) -> Int {
+  @basins.grid.center_of(@cursor()).distance_squared(spot)
+}
+
+spec fn App.can_reach(self, spot: Spot) -> Bool {
+  @distance_squared_to(spot) < 500 * 500 or @basins.grid.cell_at(spot) == @cursor()
+}
+
 // A magnet can be grabbed from anywhere that's too close to add another.
 pub fn App.magnet_in_reach(self) -> (Hue, Spot)? {
   claim if result is some((hue, spot)) { @basins.tabletop.magnet(hue) == spot }
@@ -182,6 +191,16 @@ pub fn App.magnet_in_reach(self) -> (Hue, Spot)? {
   // A magnet that's carried or jumped to is the one in reach, even if its cell holds another.
   claim every hue: Hue {
     if @is_at(hue) { result == (hue, @pointer) }
+  }
+
+  // Otherwise it's the nearest of those in the cursor's cell or within half a meter, if there's
+  // any.
+  claim if result is some((hue, spot)) { @is_at(hue) or @can_reach(spot) }
+  claim every other: Hue {
+    if @basins.tabletop.magnet(other) is some(rival) and @can_reach(rival) {
+      result is some((hue, spot))
+        and (@is_at(hue) or @distance_squared_to(spot) <= @distance_squared_to(rival))
+    }
   }
 
   for hue in Hue.all {
