@@ -32,8 +32,8 @@
 - There are at most six magnets, one of each color, and there may be none.
 - A magnet can't go more than 6 m from the pivot. A carried one stops when it bumps into another, or
   into that limit, and the caption says why.
-- The cursor grabs the nearest magnet within half a meter, which is shown in square brackets. After
-  Tab it's always the one that was jumped to.
+- The cursor grabs the nearest magnet that's in its cell or within half a meter, which is shown in
+  square brackets. After Tab it's always the one that was jumped to.
 - The bob hides the letter of the magnet that it rests on, until its path is cleared.
 - Moving the cursor, picking a magnet up and putting it down keep the map. Each step of a carried
   magnet clears it, and so does a resize.

@@ -48,11 +48,11 @@ Each proof is about calls that return, so none of them rules out a panic.
 - **Magnets.** No two are closer than half a meter, and each is within 6 m of the pivot and inside
   the map, whatever is carried or resized. Adding one is refused only for want of a color or of
   room, and adding or removing one touches no other. From one magnet, Tab goes to the next, which
-  is then the one that the cursor would grab.
+  is then the one that the cursor would grab. Anywhere else, it grabs the nearest magnet that's in
+  its cell or within half a meter.
 
 ## What's only tested
-- Which key does what, how the cursor and a carried magnet move, and which magnet the cursor grabs
-  when it's only near one.
+- Which key does what, and how the cursor and a carried magnet move.
 - Putting each color, letter, magnet and path at the right place on the screen, the title, the
   refusals' words, and choosing the palette for a terminal.
 - That each arrangement gives every magnet a pool, and that a watched swing is over in half a minute.

@@ -208,9 +208,29 @@ pub fn App.magnet_in_reach(self) -> (Hue, Spot)? {
   }
 
   here = @basins.grid.center_of(@cursor())
-  (hue, spot) = try @basins.tabletop.nearest_magnet(here)
-  is_near = here.distance_squared(spot) < magnet_spacing * magnet_spacing
-  if is_near or @basins.grid.cell_at(spot) == @cursor() { (hue, spot) } else { none }
+  var nearest: (Hue, Spot)? = none
+  for index, hue in Hue.all {
+    invariant if nearest is some((best, place)) {
+      @basins.tabletop.magnet(best) == place and @can_reach(place)
+    }
+
+    invariant every other: Hue {
+      if Int(other) < index
+          and @basins.tabletop.magnet(other) is some(rival)
+          and @can_reach(rival) {
+        nearest is some((_, place)) and @distance_squared_to(place) <= @distance_squared_to(rival)
+      }
+    }
+
+    spot = @basins.tabletop.magnet(hue) else continue
+    distance_squared = here.distance_squared(spot)
+    is_near = distance_squared < magnet_spacing * magnet_spacing
+    if not is_near and @basins.grid.cell_at(spot) != @cursor() { continue }
+    if nearest is some((_, place)) and here.distance_squared(place) <= distance_squared { continue }
+    nearest = (hue, spot)
+  }
+
+  nearest
 }
 
 // Picking a magnet up doesn't move it, so the map stays as it is.

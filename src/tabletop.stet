@@ -82,13 +82,6 @@ pub fn Tabletop.unused_hue(self) -> Hue? {
   none
 }
 
-pub fn Tabletop.nearest_magnet(self, place: Spot) -> (Hue, Spot)? {
-  claim if result is some((hue, spot)) { @magnet(hue) == spot }
-
-  magnets = Hue.all.filter_map(hue => @magnet(hue).map(spot => (hue, spot)))
-  magnets.min_by(((_, spot)) => spot.distance_squared(place))
-}
-
 // Returns the table with this magnet added or moved, or fails with the Obstacle that's in its way.
 pub fn Tabletop.with_magnet(self, hue: Hue, spot: Spot) -> Tabletop {
   claim succeeds == @has_room(hue, spot)
