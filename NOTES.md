@@ -7,11 +7,21 @@
   darker than a finished cell of that color, and promises nothing.
 - **When has the bob really settled?** Here, when it has stayed under 3 cm/s for a simulated second.
   It's on a magnet if that's within 12 cm, on a table about 5 m deep, and there it also has to be in a
-  hollow that it can't climb out of. A bob that balances that long on a ridge between magnets counts
-  as stalled, though it might have rolled off later.
+  hollow that it can't climb out of.
+- **Has a bob that pauses on a ridge stalled?** Here it has, after that second, though it might have
+  rolled off later. At 80 by 24, `nn++++` gives four gray cells of this kind. The alternative is to let
+  it roll on, and paint the magnet that it reaches.
+- **Is 12 cm near enough?** In a tight crowd far from the pivot, a bob can rest for good 12 to 13 cm
+  from a magnet. Here it gets the neutral mark, and is said to have stalled away from every magnet.
+  The alternative is a limit of 15 cm.
 - **What if two magnets fall in one character?** That can happen on a screen of under about 14
   lines, or one that has zoomed far out. Here the one that the cursor would grab is shown on top, and
-  Tab still reaches each.
+  Tab still reaches each. So on five lines, Tab and then `a` can add a magnet that isn't seen. The
+  alternative is to ask for a larger screen.
+- **Do 16 colors have to be as clear as 256?** Here they aren't. With xterm's, a guess is only a
+  little darker than a finished cell, and the white cursor is faint on gray. `NO_COLOR` is the way out.
+- **May a map take minutes?** Here one with no friction may, since each swing runs its full time. With
+  six magnets it takes under four minutes at 480 by 135, and keys still work.
 
 ## Rules that must always hold
 1. A bob that I release from a finished cell ends where that cell's color promised.
@@ -34,6 +44,7 @@
   into that limit, and the caption says why.
 - The cursor grabs the nearest magnet that's in its cell or within half a meter, which is shown in
   square brackets. After Tab it's always the one that was jumped to.
+- The reason for a refused key stays in the caption until the next command, even if a swing ends.
 - The bob hides the letter of the magnet that it rests on, until its path is cleared.
 - Moving the cursor, picking a magnet up and putting it down keep the map. Each step of a carried
   magnet clears it, and so does a resize.

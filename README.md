@@ -27,8 +27,9 @@ Each proof is about calls that return, so none of them rules out a panic.
 
 - **The promise.** A bob that's released from a finished cell ends just as the map has recorded for
   that cell. The caption names that ending: for the cell that the bob left while it swings, and for
-  the cursor's cell otherwise. An unfinished cell promises nothing. Which cell the cursor is on, and
-  putting the caption on the screen, are only tested.
+  the cursor's cell otherwise. It gives way while a magnet is carried, or after a refused key. An
+  unfinished cell promises nothing. Which cell the cursor is on, and putting the caption on the
+  screen, are only tested.
 - **Settling.** A magnet wins only if the bob has stayed under 3 cm/s for a whole second, is within
   12 cm of it, and is judged unable to climb out. A swing is neutral only if it spent such a second
   on no magnet, or hadn't settled in five minutes. It ends as soon as it has settled. The forces are
@@ -42,7 +43,8 @@ Each proof is about calls that return, so none of them rules out a panic.
   only tested.
 - **Colors.** In 256 colors and in 16, a magnet's cells look like the color that it's named for,
   and nothing else has a hue. A guess is darker than a finished cell with the same outcome, and no
-  cell has the cursor's color. That's by xterm's usual palette, which a terminal's theme can change.
+  cell has the cursor's color, though in 16 colors both differences can be slight. That's by a model
+  of xterm's usual palette, which a terminal's theme can change.
 - **Letters.** Each magnet has its own letters, which begin its name. Without colors, two cells that
   no mark covers get its capital just when it has won both.
 - **Magnets.** No two are closer than half a meter, and each is within 6 m of the pivot and inside
