@@ -1,5 +1,6 @@
 // A Session runs the view with no terminal.
 import clock { FakeClock }
+import crc
 import extra/tui { Color, Frame }
 import ./grid { Cell }
 import ./inks { Ink }
@@ -432,6 +433,82 @@ test "a bob that stalls or never settles starts from a gray cell" {
   kiosk.wait_for_calm()
   expect kiosk.press("").contains(report)
   expect kiosk.colors().get(kiosk.exhibit.app.cursor()) == Color.numbered(243)
+}
+
+fn Kiosk.move_to(edit self, column: Int, row: Int) {
+  cursor = @exhibit.app.cursor()
+  (across, down) = (column - cursor.column, row - cursor.row)
+  _ = @press((if across < 0 { "h" } else { "l" }).repeat(across.abs()))
+  _ = @press((if down < 0 { "k" } else { "j" }).repeat(down.abs()))
+}
+
+// Removes the first three magnets, and adds one at each of these cells.
+fn Kiosk.leave_only(edit self, cells: [(Int, Int)]) {
+  _ = @press("\tx\tx\tx")
+  for (column, row) in cells {
+    @move_to(column, row)
+    _ = @press("a")
+  }
+}
+
+// Finishes the map, and returns a letter for each cell, row by row. A gray cell's is a dash.
+fn Kiosk.finish_map(edit self) -> List<Text> {
+  while not @exhibit.app.basins.is_finished() { @exhibit.app.paint_next() }
+  basins = @exhibit.app.basins
+  List.filled_by(basins.grid.rows, row => {
+    var letters = ""
+    for column in 0..basins.grid.columns {
+      ending = basins.ending(Cell { column, row }) else panic("the map is finished")
+      letters.push(if ending.outcome is :captured(hue) { magnet_letters[Int(hue)] } else { '-' })
+    }
+
+    letters
+  })
+}
+
+// Releases the bob at this cell, and returns the screen once its swing is over.
+fn Kiosk.watch_from(edit self, column: Int, row: Int) -> Text {
+  @move_to(column, row)
+  _ = @press(" ")
+  for _ in 0..30 * 30 { @exhibit.app.play_swing() }
+  @press("")
+}
+
+test "a magnet that's far enough out leaves a hollow near the pivot, where the bob stalls" {
+  var kiosk = Kiosk.new()
+  kiosk.leave_only([(45, 0)])
+  cells = kiosk.finish_map().join("")
+  expect cells.count("R") == 869 and cells.count("-") == 2491
+  expect kiosk.watch_from(40, 20).contains("The bob stalled away from every magnet.")
+}
+
+test "with no magnets, a bob from the corner stalls unless there's no friction" {
+  friction = each(0..=10)
+  var kiosk = Kiosk.new()
+  kiosk.leave_only([])
+  _ = kiosk.press("-----" + "+".repeat(friction))
+  report = if friction == 0 { "still swinging when its time ran out" } else { "The bob stalled" }
+  expect kiosk.watch_from(0, 0).contains(report)
+}
+
+// Each checksum is of a whole map, so it changes if any cell changes its magnet.
+test "the six arrangements keep their maps" {
+  (keys, checksum) = each(
+    ("", 166058460),
+    ("n", 53948535),
+    ("nn", 736777835),
+    ("nnn", 609054281),
+    ("nnnn", 2922307608),
+    ("nnnnn", 2556668676),
+  )
+
+  var kiosk = Kiosk.new()
+  _ = kiosk.press(keys)
+  cells = kiosk.finish_map().join("")
+  expect Int(crc.crc32(0, cells.bytes)) == checksum
+  if keys == "" {
+    expect (cells.count("R"), cells.count("B"), cells.count("Y")) == (1222, 1061, 1077)
+  }
 }
 
 test "a change or Esc takes the bob away, and moving the cursor doesn't" {
