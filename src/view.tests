@@ -474,6 +474,30 @@ fn Kiosk.watch_from(edit self, column: Int, row: Int) -> Text {
   @press("")
 }
 
+test "a bob that creeps toward a lone magnet is won by it" {
+  var kiosk = Kiosk.new()
+  kiosk.leave_only([(40, 0)])
+  expect kiosk.finish_map().join("").count("R") == 3360
+  kiosk.move_to(40, 13)
+  expect kiosk.press(" ").contains("The map promises red.")
+  expect kiosk.watch_from(40, 13).contains("The bob settled on the red magnet.")
+}
+
+test "a bob that pauses on a ridge rolls on" {
+  var kiosk = Kiosk.new()
+  _ = kiosk.press("nn++++")
+  rows = kiosk.finish_map()
+  expect rows.join("").count("-") == 0
+  expect [rows[8][27], rows[8][52], rows[33][52], rows[33][27]] == ['R', 'B', 'Y', 'G']
+}
+
+test "a bob that creeps past one magnet is won by the next" {
+  set_time_limit(120s)
+  var kiosk = Kiosk.new(200, 55)
+  kiosk.leave_only([(42, 24), (52, 28), (50, 39), (63, 24), (62, 36)])
+  expect Char(kiosk.finish_map()[25][44]) == 'B'
+}
+
 test "a magnet that's far enough out leaves a hollow near the pivot, where the bob stalls" {
   var kiosk = Kiosk.new()
   kiosk.leave_only([(45, 0)])
