@@ -160,15 +160,9 @@ fn Bob.magnet_below(self, tabletop: Tabletop) -> Hue? {
   none
 }
 
-spec fn Bob.may_slip_off(self, tabletop: Tabletop) -> Bool {
-  not @is_held(tabletop) and any hue: Hue {
-    tabletop.magnet(hue) is some(spot) and @is_within_12_cm(spot)
-  }
-}
-
 // Returns how the swing has ended, or none if it goes on.
 pub fn Bob.ending(self, tabletop: Tabletop) -> Ending? {
-  spec is_settled = @slow_steps >= rest_steps and not @may_slip_off(tabletop)
+  spec is_settled = @slow_steps >= rest_steps and @is_held(tabletop)
   claim (result is none) == (not is_settled and @steps < max_steps)
 
   // A magnet wins only if the bob has come to rest on it.
@@ -210,11 +204,11 @@ spec fn bob_after(start: Spot, tabletop: Tabletop, steps: Int) -> Bob {
   }
 }
 
-// Whether the bob was slow for the whole second up to this step, and any magnet that it's on holds
-// it. It doesn't trust the bob's count.
+// Whether the bob was slow for the whole second up to this step, and can't climb out of its hollow,
+// on a magnet or off one. It doesn't trust the bob's count.
 spec fn has_settled(start: Spot, tabletop: Tabletop, steps: Steps) -> Bool {
   steps >= 50
-    and not bob_after(start, tabletop, steps).may_slip_off(tabletop)
+    and bob_after(start, tabletop, steps).is_held(tabletop)
     and every step in steps - 49..=steps { bob_after(start, tabletop, step).is_slow() }
 }
 

@@ -217,6 +217,70 @@ test "stiffness is the energy's least curve, and changes no faster than its limi
   expect change.abs() < max_stiffness_change
 }
 
+// One more step, for a bob that nobody is timing.
+fn Bob.rolled_on(self, tabletop: Tabletop) -> Bob {
+  Bob { position: @position, velocity: @velocity }.next(tabletop)
+}
+
+// What a visitor would say of a bob that's left to roll for five minutes, if it has plainly come to
+// rest by then: it was slow for the whole last minute, at the bottom of a hollow.
+fn plain_outcome(start: Spot, tabletop: Tabletop) -> Outcome? {
+  var bob = Bob.released_at(start)
+  while bob.steps < 5 * 60 * 50 { bob = bob.next(tabletop) }
+  if tabletop.friction == 0 or bob.slow_steps < 60 * 50 { return none }
+  if least_curve(bob.position, tabletop) < 0.1 { return none }
+  if bob.magnet_below(tabletop) is some(hue) { :captured(hue) } else { :stalled }
+}
+
+// Checks a swing's ending against what the bob does when nothing stops it.
+fn expect_true_ending(start: Spot, tabletop: Tabletop) {
+  ending = swing_from(start, tabletop)
+  if plain_outcome(start, tabletop) is some(outcome) { expect ending.outcome == outcome }
+  if ending.outcome is not :stalled { return }
+
+  var bob = Bob.released_at(start)
+  for step in 1..ending.steps + max_steps {
+    bob = bob.rolled_on(tabletop)
+    if step >= ending.steps { expect bob.magnet_below(tabletop) is none }
+  }
+}
+
+// Up to eight places where the pulls on a still bob nearly cancel: in hollows, on ridges and on
+// gentle slopes.
+fn quiet_spots(tabletop: Tabletop) -> List<Spot> {
+  var spots = List<Spot>()
+  for x in -4500..4500 by 70 {
+    for y in -4500..4500 by 70 {
+      pull = Bob.released_at(Spot { x, y }).acceleration(tabletop)
+      if pull.length_squared() < 0.05 * 0.05 { spots.push(Spot { x, y }) }
+    }
+  }
+
+  if spots.is_empty() { spots } else { spots.chunks(spots.size.ceil_div(8)).map(run => run[0]) }
+}
+
+test "on any table, the map says where a bob that's left to roll comes to rest" (
+  places: List<(Tenths, Tenths)>,
+  friction: Friction,
+  start: (Tenths, Tenths),
+) {
+  set_time_limit(120s)
+  tabletop = tabletop_with(places, friction)
+  for spot in quiet_spots(tabletop) + [spot_at(start)] { expect_true_ending(spot, tabletop) }
+}
+
+// As the magnet goes outward, the slope toward it flattens, and then a hollow opens in it.
+test "so it does as a lone magnet is carried outward" (degrees: u8, friction: Friction) {
+  set_time_limit(120s)
+  angle = F64(degrees).to_radians()
+  for centimeters in 225..250 by 2 {
+    place = Vector { x: angle.cos(), y: angle.sin() } * (F64(centimeters) / 100.0)
+    magnet = Bob { position: place }.spot()
+    tabletop = Tabletop.new().with_magnet(:red, magnet).with_friction(friction)
+    for spot in quiet_spots(tabletop) { expect_true_ending(spot, tabletop) }
+  }
+}
+
 test "more friction stops the bob sooner" {
   friction = each(1..10)
   start = spot_at((20, 10))
