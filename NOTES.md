@@ -8,9 +8,6 @@
 - **When has the bob really settled?** Here, when it has stayed under 3 cm/s for a simulated second.
   It's on a magnet if that's within 12 cm, on a table about 5 m deep, and there it also has to be in a
   hollow that it can't climb out of.
-- **Has a bob that pauses on a ridge stalled?** Here it has, after that second, though it might have
-  rolled off later. At 80 by 24, `nn++++` gives four gray cells of this kind. The alternative is to let
-  it roll on, and paint the magnet that it reaches.
 - **Is 12 cm near enough?** In a tight crowd far from the pivot, a bob can rest for good 12 to 13 cm
   from a magnet. Here it gets the neutral mark, and is said to have stalled away from every magnet.
   The alternative is a limit of 15 cm.
@@ -25,18 +22,21 @@
 
 ## Rules that must always hold
 1. A bob that I release from a finished cell ends where that cell's color promised.
-2. A magnet wins only once the bob has really settled on it. A swing that stalls elsewhere, or never
-   settles, gets the neutral mark.
+2. A magnet wins only a bob that has really settled on it, and would never leave. A swing that stalls
+   elsewhere, or never settles, gets the neutral mark.
 3. After I change something, I never see a color or a path from before the change.
 4. My keys work at once, even while the map is painting.
 5. Every swing ends, and if I leave the map alone, every cell gets finished.
 6. I can always tell the magnets apart and reach them: no two share a color or a place, and none is
    lost off the screen.
+7. If a bob that's left to roll would settle on a magnet within five minutes, its cell has that
+   magnet's color, and never the neutral mark.
 
 ## Other rules
 - Painting keeps a key waiting for at most 30 ms, and the one cell that's being worked out.
 - A swing that hasn't settled after five simulated minutes never settles. With no friction, that's
-  nearly every swing.
+  nearly every swing. It's also what is said of a bob that's then balanced on a ridge, creeping, or
+  rocking in a hollow so shallow that it might yet get out.
 - A watched swing speeds up as it goes, so that the longest takes about half a minute. It may leave
   the screen and come back. A new release replaces it.
 - There are at most six magnets, one of each color, and there may be none.

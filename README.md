@@ -22,6 +22,9 @@ Bright cells are finished, and deeper shades took longer to settle. Dark blocks 
 Gray means that the bob stalled away from every magnet, or never settled. It looks best in 256
 colors, works in 16, and draws the map in letters under `NO_COLOR`.
 
+A bob has *stalled* when it has come to rest in a hollow on open table, and would reach no magnet if
+it were left to roll. One that only pauses or creeps goes on, and the magnet where it settles wins.
+
 ## What's proved
 Each proof is about calls that return, so none of them rules out a panic.
 
@@ -30,11 +33,12 @@ Each proof is about calls that return, so none of them rules out a panic.
   the cursor's cell otherwise. It gives way while a magnet is carried, or after a refused key. An
   unfinished cell promises nothing. Which cell the cursor is on, and putting the caption on the
   screen, are only tested.
-- **Settling.** A magnet wins only if the bob has stayed under 3 cm/s for a whole second, is within
-  12 cm of it, and is judged unable to climb out. A swing is neutral only if it spent such a second
-  on no magnet, or hadn't settled in five minutes. It ends as soon as it has settled. The forces are
-  only tested, and so is that judgment: that a captured bob would never leave, and that one that
-  would never leave is captured.
+- **Settling and stalling.** A swing ends just when the bob has stayed under 3 cm/s for a whole second
+  and is judged unable to climb out of its hollow, or else after five minutes, as never settled. In
+  the first case a magnet wins if the bob is within 12 cm of it, and the bob has stalled only if it's
+  that near to none. So a slow second alone never ends a swing. The judgment itself is only tested,
+  and so are the forces. It isn't proved that a stalled bob would reach no magnet, that a captured one
+  would never leave, or that one at rest is always judged so.
 - **Changes.** Every finished cell, and the swing being shown, belong to the present magnets,
   friction and map size. A change to any of those leaves no color, no guess and no swing. Moving an
   empty cursor, jumping to a magnet, picking it up and putting it down keep the map.
@@ -54,6 +58,8 @@ Each proof is about calls that return, so none of them rules out a panic.
   its cell or within half a meter.
 
 ## What's only tested
+- That each ending is what a bob does when it's left to roll, on drawn tables, on ridges and gentle
+  slopes, and in crowds of magnets.
 - Which key does what, and how the cursor and a carried magnet move.
 - Putting each color, letter, magnet and path at the right place on the screen, the title, the
   refusals' words, and choosing the palette for a terminal.

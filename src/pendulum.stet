@@ -28,6 +28,9 @@ const capture_radius = 0.12
 // accounts for up to 1,210 of it, and each of the others for under 80.
 const max_stiffness_change = 2000.0
 
+// An empty table is one endless hollow. This much of it is plenty to hold a bob that's at rest.
+const max_open_reach = 1.0
+
 // A swing is given up after five minutes.
 const max_steps = 15_000
 
@@ -35,7 +38,7 @@ pub type Steps = Int where 0 <= it <= max_steps
 
 pub type Outcome =
   | captured(Hue)
-  | stalled    // at rest, but on no magnet
+  | stalled    // at rest for good, but on no magnet
   | unsettled  // not yet settled when its time ran out
 
 pub data Ending { outcome: Outcome, steps: Steps }
@@ -100,16 +103,40 @@ fn Bob.stiffness(self, tabletop: Tabletop) -> F64 {
 }
 
 // Whether the bob is in a hollow that it hasn't the energy to climb out of. Being slow isn't
-// enough: where other pulls all but cancel a magnet's own, a bob can creep past it for seconds.
+// enough: where the pulls all but cancel, a bob can pause or creep for minutes.
 fn Bob.is_held(self, tabletop: Tabletop) -> Bool {
   stiffness = @stiffness(tabletop)
   if stiffness <= 0.0 { return false }
 
   // The hollow goes on for at least `reach` on every side, and takes at least `climb` to cross.
-  reach = stiffness / max_stiffness_change
+  reach = if @magnet_below(tabletop) is none {
+    @open_reach(tabletop, stiffness)
+  } else {
+    stiffness / max_stiffness_change
+  }
+
   pull = Bob { position: @position }.acceleration(tabletop).length_squared().sqrt()
   climb = stiffness * reach * reach / 3.0 - pull * reach
   @velocity.length_squared() / 2.0 < climb
+}
+
+// How far a hollow on open table surely goes on, without touching a magnet. Such hollows are wide
+// and gentle. By the limit that suits a magnet's, a bob with little friction would never be held.
+fn Bob.open_reach(self, tabletop: Tabletop, stiffness: F64) -> F64 {
+  var reach = max_open_reach, stiffness_change = 0.0
+  for magnet in tabletop.magnets {
+    spot = magnet else continue
+    across_squared = (Vector.of(spot) - @position).length_squared()
+    reach = min(reach, across_squared.sqrt() - capture_radius)
+
+    // A magnet at distance d changes the stiffness by at most 6 / d⁴ per meter. That grows toward
+    // the magnet, but for a quarter of the way, 8 / d⁴ throughout would take more off the climb.
+    distance_squared = across_squared + magnet_depth * magnet_depth
+    reach = min(reach, distance_squared.sqrt() / 4.0)
+    stiffness_change += 8.0 / (distance_squared * distance_squared)
+  }
+
+  if stiffness_change * reach > stiffness { stiffness / stiffness_change } else { reach }
 }
 
 // Returns the bob one step later. The new velocity is used for the move, which keeps a swing from
@@ -177,9 +204,9 @@ pub fn Bob.ending(self, tabletop: Tabletop) -> Ending? {
     }
   }
 
-  if @slow_steps >= rest_steps {
+  if @slow_steps >= rest_steps and @is_held(tabletop) {
     hue = @magnet_below(tabletop) else return Ending { outcome: :stalled, steps: @steps }
-    if @is_held(tabletop) { return Ending { outcome: :captured(hue), steps: @steps } }
+    return Ending { outcome: :captured(hue), steps: @steps }
   }
 
   if @steps == max_steps { Ending { outcome: :unsettled, steps: @steps } } else { none }

@@ -36,7 +36,7 @@ test "with no magnets, the bob stalls" {
 }
 
 test "a bob that balances between two magnets belongs to neither" {
-  expect outcome_from((0, 15), tabletop_with([(-10, 0), (10, 0)], 5)) == :stalled
+  expect outcome_from((0, 15), tabletop_with([(-10, 0), (10, 0)], 5)) == :unsettled
 }
 
 test "with no friction, a bob that keeps crossing a magnet never settles" {
@@ -279,6 +279,31 @@ test "so it does as a lone magnet is carried outward" (degrees: u8, friction: Fr
     tabletop = Tabletop.new().with_magnet(:red, magnet).with_friction(friction)
     for spot in quiet_spots(tabletop) { expect_true_ending(spot, tabletop) }
   }
+}
+
+// Releases the bob all along the line from the pivot to the magnet, as fast as it can go and still
+// be held, so a hollow that's taken to be deeper than it is would let it out.
+test "a bob that's held on open table never gets to a magnet, even with no friction" {
+  set_time_limit(120s)
+  tabletop = tabletop_of([(each(2370, 2380, 2400, 2450, 2600, 3000, 6000), 0)]).with_friction(0)
+  var tried = 0
+  for x in 0..2000 by 20 {
+    var bob = Bob.released_at(Spot { x, y: 0 })
+    if not bob.is_held(tabletop) { continue }
+    tried += 1
+    loop {
+      faster = Bob { ..bob, velocity: bob.velocity + Vector { x: 0.001, y: 0.0 } }
+      if not faster.is_held(tabletop) { break }
+      bob = faster
+    }
+
+    for _ in 0..max_steps {
+      bob = bob.rolled_on(tabletop)
+      expect bob.magnet_below(tabletop) is none
+    }
+  }
+
+  expect tried > 0
 }
 
 test "more friction stops the bob sooner" {
