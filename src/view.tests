@@ -498,6 +498,15 @@ test "a bob that creeps past one magnet is won by the next" {
   expect Char(kiosk.finish_map()[25][44]) == 'B'
 }
 
+// The other four and gravity pull the bob 12.1 cm off the red magnet.
+test "a bob at rest on a crowded magnet is won by it" {
+  var kiosk = Kiosk.new()
+  kiosk.leave_only([(2, 20), (9, 18), (5, 16), (12, 22), (6, 22)])
+  gray_cells = kiosk.finish_map().join("").count("-")
+  expect kiosk.watch_from(3, 20).contains("The bob settled on the red magnet.")
+  expect gray_cells == 0
+}
+
 test "a magnet that's far enough out leaves a hollow near the pivot, where the bob stalls" {
   var kiosk = Kiosk.new()
   kiosk.leave_only([(45, 0)])
