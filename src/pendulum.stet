@@ -169,10 +169,10 @@ spec fn Bob.is_slow(self) -> Bool {
   @velocity.x * @velocity.x + @velocity.y * @velocity.y < 0.03 * 0.03
 }
 
-spec fn Bob.is_within_12_cm(self, magnet: Spot) -> Bool {
+spec fn Bob.is_within_15_cm(self, magnet: Spot) -> Bool {
   across = F64(magnet.x) / 1000.0 - @position.x
   down = F64(magnet.y) / 1000.0 - @position.y
-  across * across + down * down < 0.12 * 0.12
+  across * across + down * down < 0.15 * 0.15
 }
 
 fn Bob.is_on(self, magnet: Spot) -> Bool {
@@ -240,7 +240,7 @@ spec fn has_settled(start: Spot, tabletop: Tabletop, steps: Steps) -> Bool {
 }
 
 spec fn is_on_magnet(start: Spot, tabletop: Tabletop, steps: Steps, hue: Hue) -> Bool {
-  tabletop.magnet(hue) is some(spot) and bob_after(start, tabletop, steps).is_within_12_cm(spot)
+  tabletop.magnet(hue) is some(spot) and bob_after(start, tabletop, steps).is_within_15_cm(spot)
 }
 
 // Runs a whole swing at once.

@@ -55,6 +55,15 @@ test "a lone magnet can hold the bob even at the farthest that it may be" {
   expect swing_from(Spot { x: 6000, y: 0 }, tabletop).outcome == :captured(:red)
 }
 
+// These two go by the limit in NOTES.md, and not by the code's.
+fn Bob.is_near(self, magnet: Spot) -> Bool {
+  (@position - Vector.of(magnet)).length_squared().sqrt() < 0.15
+}
+
+fn Bob.magnet_near(self, tabletop: Tabletop) -> Hue? {
+  Hue.all.first_where(hue => tabletop.magnet(hue) is some(spot) and @is_near(spot))
+}
+
 // Keeps a captured bob swinging until its time is up, and checks that it stays by its magnet.
 fn expect_no_escape(start: Spot, tabletop: Tabletop) {
   ending = swing_from(start, tabletop)
@@ -63,9 +72,7 @@ fn expect_no_escape(start: Spot, tabletop: Tabletop) {
   var bob = Bob.released_at(start)
   while bob.steps < max_steps {
     bob = bob.next(tabletop)
-    if bob.steps >= ending.steps {
-      expect (bob.position - Vector.of(magnet)).length_squared().sqrt() < 0.15
-    }
+    if bob.steps >= ending.steps { expect bob.is_near(magnet) }
   }
 }
 
@@ -109,10 +116,10 @@ test "a bob that lingers beside a magnet and then rolls away isn't won by it" {
   expect swing_from(start, tabletop).outcome != :captured(:red)
 }
 
-// The places 8 to 12 cm to the right of a magnet where the pulls on a still bob nearly cancel.
+// The places 8 to 15 cm to the right of a magnet where the pulls on a still bob nearly cancel.
 fn lingering_spots(magnet: Spot, tabletop: Tabletop) -> List<Spot> {
   var spots = List<Spot>()
-  for across in 80..120 by 4 {
+  for across in 80..150 by 4 {
     for down in -40..=40 {
       spot = Spot { x: magnet.x + across, y: magnet.y + down }
       pull = Bob.released_at(spot).acceleration(tabletop)
@@ -123,11 +130,11 @@ fn lingering_spots(magnet: Spot, tabletop: Tabletop) -> List<Spot> {
   spots
 }
 
-// Whether the bob stays within 12 cm of the magnet until its time is up.
+// Whether the bob stays within 15 cm of the magnet until its time is up.
 fn never_leaves(start: Spot, magnet: Spot, tabletop: Tabletop) -> Bool {
   var bob = Bob.released_at(start)
-  while bob.is_on(magnet) and bob.steps < max_steps { bob = bob.next(tabletop) }
-  bob.is_on(magnet)
+  while bob.is_near(magnet) and bob.steps < max_steps { bob = bob.next(tabletop) }
+  bob.is_near(magnet)
 }
 
 type Gap = Int where 0 <= it <= 30
@@ -202,7 +209,7 @@ fn least_curve(position: Vector, tabletop: Tabletop) -> F64 {
   least
 }
 
-type Beside = Int where -120 <= it <= 120
+type Beside = Int where -150 <= it <= 150
 
 test "stiffness is the energy's least curve, and changes no faster than its limit" (
   x: Beside,
@@ -229,7 +236,7 @@ fn plain_outcome(start: Spot, tabletop: Tabletop) -> Outcome? {
   while bob.steps < 5 * 60 * 50 { bob = bob.next(tabletop) }
   if tabletop.friction == 0 or bob.slow_steps < 60 * 50 { return none }
   if least_curve(bob.position, tabletop) < 0.1 { return none }
-  if bob.magnet_below(tabletop) is some(hue) { :captured(hue) } else { :stalled }
+  if bob.magnet_near(tabletop) is some(hue) { :captured(hue) } else { :stalled }
 }
 
 // Checks a swing's ending against what the bob does when nothing stops it.
@@ -241,7 +248,7 @@ fn expect_true_ending(start: Spot, tabletop: Tabletop) {
   var bob = Bob.released_at(start)
   for step in 1..ending.steps + max_steps {
     bob = bob.rolled_on(tabletop)
-    if step >= ending.steps { expect bob.magnet_below(tabletop) is none }
+    if step >= ending.steps { expect bob.magnet_near(tabletop) is none }
   }
 }
 
@@ -281,6 +288,29 @@ test "so it does as a lone magnet is carried outward" (degrees: u8, friction: Fr
   }
 }
 
+// Magnets on both flanks steady the outermost one's hollow, while the crowd and gravity pull its
+// bottom farther and farther off that magnet.
+test "so it does in a crowd that pulls a resting bob well off its magnet" (
+  gap: Gap,
+  nudges: [Nudge; 3],
+  friction: Friction,
+) {
+  set_time_limit(120s)
+  crowd = [
+    (0, 0),
+    (355 + gap, -355),
+    (355 + gap, 355),
+    (680 + nudges[0], -780),
+    (680 + nudges[1], 780),
+    (760 + nudges[2], 0),
+  ]
+
+  for distance in 0..6000 by 200 {
+    tabletop = tabletop_of(crowd.map(((x, y)) => (x - distance, y))).with_friction(friction)
+    expect_true_ending(Spot { x: 110 - distance, y: 0 }, tabletop)
+  }
+}
+
 // Releases the bob all along the line from the pivot to the magnet, as fast as it can go and still
 // be held, so a hollow that's taken to be deeper than it is would let it out.
 test "a bob that's held on open table never gets to a magnet, even with no friction" {
@@ -299,7 +329,7 @@ test "a bob that's held on open table never gets to a magnet, even with no frict
 
     for _ in 0..max_steps {
       bob = bob.rolled_on(tabletop)
-      expect bob.magnet_below(tabletop) is none
+      expect bob.magnet_near(tabletop) is none
     }
   }
 
