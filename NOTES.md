@@ -6,11 +6,8 @@
 - **May a coarse color be wrong?** Here it may, since it's borrowed from a cell nearby. It's drawn
   darker than a finished cell of that color, and promises nothing.
 - **When has the bob really settled?** Here, when it has stayed under 3 cm/s for a simulated second.
-  It's on a magnet if that's within 12 cm, on a table about 5 m deep, and there it also has to be in a
+  It's on a magnet if that's within 15 cm, on a table about 5 m deep, and there it also has to be in a
   hollow that it can't climb out of.
-- **Is 12 cm near enough?** In a tight crowd far from the pivot, a bob can rest for good 12 to 13 cm
-  from a magnet. Here it gets the neutral mark, and is said to have stalled away from every magnet.
-  The alternative is a limit of 15 cm.
 - **What if two magnets fall in one character?** That can happen on a screen of under about 14
   lines, or one that has zoomed far out. Here the one that the cursor would grab is shown on top, and
   Tab still reaches each. So on five lines, Tab and then `a` can add a magnet that isn't seen. The

@@ -35,7 +35,7 @@ Each proof is about calls that return, so none of them rules out a panic.
   screen, are only tested.
 - **Settling and stalling.** A swing ends just when the bob has stayed under 3 cm/s for a whole second
   and is judged unable to climb out of its hollow, or else after five minutes, as never settled. In
-  the first case a magnet wins if the bob is within 12 cm of it, and the bob has stalled only if it's
+  the first case a magnet wins if the bob is within 15 cm of it, and the bob has stalled only if it's
   that near to none. So a slow second alone never ends a swing. The judgment itself is only tested,
   and so are the forces. It isn't proved that a stalled bob would reach no magnet, that a captured one
   would never leave, or that one at rest is always judged so.

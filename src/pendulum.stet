@@ -22,7 +22,7 @@ const rest_speed = 0.03
 const rest_steps = 50
 
 // A resting bob is on a magnet if it's this near.
-const capture_radius = 0.12
+const capture_radius = 0.15
 
 // No table's stiffness changes by more than this per meter, where a bob is on a magnet. That magnet
 // accounts for up to 1,210 of it, and each of the others for under 80.

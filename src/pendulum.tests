@@ -311,6 +311,22 @@ test "so it does in a crowd that pulls a resting bob well off its magnet" (
   }
 }
 
+// It takes all six, packed almost as tightly and as far out as they can go.
+test "a bob at rest just over 15 cm from a magnet has stalled" {
+  tabletop = tabletop_of([
+    (-2136, 5603),
+    (-2312, 4619),
+    (-1160, 5389),
+    (-1639, 5543),
+    (-1514, 5030),
+    (-2268, 5120),
+  ])
+
+  start = Spot { x: -2056, y: 5475 }
+  expect plain_outcome(start, tabletop) == :stalled
+  expect_true_ending(start, tabletop)
+}
+
 // Releases the bob all along the line from the pivot to the magnet, as fast as it can go and still
 // be held, so a hollow that's taken to be deeper than it is would let it out.
 test "a bob that's held on open table never gets to a magnet, even with no friction" {
