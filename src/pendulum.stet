@@ -121,7 +121,8 @@ fn Bob.is_held(self, tabletop: Tabletop) -> Bool {
 }
 
 // How far a hollow on open table surely goes on, without touching a magnet. Such hollows are wide
-// and gentle. By the limit that suits a magnet's, a bob with little friction would never be held.
+// and gentle, and `max_stiffness_change` would make them out so small that a bob with little
+// friction would run out of time before it was held.
 fn Bob.open_reach(self, tabletop: Tabletop, stiffness: F64) -> F64 {
   var reach = max_open_reach, stiffness_change = 0.0
   for magnet in tabletop.magnets {
@@ -129,8 +130,9 @@ fn Bob.open_reach(self, tabletop: Tabletop, stiffness: F64) -> F64 {
     across_squared = (Vector.of(spot) - @position).length_squared()
     reach = min(reach, across_squared.sqrt() - capture_radius)
 
-    // A magnet at distance d changes the stiffness by at most 6 / d⁴ per meter. That grows toward
-    // the magnet, but for a quarter of the way, 8 / d⁴ throughout would take more off the climb.
+    // A magnet at distance d changes the stiffness by at most 6 / d⁴ per meter. That grows as the
+    // bob nears it, but up to a quarter of the way, it lowers the climb less than a steady 8 / d⁴
+    // would.
     distance_squared = across_squared + magnet_depth * magnet_depth
     reach = min(reach, distance_squared.sqrt() / 4.0)
     stiffness_change += 8.0 / (distance_squared * distance_squared)
