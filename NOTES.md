@@ -4,16 +4,21 @@
 None.
 
 ## Rules that must always hold
-1. A bob that I release from a finished cell ends where that cell's color promised.
+1. A bob that I release from a finished cell ends where that cell's color promised, at every
+   magnification.
 2. A magnet wins only a bob that has really settled on it, and would never leave. A swing that stalls
    elsewhere, or never settles, gets the neutral mark.
 3. After I change something, I never see a color or a path from before the change.
 4. My keys work at once, even while the map is painting.
 5. Every swing ends, and if I leave the map alone, every cell gets finished.
 6. I can always tell the magnets apart and reach them: no two share a color or a place, and none is
-   lost off the screen.
+   lost off the whole map. One that's outside a magnified view has its letter at the edge.
 7. If a bob that's left to roll would settle on a magnet within five minutes, its cell has that
    magnet's color, and never the neutral mark.
+8. A starting point has one fate on a given table, however I zoom or slide to it. So a finished cell
+   and the middle one of its nine always agree.
+9. Zooming and sliding never change the magnets or the friction, and never show a cell as finished in
+   another starting point's color.
 
 ## Other rules
 - A cell is half of a character, the upper or the lower, so that cells are square. The cursor moves
@@ -41,7 +46,7 @@ None.
 - The reason for a refused key stays in the caption until the next command, even if a swing ends.
 - The bob hides the letter of the magnet that it rests on, until its path is cleared.
 - Moving the cursor, picking a magnet up and putting it down keep the map. Each step of a carried
-  magnet clears it, and so does a resize.
+  magnet clears it, and so do a resize and each step of zoom, in or out.
 - A resize zooms out if that's needed to keep every magnet in view. A map is at least two columns wide
   and a line tall, so a screen with less room than that shows only part of it.
 - `n` brings the arrangement's own friction, and drops the visitor's changes. Nothing is saved.
@@ -49,3 +54,21 @@ None.
   the cursor faint on gray. `NO_COLOR` is the way out.
 - Without colors, a character stands for two cells. It's a magnet's capital if both are finished and
   agree, `:` if they differ, `-` if both are neutral, and a small letter or `.` for a guess.
+- The middle one of a cell's nine starts its bob exactly where that cell did, and the others a third of
+  the old width away, never rounded to the millimeter.
+- `i` puts the cursor on its cell's middle one, at the same place on the screen. `o` puts it on the cell
+  that its own was split from, as near to that place as the whole map's edges allow.
+- `i` at 729x, `i` while a magnet is carried and `o` at 1x are refused. At 1x a zoom clears the path,
+  and a refused one leaves it, as any refused key does there.
+- While magnified, the title gives the magnification, and from 60 columns a cell's width to two
+  figures. Under 100 columns they take the place of the exhibit's name.
+- From 80 columns up the title tells of `i` and `o`, so the map loses no line to them.
+- A magnet outside a magnified view has an arrow and its letter at the edge, where a line to it from the
+  view's middle leaves the view. It moves along the edge to keep clear of the cursor, a magnet or
+  another letter, and around a corner only if its side is full. With no room at all, they overlap.
+- While magnified, no magnet has square brackets, since none can be grabbed.
+- A swing from a magnified view is shown over the whole table, with a ring and a `+` where it began.
+  The magnified map goes on painting behind it, and the title still tells of that map.
+- Any command but `q` ends that picture, even one that's then refused or has nothing to do. A key
+  that's no command leaves it.
+- With no magnets, Tab is refused and a magnified view stays.
