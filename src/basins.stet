@@ -29,7 +29,7 @@ pub type Basins {
   claim every turn in 0..@finished_count { @endings[@order[turn]] is not none }
 
 pub spec fn true_ending(tabletop: Tabletop, grid: Grid, cell: Cell) -> Ending {
-  Bob.released_at(grid.center_of(cell)).fate(tabletop)
+  Bob.released_at(grid.center_of(cell).point()).fate(tabletop)
 }
 
 pub spec fn Basins.is_blank(self) -> Bool {
@@ -112,6 +112,6 @@ pub fn Basins.paint_next(edit self) {
   }
 
   index = @order.get(@finished_count) else return
-  @endings[index] = swing_from(@grid.center_of(cell_of(@grid, index)), @tabletop)
+  @endings[index] = swing_from(@grid.center_of(cell_of(@grid, index)).point(), @tabletop)
   @finished_count += 1
 }

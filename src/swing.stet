@@ -17,7 +17,7 @@ pub type Swing {
 pub fn Swing.new(map: Basins, start: Cell) -> Swing {
   claim result.tabletop == map.tabletop and result.grid == map.grid and result.start == start
 
-  bob = Bob.released_at(map.grid.center_of(start))
+  bob = Bob.released_at(map.grid.center_of(start).point())
   Swing { tabletop: map.tabletop, grid: map.grid, start, bob, path: [start] }
 }
 

@@ -22,6 +22,15 @@ pub fn Spot.distance_squared(self, other: Spot) -> Int {
   (@x - other.x) * (@x - other.x) + (@y - other.y) * (@y - other.y)
 }
 
+// A place that's given more finely than a Spot, in 729ths of a millimeter. A cell's width can then
+// be cut in three six times over, with no rounding.
+pub data Point { x: Int, y: Int }
+pub const points_per_millimeter = 729
+
+pub fn Spot.point(self) -> Point {
+  Point { x: @x * points_per_millimeter, y: @y * points_per_millimeter }
+}
+
 // Why a magnet can't go somewhere.
 pub type Obstacle = too_far_out | too_close_to(Hue)
 

@@ -373,7 +373,8 @@ test "the bob and its path are drawn where it has really been, and Esc leaves no
   app = kiosk.exhibit.app
   watched = app.swing else panic("it was released")
   grid = app.basins.grid
-  var bob = Bob.released_at(grid.center_of(app.cursor())), visited = [app.cursor()] + List<Cell>()
+  var bob = Bob.released_at(grid.center_of(app.cursor()).point())
+  var visited = [app.cursor()] + List<Cell>()
   for _ in 1..watched.path.size {
     bob = bob.next(app.basins.tabletop)
     visited.push(grid.cell_at(bob.spot()))
@@ -627,7 +628,8 @@ test "whatever a visitor does, the magnets are in view and no color is stale" (s
   basins = kiosk.exhibit.app.basins
   for cell, color in kiosk.colors() {
     if Hue.all.first_where(hue => is_color_of(color, :captured(hue))) is some(hue) {
-      expect swing_from(basins.grid.center_of(cell), basins.tabletop).outcome == :captured(hue)
+      expect swing_from(basins.grid.center_of(cell).point(), basins.tabletop).outcome
+        == :captured(hue)
     }
   }
 }
