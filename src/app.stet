@@ -3,10 +3,11 @@ import ./arrangements { Arrangement }
 import ./basins { Basins }
 import ./grid { Cell, Extent, Grid, least_extent }
 import ./swing { Swing }
-import ./tabletop { Friction, Hue, Obstacle, Spot, Tabletop, magnet_spacing }
+import ./tabletop { Friction, Hue, Obstacle, Point, Spot, Tabletop, magnet_spacing }
+import ./viewport { Viewport }
 
 // The cursor starts where the borders are tangled.
-const first_pointer = Spot { x: 2000, y: -1300 }
+const first_pointer = Spot { x: 2000, y: -1300 }.point()
 
 pub table Direction | columns: Int | rows: Int {
   left              | -1           | 0
@@ -23,24 +24,24 @@ pub type App {
   pub readonly basins: Basins,
   arrangement: Arrangement,  // the one that the visitor last started from
   // The cursor is a place on the table, so that it survives a resize.
-  pointer: Spot = first_pointer,
+  pointer: Point = first_pointer,
   pub readonly carried: Hue? = none,
   pub readonly swing: Swing? = none,
 }
-  // A swing is never left over from another table or another screen size.
+  // A swing is never left over from another table or another view of it.
   claim if @swing is some(watched) {
-    watched.tabletop == @basins.tabletop and watched.grid == @basins.grid
+    watched.tabletop == @basins.tabletop and watched.viewport == @basins.viewport
   }
 
   // A magnet that's being carried is on the table, right at the cursor.
-  claim if @carried is some(hue) { @basins.tabletop.magnet(hue) == @pointer }
+  claim if @carried is some(hue) { @basins.tabletop.magnet(hue)?.point() == @pointer }
 
   // No magnet is lost off the screen.
-  claim @basins.grid.shows_every_magnet(@basins.tabletop)
+  claim @basins.grid().shows_every_magnet(@basins.tabletop)
 
   // Any change leaves a blank map and no swing, even in a method that's added later.
   claim every method {
-    if @basins.tabletop != old @basins.tabletop or @basins.grid != old @basins.grid {
+    if @basins.tabletop != old @basins.tabletop or @basins.viewport != old @basins.viewport {
       @basins.is_blank() and @swing is none
     }
   }
@@ -57,21 +58,21 @@ pub fn App.new() -> App {
   arrangement = Arrangement.triangle
   tabletop = arrangement.tabletop()
   grid = Grid.fitting(tabletop, least_extent, least_extent)
-  App { basins: Basins.new(tabletop, grid), arrangement }
+  App { basins: Basins.new(tabletop, Viewport.whole(grid)), arrangement }
 }
 
-// Every change to the table or the grid goes through here.
-fn App.start_over(edit self, tabletop: Tabletop, grid: Grid) {
-  proved require if @carried is some(hue) { tabletop.magnet(hue) == @pointer }
-  proved require grid.shows_every_magnet(tabletop)
+// Every change to the table or the view goes through here.
+fn App.start_over(edit self, tabletop: Tabletop, viewport: Viewport) {
+  proved require if @carried is some(hue) { tabletop.magnet(hue)?.point() == @pointer }
+  proved require viewport.grid.shows_every_magnet(tabletop)
 
-  claim @basins.tabletop == tabletop and @basins.grid == grid
+  claim @basins.tabletop == tabletop and @basins.viewport == viewport
   claim @basins.is_blank() and @swing is none
 
-  @basins = if grid == @basins.grid {
-    @basins.blank_for(tabletop)
+  @basins = if viewport.grid == @basins.grid() {
+    @basins.blank_for(tabletop, viewport)
   } else {
-    Basins.new(tabletop, grid)
+    Basins.new(tabletop, viewport)
   }
 
   @swing = none
@@ -79,18 +80,19 @@ fn App.start_over(edit self, tabletop: Tabletop, grid: Grid) {
 
 // Does nothing if the size is the same.
 pub fn App.resize(edit self, columns: Extent, rows: Extent) {
-  claim @basins.grid.columns == columns and @basins.grid.rows == rows
+  claim @basins.grid().columns == columns and @basins.grid().rows == rows
   claim @basins.tabletop == old @basins.tabletop
 
-  if columns == @basins.grid.columns and rows == @basins.grid.rows { return }
-  @start_over(@basins.tabletop, Grid.fitting(@basins.tabletop, columns, rows))
+  if columns == @basins.grid().columns and rows == @basins.grid().rows { return }
+  @start_over(@basins.tabletop, Viewport.whole(Grid.fitting(@basins.tabletop, columns, rows)))
 }
 
 pub fn App.next_arrangement(edit self) {
   @arrangement = @arrangement.next()
   @carried = none
   tabletop = @arrangement.tabletop()
-  @start_over(tabletop, Grid.fitting(tabletop, @basins.grid.columns, @basins.grid.rows))
+  grid = Grid.fitting(tabletop, @basins.grid().columns, @basins.grid().rows)
+  @start_over(tabletop, Viewport.whole(grid))
 }
 
 pub fn App.paint_next(edit self) { @basins.paint_next() }
@@ -105,10 +107,12 @@ pub fn App.change_friction(edit self, change: Int) {
   }
 
   friction = Friction.of(@basins.tabletop.friction + change) else return
-  @start_over(@basins.tabletop.with_friction(friction), @basins.grid)
+  @start_over(@basins.tabletop.with_friction(friction), @basins.viewport)
 }
 
-pub fn App.cursor(self) -> Cell { @basins.grid.nearest_inside(@basins.grid.cell_at(@pointer)) }
+pub fn App.cursor(self) -> Cell {
+  @basins.grid().nearest_inside(@basins.viewport.cell_at(@pointer))
+}
 
 // Moves the cursor and any magnet that it carries, as far as the screen's edge. It stops and fails
 // if the magnet meets an obstacle.
@@ -117,7 +121,7 @@ pub fn App.move(edit self, direction: Direction, cells: Size) {
     succeeds and identical(self, App { ..old self, pointer: @pointer })
   }
 
-  grid = @basins.grid
+  grid = @basins.grid()
   for _ in 0..cells {
     invariant identical(self, App { ..old self, pointer: @pointer })
       or (old @carried is not none and @basins.is_blank() and @swing is none)
@@ -127,30 +131,30 @@ pub fn App.move(edit self, direction: Direction, cells: Size) {
     if not grid.has(to) { return }
 
     spot = grid.center_of(to)
-    if @carried is some(hue) { @carry_to(hue, spot) } else { @pointer = spot }
+    if @carried is some(hue) { @carry_to(hue, spot) } else { @pointer = spot.point() }
   }
 }
 
 fn App.carry_to(edit self, hue: Hue, spot: Spot) {
-  proved require @basins.grid.shows(spot)
+  proved require @basins.grid().shows(spot)
 
-  claim @basins.grid == old @basins.grid
+  claim @basins.viewport == old @basins.viewport
 
   @put_magnet(hue, spot)
-  @pointer = spot
+  @pointer = spot.point()
   @carried = hue
 }
 
 // Afterward no magnet is being carried, since the cursor may not be where this one went.
 fn App.put_magnet(edit self, hue: Hue, spot: Spot) {
-  proved require @basins.grid.shows(spot)
+  proved require @basins.grid().shows(spot)
 
-  claim @basins.grid == old @basins.grid
+  claim @basins.viewport == old @basins.viewport
   claim succeeds == (old @basins.tabletop).has_room(hue, spot)
 
   tabletop = @basins.tabletop.with_magnet(hue, spot) catch e { fail Refusal.blocked(e) }
   @carried = none
-  @start_over(tabletop, @basins.grid)
+  @start_over(tabletop, @basins.viewport)
 }
 
 pub fn App.add_magnet(edit self) {
@@ -158,7 +162,7 @@ pub fn App.add_magnet(edit self) {
 
   // It's refused only if there's no color or no room for it, and it never replaces a magnet.
   claim if (old @basins.tabletop).unused_hue() is some(hue) {
-    spot = @basins.grid.center_of((old self).cursor())
+    spot = @basins.grid().center_of((old self).cursor())
     succeeds == (old @basins.tabletop).has_room(hue, spot)
       and if succeeds {
         @basins.tabletop.magnet(hue) == spot
@@ -169,19 +173,19 @@ pub fn App.add_magnet(edit self) {
   }
 
   hue = @basins.tabletop.unused_hue() else fail Refusal.no_color_left
-  @put_magnet(hue, @basins.grid.center_of(@cursor()))
+  @put_magnet(hue, @basins.grid().center_of(@cursor()))
 }
 
 // Whether the cursor is exactly on this magnet, and not just near it.
-spec fn App.is_at(self, hue: Hue) -> Bool { @basins.tabletop.magnet(hue) == @pointer }
+spec fn App.is_at(self, hue: Hue) -> Bool { @basins.tabletop.magnet(hue)?.point() == @pointer }
 
 // From the middle of the cursor's cell, in square millimeters.
 spec fn App.distance_squared_to(self, spot: Spot) -> Int {
-  @basins.grid.center_of(@cursor()).distance_squared(spot)
+  @basins.grid().center_of(@cursor()).distance_squared(spot)
 }
 
 spec fn App.can_reach(self, spot: Spot) -> Bool {
-  @distance_squared_to(spot) < 500 * 500 or @basins.grid.cell_at(spot) == @cursor()
+  @distance_squared_to(spot) < 500 * 500 or @basins.grid().cell_at(spot) == @cursor()
 }
 
 // A magnet can be grabbed from anywhere that's too close to add another.
@@ -190,7 +194,7 @@ pub fn App.magnet_in_reach(self) -> (Hue, Spot)? {
 
   // A magnet that's carried or jumped to is the one in reach, even if its cell holds another.
   claim every hue: Hue {
-    if @is_at(hue) { result == (hue, @pointer) }
+    if @is_at(hue) { result is some((found, _)) and found == hue }
   }
 
   // Otherwise it's the nearest of those in the cursor's cell or within half a meter, if there's
@@ -204,10 +208,12 @@ pub fn App.magnet_in_reach(self) -> (Hue, Spot)? {
   }
 
   for hue in Hue.all {
-    if @basins.tabletop.magnet(hue) == @pointer { return (hue, @pointer) }
+    if @basins.tabletop.magnet(hue) is some(spot) and spot.point() == @pointer {
+      return (hue, spot)
+    }
   }
 
-  here = @basins.grid.center_of(@cursor())
+  here = @basins.grid().center_of(@cursor())
   var nearest: (Hue, Spot)? = none
   for index, hue in Hue.all {
     invariant if nearest is some((best, place)) {
@@ -225,7 +231,7 @@ pub fn App.magnet_in_reach(self) -> (Hue, Spot)? {
     spot = @basins.tabletop.magnet(hue) else continue
     distance_squared = here.distance_squared(spot)
     is_near = distance_squared < magnet_spacing * magnet_spacing
-    if not is_near and @basins.grid.cell_at(spot) != @cursor() { continue }
+    if not is_near and @basins.grid().cell_at(spot) != @cursor() { continue }
     if nearest is some((_, place)) and here.distance_squared(place) <= distance_squared { continue }
     nearest = (hue, spot)
   }
@@ -243,7 +249,7 @@ pub fn App.pick_up_or_put_down(edit self) {
   }
 
   (hue, spot) = @magnet_in_reach() else fail Refusal.no_magnet_here
-  @pointer = spot
+  @pointer = spot.point()
   @carried = hue
 }
 
@@ -258,7 +264,7 @@ pub fn App.remove_magnet(edit self) {
 
   (hue, _) = @magnet_in_reach() else fail Refusal.no_magnet_here
   @carried = none
-  @start_over(@basins.tabletop.without_magnet(hue), @basins.grid)
+  @start_over(@basins.tabletop.without_magnet(hue), @basins.viewport)
 }
 
 spec fn is_next_magnet(tabletop: Tabletop, from: Hue, to: Hue) -> Bool {
@@ -289,7 +295,7 @@ pub fn App.jump_to_next_magnet(edit self) {
   for index in first..first + Hue.all.size {
     spot = @basins.tabletop.magnet(Hue.all[index % Hue.all.size]) else continue
     @carried = none
-    @pointer = spot
+    @pointer = spot.point()
     return
   }
 

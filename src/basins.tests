@@ -7,7 +7,7 @@ fn blank_map(columns: Side, rows: Side) -> Basins {
   tabletop = Tabletop.new()
     .with_magnet(:red, Spot { x: -1000, y: 0 })
     .with_magnet(:blue, Spot { x: 1000, y: 0 })
-  Basins.new(tabletop, Grid.fitting(tabletop, columns, rows))
+  Basins.new(tabletop, Viewport.whole(Grid.fitting(tabletop, columns, rows)))
 }
 
 fn cells(grid: Grid) -> List<Cell> {
@@ -16,14 +16,14 @@ fn cells(grid: Grid) -> List<Cell> {
 
 test "a new map has neither colors nor guesses" {
   basins = blank_map(16, 16)
-  expect cells(basins.grid).all(cell => basins.guess(cell) is none)
+  expect cells(basins.grid()).all(cell => basins.guess(cell) is none)
 }
 
 test "each pass covers the whole map in smaller blocks" {
   var basins = blank_map(16, 16)
   for size in [8, 4, 2, 1] {
     while basins.finished_count < 256 / (size * size) { basins.paint_next() }
-    for cell in cells(basins.grid) {
+    for cell in cells(basins.grid()) {
       corner = Cell { column: cell.column / size * size, row: cell.row / size * size }
       expect (basins.ending(cell) is not none) == (cell == corner)
       expect basins.guess(cell) is not none and basins.guess(cell) == basins.ending(corner)?.outcome
@@ -34,20 +34,20 @@ test "each pass covers the whole map in smaller blocks" {
 test "in the end, each cell gets its own swing" (columns: Side, rows: Side) {
   var basins = blank_map(columns, rows)
   while not basins.is_finished() { basins.paint_next() }
-  for cell in cells(basins.grid) {
-    expect basins.ending(cell) == swing_from(basins.grid.center_of(cell).point(), basins.tabletop)
+  for cell in cells(basins.grid()) {
+    expect basins.ending(cell) == swing_from(basins.grid().center_of(cell).point(), basins.tabletop)
   }
 }
 
 test "in every arrangement, each magnet has a pool, and few cells are neutral" {
   tabletop = each(Arrangement.all).tabletop()
-  var basins = Basins.new(tabletop, Grid.fitting(tabletop, 30, 20))
+  var basins = Basins.new(tabletop, Viewport.whole(Grid.fitting(tabletop, 30, 20)))
   while not basins.is_finished() { basins.paint_next() }
-  outcomes = cells(basins.grid).filter_map(cell => basins.ending(cell)?.outcome)
+  outcomes = cells(basins.grid()).filter_map(cell => basins.ending(cell)?.outcome)
   expect outcomes.count(outcome => outcome is :captured(_)) >= 570
   for hue in Hue.all {
     spot = tabletop.magnet(hue) else continue
-    expect basins.ending(basins.grid.cell_at(spot))?.outcome == :captured(hue)
+    expect basins.ending(basins.grid().cell_at(spot))?.outcome == :captured(hue)
     expect outcomes.count(outcome => outcome == :captured(hue)) >= 20
   }
 }

@@ -66,7 +66,7 @@ pub fn status(state: App) -> Text {
     if state.basins.ending(state.cursor()) is none {
       result.starts_with("This cell isn't finished")
     } else {
-      match true_ending(state.basins.tabletop, state.basins.grid, state.cursor()).outcome {
+      match true_ending(state.basins.tabletop, state.basins.viewport, state.cursor()).outcome {
         :captured(hue) => result == "From here the bob settles on the {hue.name} magnet."
         :stalled => result.starts_with("From here the bob stalls")
         :unsettled => result.starts_with("From here the bob doesn't settle")

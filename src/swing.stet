@@ -1,24 +1,34 @@
 // A swing that the visitor watches, a few steps in each frame.
 import ./basins { Basins, true_ending }
-import ./grid { Cell, Grid }
+import ./grid { Cell }
 import ./pendulum { Bob, Ending, Outcome }
 import ./tabletop { Tabletop }
+import ./viewport { Viewport }
 
 pub type Swing {
   pub readonly tabletop: Tabletop,
-  pub readonly grid: Grid,
+  pub readonly viewport: Viewport,
   pub readonly start: Cell,
   bob: Bob,
-  pub readonly path: List<Cell>,  // where the bob was released, and where it was after each step
+  // The cells of the whole map where the bob was released, and where it was after each step.
+  pub readonly path: List<Cell>,
 } where path.size > 0
   // Wherever the bob has got to, it's bound for the ending that the map gives its starting cell.
-  claim @bob.fate(@tabletop) == true_ending(@tabletop, @grid, @start)
+  claim @bob.fate(@tabletop) == true_ending(@tabletop, @viewport, @start)
 
 pub fn Swing.new(map: Basins, start: Cell) -> Swing {
-  claim result.tabletop == map.tabletop and result.grid == map.grid and result.start == start
+  claim result.tabletop == map.tabletop
+    and result.viewport == map.viewport
+    and result.start == start
 
-  bob = Bob.released_at(map.grid.center_of(start).point())
-  Swing { tabletop: map.tabletop, grid: map.grid, start, bob, path: [start] }
+  point = map.viewport.start_of(start)
+  Swing {
+    tabletop: map.tabletop,
+    viewport: map.viewport,
+    start,
+    bob: Bob.released_at(point),
+    path: [Viewport.whole(map.grid()).cell_at(point)],
+  }
 }
 
 // What will become of the bob, or already has.
@@ -26,7 +36,7 @@ pub spec fn Swing.outcome(self) -> Outcome { @bob.fate(@tabletop).outcome }
 
 // Returns none while the bob is still swinging.
 pub fn Swing.ending(self) -> Ending? {
-  claim result is none or result == true_ending(@tabletop, @grid, @start)
+  claim result is none or result == true_ending(@tabletop, @viewport, @start)
 
   @bob.ending(@tabletop)
 }
@@ -35,7 +45,7 @@ pub fn Swing.ending(self) -> Ending? {
 // magnet, so that it doesn't look like a near miss.
 pub fn Swing.bob_cell(self) -> Cell {
   if @ending()?.outcome is some(:captured(hue)) {
-    return @grid.cell_at(@tabletop.magnet(hue) else panic("the winner is on the table"))
+    return @viewport.grid.cell_at(@tabletop.magnet(hue) else panic("the winner is on the table"))
   }
 
   @path[@path.size - 1]
@@ -44,12 +54,12 @@ pub fn Swing.bob_cell(self) -> Cell {
 // Plays one frame. It starts slowly enough to follow, and speeds up so that even a swing that never
 // settles is over in half a minute.
 pub fn Swing.play(edit self) {
-  claim @tabletop == old @tabletop and @grid == old @grid and @start == old @start
+  claim @tabletop == old @tabletop and @viewport == old @viewport and @start == old @start
   claim @ending() is not none or @bob.steps > old @bob.steps
 
   for _ in 0..2 + @bob.steps / 150 {
     if @ending() is not none { return }
     @bob = @bob.next(@tabletop)
-    @path.push(@grid.cell_at(@bob.spot()))
+    @path.push(@viewport.grid.cell_at(@bob.spot()))
   }
 }

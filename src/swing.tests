@@ -1,9 +1,10 @@
 import ./arrangements { Arrangement }
+import ./grid { Grid }
 import ./tabletop { Friction }
 
 fn finished_map(friction: Friction) -> Basins {
   setup = Arrangement.triangle.tabletop().with_friction(friction)
-  var map = Basins.new(setup, Grid.fitting(setup, 12, 8))
+  var map = Basins.new(setup, Viewport.whole(Grid.fitting(setup, 12, 8)))
   while not map.is_finished() { map.paint_next() }
   map
 }

@@ -44,7 +44,7 @@ fn Kiosk.wait_for_calm(edit self) {
 fn Kiosk.colors(edit self) -> Map<Cell, Color> {
   var colors = Map<Cell, Color>()
   lines = @screen().runs()
-  for line, runs in lines[1..1 + @exhibit.app.basins.grid.rows / 2] {
+  for line, runs in lines[1..1 + @exhibit.app.basins.grid().rows / 2] {
     var column = 0
     for run in runs {
       for char in run.text.chars {
@@ -79,7 +79,7 @@ fn Kiosk.is_beside_cursor(self, cell: Cell) -> Bool {
 
 fn Kiosk.magnet_cell(self, hue: Hue) -> Cell? {
   basins = @exhibit.app.basins
-  basins.grid.cell_at(try basins.tabletop.magnet(hue))
+  basins.grid().cell_at(try basins.tabletop.magnet(hue))
 }
 
 test "+ and - change the friction, and stop at its ends" {
@@ -160,13 +160,13 @@ test "so does a resize" {
   var kiosk = Kiosk.new()
   kiosk.wait_frames(5)
   kiosk.session.resize((60, 30))
-  expect not kiosk.has_map_colors() and kiosk.exhibit.app.basins.grid.columns == 60
+  expect not kiosk.has_map_colors() and kiosk.exhibit.app.basins.grid().columns == 60
 }
 
 test "the map fills the room between the title and the caption" {
   (columns, lines) = each((80, 24), (81, 25), (200, 55))
   var kiosk = Kiosk.new(columns, lines)
-  grid = kiosk.exhibit.app.basins.grid
+  grid = kiosk.exhibit.app.basins.grid()
   expect grid.columns == columns and grid.rows == 2 * (lines - 3)
   expect kiosk.press("").lines()[lines - 2].contains("This cell isn't finished")
 }
@@ -176,7 +176,7 @@ test "a screen of any shape can be drawn, and its map has every magnet" {
   kiosk.wait_frames(2)
   expect kiosk.screen() succeeds
   for hue in Hue.all {
-    if kiosk.magnet_cell(hue) is some(cell) { expect kiosk.exhibit.app.basins.grid.has(cell) }
+    if kiosk.magnet_cell(hue) is some(cell) { expect kiosk.exhibit.app.basins.grid().has(cell) }
   }
 }
 
@@ -372,7 +372,7 @@ test "the bob and its path are drawn where it has really been, and Esc leaves no
   // The swing is run again here, with no Swing.
   app = kiosk.exhibit.app
   watched = app.swing else panic("it was released")
-  grid = app.basins.grid
+  grid = app.basins.grid()
   var bob = Bob.released_at(grid.center_of(app.cursor()).point())
   var visited = [app.cursor()] + List<Cell>()
   for _ in 1..watched.path.size {
@@ -400,7 +400,7 @@ test "the bob is shown just when it's over the map" {
   while kiosk.exhibit.app.is_swinging() and not has_been_just_above {
     kiosk.wait_frames(1)
     cell = kiosk.exhibit.app.swing?.bob_cell() else panic("it was released")
-    expect (kiosk.bob_place() is not none) == kiosk.exhibit.app.basins.grid.has(cell)
+    expect (kiosk.bob_place() is not none) == kiosk.exhibit.app.basins.grid().has(cell)
     has_been_just_above = cell.row == -1
   }
 
@@ -456,9 +456,9 @@ fn Kiosk.leave_only(edit self, cells: [(Int, Int)]) {
 fn Kiosk.finish_map(edit self) -> List<Text> {
   while not @exhibit.app.basins.is_finished() { @exhibit.app.paint_next() }
   basins = @exhibit.app.basins
-  List.filled_by(basins.grid.rows, row => {
+  List.filled_by(basins.grid().rows, row => {
     var letters = ""
-    for column in 0..basins.grid.columns {
+    for column in 0..basins.grid().columns {
       ending = basins.ending(Cell { column, row }) else panic("the map is finished")
       letters.push(if ending.outcome is :captured(hue) { magnet_letters[Int(hue)] } else { '-' })
     }
@@ -616,11 +616,11 @@ test "whatever a visitor does, the magnets are in view and no color is stale" (s
 
     basins = kiosk.exhibit.app.basins
     for hue in Hue.all {
-      if kiosk.magnet_cell(hue) is some(cell) { expect basins.grid.has(cell) }
+      if kiosk.magnet_cell(hue) is some(cell) { expect basins.grid().has(cell) }
     }
 
     // Whatever has moved, nothing that was on the screen before is left.
-    if basins.tabletop != before.tabletop or basins.grid != before.grid {
+    if basins.tabletop != before.tabletop or basins.grid() != before.grid() {
       expect not kiosk.has_map_colors() and kiosk.bob_place() is none
     }
   }
@@ -628,7 +628,7 @@ test "whatever a visitor does, the magnets are in view and no color is stale" (s
   basins = kiosk.exhibit.app.basins
   for cell, color in kiosk.colors() {
     if Hue.all.first_where(hue => is_color_of(color, :captured(hue))) is some(hue) {
-      expect swing_from(basins.grid.center_of(cell).point(), basins.tabletop).outcome
+      expect swing_from(basins.grid().center_of(cell).point(), basins.tabletop).outcome
         == :captured(hue)
     }
   }
