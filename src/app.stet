@@ -17,7 +17,15 @@ pub table Direction | columns: Int | rows: Int {
 }
 
 // Why something that the visitor asked for wasn't done.
-pub type Refusal = blocked(Obstacle) | no_color_left | no_magnet_here | no_magnets
+pub type Refusal =
+  | blocked(Obstacle)
+  | no_color_left
+  | no_magnet_here
+  | no_magnets
+  | closest_zoom
+  | widest_zoom
+  | carrying   // which rules out magnifying
+  | magnified  // which rules out arranging magnets
 
 // The table is kept only inside its map, so there's no way to change it and keep the old colors.
 pub type App {
@@ -36,7 +44,13 @@ pub type App {
   // A magnet that's being carried is on the table, right at the cursor.
   claim if @carried is some(hue) { @basins.tabletop.magnet(hue)?.point() == @pointer }
 
-  // No magnet is lost off the screen.
+  // Magnets are arranged on the whole map only.
+  claim @carried is none or not @is_magnified()
+  claim every method {
+    if @is_magnified() { @basins.tabletop.magnets == old @basins.tabletop.magnets }
+  }
+
+  // No magnet is lost off the whole map.
   claim @basins.grid().shows_every_magnet(@basins.tabletop)
 
   // Any change leaves a blank map and no swing, even in a method that's added later.
@@ -78,16 +92,49 @@ fn App.start_over(edit self, tabletop: Tabletop, viewport: Viewport) {
   @swing = none
 }
 
+pub fn App.is_magnified(self) -> Bool { @basins.viewport.is_magnified() }
+
+// The cursor goes to the cell of the new view that holds its own cell's start.
+fn App.zoom_to(edit self, viewport: Viewport) {
+  proved require @carried is none and viewport.grid == @basins.grid()
+
+  start = @basins.viewport.start_of(@cursor())
+  @pointer = viewport.start_of(viewport.cell_at(start))
+  @start_over(@basins.tabletop, viewport)
+}
+
+pub fn App.zoom_in(edit self) {
+  claim @basins.tabletop == old @basins.tabletop
+
+  if @carried is not none { fail Refusal.carrying }
+  closer = @basins.viewport.zoomed_in(@cursor()) else fail Refusal.closest_zoom
+  @zoom_to(closer)
+}
+
+pub fn App.zoom_out(edit self) {
+  claim @basins.tabletop == old @basins.tabletop
+
+  wider = @basins.viewport.zoomed_out(@cursor()) else fail Refusal.widest_zoom
+  @zoom_to(wider)
+}
+
+// Ends just where zooming out step by step would.
+fn App.show_whole_map(edit self) {
+  if @is_magnified() { @zoom_to(Viewport.whole(@basins.grid())) }
+}
+
 // Does nothing if the size is the same.
 pub fn App.resize(edit self, columns: Extent, rows: Extent) {
   claim @basins.grid().columns == columns and @basins.grid().rows == rows
   claim @basins.tabletop == old @basins.tabletop
 
   if columns == @basins.grid().columns and rows == @basins.grid().rows { return }
+  @show_whole_map()
   @start_over(@basins.tabletop, Viewport.whole(Grid.fitting(@basins.tabletop, columns, rows)))
 }
 
 pub fn App.next_arrangement(edit self) {
+  @show_whole_map()
   @arrangement = @arrangement.next()
   @carried = none
   tabletop = @arrangement.tabletop()
@@ -105,6 +152,8 @@ pub fn App.change_friction(edit self, change: Int) {
   } else {
     @basins == old @basins
   }
+
+  claim @basins.viewport == old @basins.viewport and @pointer == old @pointer
 
   friction = Friction.of(@basins.tabletop.friction + change) else return
   @start_over(@basins.tabletop.with_friction(friction), @basins.viewport)
@@ -130,8 +179,11 @@ pub fn App.move(edit self, direction: Direction, cells: Size) {
     to = Cell { column: from.column + direction.columns, row: from.row + direction.rows }
     if not grid.has(to) { return }
 
-    spot = grid.center_of(to)
-    if @carried is some(hue) { @carry_to(hue, spot) } else { @pointer = spot.point() }
+    if @carried is some(hue) {
+      @carry_to(hue, grid.center_of(to))
+    } else {
+      @pointer = @basins.viewport.start_of(to)
+    }
   }
 }
 
@@ -160,8 +212,9 @@ fn App.put_magnet(edit self, hue: Hue, spot: Spot) {
 pub fn App.add_magnet(edit self) {
   claim if fails { @basins == old @basins }
 
-  // It's refused only if there's no color or no room for it, and it never replaces a magnet.
-  claim if (old @basins.tabletop).unused_hue() is some(hue) {
+  // On the whole map it's refused only if there's no color or no room for it, and it never replaces
+  // a magnet.
+  claim if not @is_magnified() and (old @basins.tabletop).unused_hue() is some(hue) {
     spot = @basins.grid().center_of((old self).cursor())
     succeeds == (old @basins.tabletop).has_room(hue, spot)
       and if succeeds {
@@ -172,12 +225,15 @@ pub fn App.add_magnet(edit self) {
     fails
   }
 
+  if @is_magnified() { fail Refusal.magnified }
   hue = @basins.tabletop.unused_hue() else fail Refusal.no_color_left
   @put_magnet(hue, @basins.grid().center_of(@cursor()))
 }
 
 // Whether the cursor is exactly on this magnet, and not just near it.
-spec fn App.is_at(self, hue: Hue) -> Bool { @basins.tabletop.magnet(hue)?.point() == @pointer }
+spec fn App.is_at(self, hue: Hue) -> Bool {
+  not @is_magnified() and @basins.tabletop.magnet(hue)?.point() == @pointer
+}
 
 // From the middle of the cursor's cell, in square millimeters.
 spec fn App.distance_squared_to(self, spot: Spot) -> Int {
@@ -185,10 +241,11 @@ spec fn App.distance_squared_to(self, spot: Spot) -> Int {
 }
 
 spec fn App.can_reach(self, spot: Spot) -> Bool {
-  @distance_squared_to(spot) < 500 * 500 or @basins.grid().cell_at(spot) == @cursor()
+  not @is_magnified()
+    and (@distance_squared_to(spot) < 500 * 500 or @basins.grid().cell_at(spot) == @cursor())
 }
 
-// A magnet can be grabbed from anywhere that's too close to add another.
+// A magnet can be grabbed from anywhere that's too close to add another, on the whole map.
 pub fn App.magnet_in_reach(self) -> (Hue, Spot)? {
   claim if result is some((hue, spot)) { @basins.tabletop.magnet(hue) == spot }
 
@@ -207,6 +264,7 @@ pub fn App.magnet_in_reach(self) -> (Hue, Spot)? {
     }
   }
 
+  if @is_magnified() { return none }
   for hue in Hue.all {
     if @basins.tabletop.magnet(hue) is some(spot) and spot.point() == @pointer {
       return (hue, spot)
@@ -248,6 +306,7 @@ pub fn App.pick_up_or_put_down(edit self) {
     return
   }
 
+  if @is_magnified() { fail Refusal.magnified }
   (hue, spot) = @magnet_in_reach() else fail Refusal.no_magnet_here
   @pointer = spot.point()
   @carried = hue
@@ -262,6 +321,7 @@ pub fn App.remove_magnet(edit self) {
     fails and @basins == old @basins
   }
 
+  if @is_magnified() { fail Refusal.magnified }
   (hue, _) = @magnet_in_reach() else fail Refusal.no_magnet_here
   @carried = none
   @start_over(@basins.tabletop.without_magnet(hue), @basins.viewport)
@@ -276,9 +336,11 @@ spec fn is_next_magnet(tabletop: Tabletop, from: Hue, to: Hue) -> Bool {
 // Counts onward from one hue to another, and around from the last to the first.
 spec fn hues_between(from: Hue, to: Hue) -> Int { (Int(to) - Int(from) + 5) % 6 }
 
-// Puts down any magnet that's being carried, and goes to the one with the next color.
+// Puts down any magnet that's being carried, and goes to the one with the next color, on the whole
+// map.
 pub fn App.jump_to_next_magnet(edit self) {
-  claim @basins == old @basins
+  claim @basins.tabletop == old @basins.tabletop
+  claim if fails or not (old self).is_magnified() { @basins == old @basins }
   claim fails == every hue: Hue { @basins.tabletop.magnet(hue) is none }
   claim if succeeds {
     @carried is none and any hue: Hue { @is_at(hue) }
@@ -291,6 +353,7 @@ pub fn App.jump_to_next_magnet(edit self) {
     }
   }
 
+  if @basins.tabletop.magnets.any(magnet => magnet is not none) { @show_whole_map() }
   first = if @magnet_in_reach() is some((hue, _)) { Int(hue) + 1 } else { 0 }
   for index in first..first + Hue.all.size {
     spot = @basins.tabletop.magnet(Hue.all[index % Hue.all.size]) else continue

@@ -8,6 +8,8 @@ const leap = 5
 
 pub type Command =
   | move(Direction, cells: Size)
+  | zoom_in
+  | zoom_out
   | next_magnet
   | add
   | carry
@@ -27,6 +29,8 @@ table plain_command(key: Key) -> Command? {
   :char('J')                                => :move(:down, leap)
   :char('K')                                => :move(:up, leap)
   :char('L')                                => :move(:right, leap)
+  :char('i' | 'I')                          => :zoom_in
+  :char('o' | 'O')                          => :zoom_out
   :tab                                      => :next_magnet
   :char('a' | 'A')                          => :add
   :char('c' | 'C') or :enter                => :carry
@@ -52,6 +56,8 @@ pub fn command_for(event: Event) -> Command? {
 pub fn obey(edit state: App, command: Command) {
   match command {
     :move(direction, cells) => state.move(direction, cells)
+    :zoom_in => state.zoom_in()
+    :zoom_out => state.zoom_out()
     :next_magnet => state.jump_to_next_magnet()
     :add => state.add_magnet()
     :carry => state.pick_up_or_put_down()

@@ -80,9 +80,12 @@ fn draw_magnets(edit frame: Frame, app: App, palette: Palette) {
   }
 }
 
-// Centers the text on this magnet, if it's on the table. One that's being carried is lit up.
+// Centers the text on this magnet, if it's in view. One that's being carried is lit up.
 fn put_label(edit frame: Frame, app: App, hue: Hue, text: Str, palette: Palette) {
-  cell = app.basins.grid().cell_at(app.basins.tabletop.magnet(hue) else return)
+  spot = app.basins.tabletop.magnet(hue) else return
+  cell = app.basins.viewport.cell_at(spot.point())
+  if not app.basins.grid().has(cell) { return }
+
   var style = inks.label_style(:finished(:captured(hue), 0), palette)
   if app.carried == hue { style.reverse = not style.reverse }
   frame.put(cell.column - text.size / 2, cell.row / cells_per_character, text, style)

@@ -79,7 +79,7 @@ fn Kiosk.is_beside_cursor(self, cell: Cell) -> Bool {
 
 fn Kiosk.magnet_cell(self, hue: Hue) -> Cell? {
   basins = @exhibit.app.basins
-  basins.grid().cell_at(try basins.tabletop.magnet(hue))
+  basins.viewport.cell_at((try basins.tabletop.magnet(hue)).point())
 }
 
 test "+ and - change the friction, and stop at its ends" {
@@ -592,6 +592,128 @@ test "a terminal with no colors gets a map of letters" {
       }
     }
   }
+}
+
+// Finishes the map, and counts its red, blue and yellow cells.
+fn Kiosk.counts(edit self) -> (Int, Int, Int) {
+  cells = @finish_map().join("")
+  (cells.count("R"), cells.count("B"), cells.count("Y"))
+}
+
+fn Kiosk.cursor(self) -> (Int, Int) { (@exhibit.app.cursor().column, @exhibit.app.cursor().row) }
+
+fn Kiosk.magnification(self) -> Int { @exhibit.app.basins.viewport.zoom.times }
+
+// Finishes the map, and returns whether the caption promises the cursor's cell to this magnet.
+fn Kiosk.promises(edit self, hue: Hue) -> Bool {
+  _ = @finish_map()
+  @press("").contains("From here the bob settles on the {hue.name} magnet.")
+}
+
+test "i magnifies three times around the cursor" {
+  var kiosk = Kiosk.new()
+  expect kiosk.press("i").contains("painting 0%") and kiosk.magnification() == 3
+  expect kiosk.cursor() == (57, 9) and kiosk.promises(:red)
+  expect kiosk.counts() == (1649, 635, 1076)
+  expect kiosk.magnet_cell(:red) == Cell { column: 5, row: 17 } and kiosk.label_at(:red).0 == 'R'
+  _ = kiosk.press("i")
+  expect kiosk.counts() == (1887, 578, 895)
+}
+
+test "zooming goes from 1x to 729x and back, and is refused past either end" {
+  var kiosk = Kiosk.new()
+  expect kiosk.press("o").contains("This is the whole map already")
+  for times in [3, 9, 27, 81, 243, 729] {
+    _ = kiosk.press("i")
+    expect kiosk.magnification() == times and kiosk.cursor() == (57, 9) and kiosk.promises(:red)
+  }
+
+  screen = kiosk.press("i")
+  expect screen.contains("as close as it goes") and screen.contains("map finished")
+  expect kiosk.magnification() == 729
+  _ = kiosk.press("oooooo")
+  expect kiosk.counts() == (1222, 1061, 1077) and kiosk.cursor() == (57, 9)
+}
+
+test "each finished cell agrees with the middle one of its nine" {
+  var kiosk = Kiosk.new(30, 12)
+  for _ in 0..6 {
+    _ = kiosk.finish_map()
+    (wide, cursor) = (kiosk.exhibit.app.basins, kiosk.exhibit.app.cursor())
+    _ = kiosk.press("i")
+    _ = kiosk.finish_map()
+    for across in -2..=2 {
+      for down in -1..=1 {
+        cell = Cell { column: cursor.column + across, row: cursor.row + down }
+        middle = Cell { column: cursor.column + 3 * across, row: cursor.row + 3 * down }
+        ending = kiosk.exhibit.app.basins.ending(middle)
+        expect ending is not none and ending == wide.ending(cell)
+      }
+    }
+  }
+}
+
+test "a change of friction keeps a magnified view and its cursor, and repaints" {
+  var kiosk = Kiosk.new()
+  _ = kiosk.press("iii")
+  expect kiosk.counts() == (2559, 92, 709)
+  expect kiosk.press("---").contains("friction 2/10") and not kiosk.has_map_colors()
+  expect kiosk.magnification() == 27 and kiosk.cursor() == (57, 9)
+  expect kiosk.counts() == (1176, 1300, 884) and kiosk.promises(:blue)
+}
+
+test "magnets are arranged on the whole map only" {
+  var kiosk = Kiosk.new()
+  _ = kiosk.press("ii")
+  _ = kiosk.finish_map()
+  for key in ["a", "c", "x"] {
+    screen = kiosk.press(key)
+    expect screen.contains("whole map. Press o") and screen.contains("map finished")
+  }
+
+  expect kiosk.press("\t").contains("[R]") and kiosk.magnification() == 1
+  expect kiosk.magnet_cell(:red) == kiosk.exhibit.app.cursor()
+  expect kiosk.press("ci").contains("can't magnify while carrying")
+  expect kiosk.exhibit.app.carried == Hue.red and kiosk.magnification() == 1
+}
+
+test "even a magnet that's right at a magnified cursor can't be grabbed" {
+  var kiosk = Kiosk.new()
+  expect kiosk.press("aiii").contains("(G)")
+  expect kiosk.press(each("a", "c", "x")).contains("whole map. Press o")
+  expect kiosk.magnet_cell(:green) == kiosk.exhibit.app.cursor()
+}
+
+test "with no magnets, Tab is refused and a magnified view stays" {
+  var kiosk = Kiosk.new()
+  kiosk.leave_only([])
+  expect kiosk.press("ii\t").contains("no magnets") and kiosk.magnification() == 9
+}
+
+test "n and a resize go back to the whole map" {
+  var kiosk = Kiosk.new()
+  expect kiosk.press("iin").contains("friction 4/10") and kiosk.magnification() == 1
+  _ = kiosk.press("ii")
+  kiosk.session.resize((100, 30))
+  screen = kiosk.press("")
+  expect kiosk.magnification() == 1 and screen.contains("(R)") and screen.contains("(B)")
+}
+
+test "Tab, n and a resize act just as they would after repeated o" {
+  (key, size) = each(("\t", (80, 24)), ("n", (80, 24)), ("", (200, 55)))
+  keys = each("iii", "iHHHHHHHHHHJJiLLLiKKk", "\tiliji")
+  var direct = Kiosk.new(), stepwise = Kiosk.new()
+  _ = direct.press(keys + key)
+  _ = stepwise.press(keys + "ooo" + key)
+  direct.session.resize(size)
+  stepwise.session.resize(size)
+  expect direct.press("") == stepwise.press("") and direct.exhibit.app == stepwise.exhibit.app
+}
+
+test "zooming clears a path on the whole map, and a refused zoom leaves it" {
+  var kiosk = Kiosk.new()
+  expect kiosk.press(" o").contains("●")
+  expect not kiosk.press("i").contains("●") and not kiosk.press("o").contains("●")
 }
 
 const every_key = "hjklHJKL\tacx+-n \x1b"
