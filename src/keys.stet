@@ -81,8 +81,14 @@ const hints = [
   ("q", "quit"),
 ]
 
-pub fn help() -> List<Run> {
-  hints.flat_map(((key, action)) => [
+pub fn help() -> List<Run> { runs_for(hints) }
+
+// These go in the title. The other hints all but fill 80 columns, and a second line of them would
+// come out of the map.
+pub fn zoom_help() -> List<Run> { runs_for([("i", "magnify"), ("o", "back")]) }
+
+fn runs_for(keys: [(Str, Str)]) -> List<Run> {
+  keys.flat_map(((key, action)) => [
     Run { text: key, style: Style { bold: true } },
     Run { text: " {action}  ", style: Style { dim: true } },
   ])

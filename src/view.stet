@@ -7,7 +7,8 @@ import ./grid { least_extent }
 import ./inks { Palette }
 import ./keys
 import ./picture
-import ./tabletop { max_friction }
+import ./tabletop { max_friction, points_per_millimeter }
+import ./viewport { Viewport }
 
 const frame_time = 33ms
 
@@ -35,9 +36,13 @@ pub fn show(edit exhibit: Exhibit) {
   })
 
   edit app = exhibit.app
-  title_line(app)
-  ui.with_size((columns, lines) => {
-    app.resize(max(columns, least_extent), max(lines * picture.cells_per_character, least_extent))
+
+  // `:auto` keeps the title on a screen that has no room for the map.
+  ui.with_size(height: :auto, (columns, lines) => {
+    // This comes before the title, which takes one of these lines and tells of the resized map.
+    rows = (lines - 1) * picture.cells_per_character
+    app.resize(max(columns, least_extent), max(rows, least_extent))
+    title_line(app)
     ui.canvas((edit frame) => picture.draw(edit frame, app, exhibit.palette))
   })
 
@@ -69,9 +74,25 @@ fn paint_a_little(edit app: App) {
 fn title_line(app: App) {
   percent = 100 * app.basins.finished_count / app.basins.cell_count()
   ui.with_size(height: :fixed(1), (columns, _) => ui.row(gap: 3, () => {
-    if columns >= 50 { ui.label("Magnet Pendulum", style: Style { bold: true }) }
+    room_for_name = if app.is_magnified() { 100 } else { 50 }
+    if columns >= room_for_name { ui.label("Magnet Pendulum", style: Style { bold: true }) }
+    if app.is_magnified() {
+      scale = "{app.basins.viewport.zoom.times}x"
+      ui.label(scale, style: Style { bold: true }, width: :fixed(scale.size))
+      if columns >= 60 { ui.label("cell {cell_width_text(app.basins.viewport)}") }
+    }
+
     ui.label("friction {app.basins.tabletop.friction}/{max_friction}")
+    if columns >= 80 { ui.styled_text(keys.zoom_help(), wraps: false) }
     ui.spacer()
     ui.label(if app.basins.is_finished() { "map finished" } else { "painting {percent}%" })
   }))
+}
+
+// It has at least two figures, as in 38 mm or 0.16 mm.
+fn cell_width_text(viewport: Viewport) -> Text {
+  millimeters = F64(viewport.cell_width()) / F64(points_per_millimeter)
+  var decimals = 0
+  while millimeters * 10.0.powi(decimals) < 10.0 { decimals += 1 }
+  "{millimeters.to_fixed(decimals)} mm"
 }

@@ -620,6 +620,46 @@ test "i magnifies three times around the cursor" {
   expect kiosk.counts() == (1887, 578, 895)
 }
 
+fn Kiosk.title(edit self) -> Text { @press("").lines()[0] }
+
+test "the title gives the magnification and a cell's width" {
+  var kiosk = Kiosk.new()
+  expect kiosk.title().starts_with("Magnet Pendulum   friction 5/10")
+  for scale in [
+    "3x   cell 38 mm",
+    "9x   cell 13 mm",
+    "27x   cell 4.3 mm",
+    "81x   cell 1.4 mm",
+    "243x   cell 0.47 mm",
+    "729x   cell 0.16 mm",
+  ] {
+    expect kiosk.press("i").starts_with("{scale}   friction 5/10")
+  }
+}
+
+test "however narrow the screen, the title gives the magnification" {
+  columns = each(8, 12, 20, 30, 40, 50, 59, 60, 79, 80, 99, 100)
+  var kiosk = Kiosk.new(columns, 60)
+  _ = kiosk.press("+++++iiiiii")
+  expect kiosk.title().contains("729x") and kiosk.title().contains(" mm") == (columns >= 60)
+}
+
+test "a screen with no room for the map still has the title" {
+  var kiosk = Kiosk.new(80, each(1, 2, 3))
+  expect kiosk.title().contains("friction 5/10   i magnify  o back")
+}
+
+test "from 80 columns up the screen always tells of i and o, and the map is no smaller" {
+  (columns, lines) = each((80, 4), (80, 24), (80, 135), (99, 24), (100, 135), (200, 55))
+  var kiosk = Kiosk.new(columns, lines)
+  for keys in ["+++++", "o", "\tc", "ci", "iiiii", "x", " "] {
+    _ = kiosk.press(keys)
+    kiosk.wait_frames(1)
+    expect kiosk.title().contains("i magnify  o back") and not kiosk.title().contains("…")
+    expect kiosk.exhibit.app.basins.grid().rows == 2 * (lines - 3)
+  }
+}
+
 test "zooming goes from 1x to 729x and back, and is refused past either end" {
   var kiosk = Kiosk.new()
   expect kiosk.press("o").contains("This is the whole map already")
