@@ -53,9 +53,11 @@ pub type App {
   // No magnet is lost off the whole map.
   claim @basins.grid().shows_every_magnet(@basins.tabletop)
 
-  // Any change leaves a blank map and no swing, even in a method that's added later.
+  // Any change but a slide leaves a blank map and no swing, even in a method that's added later.
   claim every method {
-    if @basins.tabletop != old @basins.tabletop or @basins.viewport != old @basins.viewport {
+    if @basins.tabletop != old @basins.tabletop
+        or @basins.grid() != old @basins.grid()
+        or @basins.viewport.zoom != old @basins.viewport.zoom {
       @basins.is_blank() and @swing is none
     }
   }
@@ -75,7 +77,7 @@ pub fn App.new() -> App {
   App { basins: Basins.new(tabletop, Viewport.whole(grid)), arrangement }
 }
 
-// Every change to the table or the view goes through here.
+// Every change to the table or the view goes through here, apart from a slide.
 fn App.start_over(edit self, tabletop: Tabletop, viewport: Viewport) {
   proved require if @carried is some(hue) { tabletop.magnet(hue)?.point() == @pointer }
   proved require viewport.grid.shows_every_magnet(tabletop)
@@ -163,28 +165,46 @@ pub fn App.cursor(self) -> Cell {
   @basins.grid().nearest_inside(@basins.viewport.cell_at(@pointer))
 }
 
-// Moves the cursor and any magnet that it carries, as far as the screen's edge. It stops and fails
-// if the magnet meets an obstacle.
+// Moves the cursor and any magnet that it carries, as far as the whole map's edge. It stops and
+// fails if the magnet meets an obstacle.
 pub fn App.move(edit self, direction: Direction, cells: Size) {
-  claim if old @carried is none {
-    succeeds and identical(self, App { ..old self, pointer: @pointer })
+  claim if old @carried is none { succeeds and @basins.tabletop == old @basins.tabletop }
+  claim if old @carried is none
+      and (not @is_magnified() or @basins.viewport == old @basins.viewport) {
+    identical(self, App { ..old self, pointer: @pointer })
+  }
+
+  hue = @carried else {
+    @move_cursor_to(@cursor().moved(direction.columns * cells, direction.rows * cells))
+    return
   }
 
   grid = @basins.grid()
   for _ in 0..cells {
     invariant identical(self, App { ..old self, pointer: @pointer })
-      or (old @carried is not none and @basins.is_blank() and @swing is none)
+      or (@basins.is_blank() and @swing is none)
 
-    from = @cursor()
-    to = Cell { column: from.column + direction.columns, row: from.row + direction.rows }
+    to = @cursor().moved(direction.columns, direction.rows)
     if not grid.has(to) { return }
-
-    if @carried is some(hue) {
-      @carry_to(hue, grid.center_of(to))
-    } else {
-      @pointer = @basins.viewport.start_of(to)
-    }
+    @carry_to(hue, grid.center_of(to))
   }
+}
+
+// A magnified view slides along, if that's needed to keep the cursor in it.
+fn App.move_cursor_to(edit self, target: Cell) {
+  proved require @carried is none
+
+  // A view slides only when the cursor has reached its edge, so the cursor ends up there.
+  cursor = @basins.grid().nearest_inside(target)
+  viewport = @basins.viewport.slid_toward(target)
+  if viewport != @basins.viewport {
+    @swing = none
+    @basins = @basins.slid_to(viewport)
+  } else if cursor == @cursor() {
+    return
+  }
+
+  @pointer = viewport.start_of(cursor)
 }
 
 fn App.carry_to(edit self, hue: Hue, spot: Spot) {

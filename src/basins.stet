@@ -1,7 +1,7 @@
 // The map of where a swing from each cell ends. It's worked out cell by cell, coarse to fine.
 //
-// A map belongs to one table and one viewport for life, so a change to either takes a new, blank
-// map.
+// A map belongs to one table and one viewport for life, so a change to either takes a new map.
+// It's blank, unless the view has only slid.
 import ./grid { Cell, Grid }
 import ./pendulum { Bob, Ending, Outcome, swing_from }
 import ./tabletop { Tabletop }
@@ -10,15 +10,21 @@ import ./viewport { Viewport }
 // Each pass tries the top left cell of every block of this size.
 const block_sizes = [8, 4, 2, 1]
 
+// How far the painting has got. Each pass goes through the whole of a map's `order`.
+data Turn { pass: Pass = 0, place: Size = 0 }
+type Pass = Int where 0 <= it < block_sizes.size
+
 pub type Basins {
   pub readonly tabletop: Tabletop,
   pub readonly viewport: Viewport,
   endings: List<Ending?>,     // row by row
-  order: Frozen<List<Size>>,  // positions in `endings`, in the order that they're tried
+  order: Frozen<List<Size>>,  // positions in `endings`, from the middle of the view outward
+  turn: Turn = Turn {},
   pub readonly finished_count: Size = 0,
 }
   claim @endings.size == @viewport.grid.columns * @viewport.grid.rows
-  claim @order.size == @endings.size and @finished_count <= @order.size
+  claim @order.size == @endings.size and @turn.place <= @order.size
+  claim @finished_count == @endings.count(ending => ending is not none)
   claim every index in @order { index < @endings.size }
 
   // A finished cell holds the true ending of a swing from its own start, on this very table.
@@ -28,7 +34,9 @@ pub type Basins {
 
   // No cell is skipped.
   claim every index in 0..@endings.size { @order.has(index) }
-  claim every turn in 0..@finished_count { @endings[@order[turn]] is not none }
+  claim if block_sizes[@turn.pass] == 1 {
+    every place in 0..@turn.place { @endings[@order[place]] is not none }
+  }
 
 pub spec fn true_ending(tabletop: Tabletop, viewport: Viewport, cell: Cell) -> Ending {
   Bob.released_at(viewport.start_of(cell)).fate(tabletop)
@@ -42,17 +50,19 @@ fn cell_of(grid: Grid, index: Size) -> Cell {
   Cell { column: index % grid.columns, row: index / grid.columns }
 }
 
-fn block_corner(cell: Cell, size: Int) -> Cell {
-  Cell { column: cell.column - cell.column % size, row: cell.row - cell.row % size }
+// Blocks keep their places on the table as the view slides, so that the guesses slide with it. One
+// that the view's edge cuts has its corner at that edge.
+fn block_corner(viewport: Viewport, cell: Cell, size: Int) -> Cell {
+  Cell {
+    column: max(cell.column - (viewport.corner.column + cell.column) % size, 0),
+    row: max(cell.row - (viewport.corner.row + cell.row) % size, 0),
+  }
 }
 
-// Cells are tried pass by pass, and within a pass from the pivot outward.
-fn turn_key(grid: Grid, cell: Cell) -> Int {
-  pass =
-    block_sizes.find_where(size => block_corner(cell, size) == cell) else panic("1 always fits")
+fn distance_from_middle(grid: Grid, cell: Cell) -> Int {
   across = cell.column - grid.columns / 2
   down = cell.row - grid.rows / 2
-  pass * (grid.columns + grid.rows) + (across * across + down * down).isqrt()
+  (across * across + down * down).isqrt()
 }
 
 pub fn Basins.new(tabletop: Tabletop, viewport: Viewport) -> Basins {
@@ -61,7 +71,7 @@ pub fn Basins.new(tabletop: Tabletop, viewport: Viewport) -> Basins {
   grid = viewport.grid
   count = grid.columns * grid.rows
   var order = List.filled_by(count, index => Size(index))
-  order.sort_by_int(index => turn_key(grid, cell_of(grid, index)))
+  order.sort_by_int(index => distance_from_middle(grid, cell_of(grid, index)))
   Basins { tabletop, viewport, endings: List.filled(count, none), order: Frozen.of(order) }
 }
 
@@ -73,6 +83,22 @@ pub fn Basins.blank_for(self, tabletop: Tabletop, viewport: Viewport) -> Basins 
   claim result.tabletop == tabletop and result.viewport == viewport and result.is_blank()
 
   Basins { tabletop, viewport, endings: List.filled(@order.size, none), order: @order }
+}
+
+// Returns the map of a view that has slid from this one. It keeps the cells that are in both.
+pub fn Basins.slid_to(self, viewport: Viewport) -> Basins {
+  proved require viewport.grid == @viewport.grid and viewport.zoom == @viewport.zoom
+
+  claim result.tabletop == @tabletop and result.viewport == viewport
+
+  across = viewport.corner.column - @viewport.corner.column
+  down = viewport.corner.row - @viewport.corner.row
+  endings = List.filled_by(@order.size, index => {
+    @ending(cell_of(viewport.grid, index).moved(across, down))
+  })
+
+  finished_count = endings.count(ending => ending is not none)
+  Basins { tabletop: @tabletop, viewport, endings, order: @order, finished_count }
 }
 
 pub fn Basins.grid(self) -> Grid { @viewport.grid }
@@ -102,7 +128,21 @@ pub fn Basins.guess(self, cell: Cell) -> Outcome? {
   claim if @is_blank() { result is none }
 
   for size in reverse block_sizes {
-    if @ending(block_corner(cell, size)) is some(ending) { return ending.outcome }
+    if @ending(block_corner(@viewport, cell, size)) is some(ending) { return ending.outcome }
+  }
+
+  none
+}
+
+// Returns the first turn from the present one whose cell needs painting in its pass.
+fn Basins.next_turn(self) -> Turn? {
+  for pass in @turn.pass..block_sizes.size {
+    first = if pass == @turn.pass { @turn.place } else { 0 }
+    for place in first..@order.size {
+      if @endings[@order[place]] is not none { continue }
+      cell = cell_of(@grid(), @order[place])
+      if block_corner(@viewport, cell, block_sizes[pass]) == cell { return Turn { pass, place } }
+    }
   }
 
   none
@@ -118,7 +158,8 @@ pub fn Basins.paint_next(edit self) {
     if (old self).ending(cell) is not none { @ending(cell) is not none }
   }
 
-  index = @order.get(@finished_count) else return
+  @turn = @next_turn() else return
+  index = @order[@turn.place]
   @endings[index] = swing_from(@viewport.start_of(cell_of(@grid(), index)), @tabletop)
   @finished_count += 1
 }

@@ -51,3 +51,47 @@ test "in every arrangement, each magnet has a pool, and few cells are neutral" {
     expect outcomes.count(outcome => outcome == :captured(hue)) >= 20
   }
 }
+
+fn magnified_map() -> Basins {
+  whole = blank_map(20, 16)
+  closer = whole.viewport.zoomed_in(Cell { column: 13, row: 6 }) else panic("it's at 1x")
+  whole.blank_for(whole.tabletop, closer)
+}
+
+type Shift = Int where -25 <= it <= 45
+
+test "a slide keeps each cell that stays in view, and the rest get their own swings" (
+  slides: List<(u8, Shift, Shift)>,
+) {
+  var basins = magnified_map()
+  for (painted, column, row) in slides.first_items(6) {
+    for _ in 0..painted { basins.paint_next() }
+    before = basins
+    basins = basins.slid_to(basins.viewport.slid_toward(Cell { column, row }))
+    for cell in cells(basins.grid()) {
+      former = before.viewport.cell_at(basins.viewport.start_of(cell))
+      expect basins.ending(cell) == before.ending(former)
+    }
+  }
+
+  for _ in basins.finished_count..basins.cell_count() {
+    expect not basins.is_finished()
+    basins.paint_next()
+  }
+
+  expect basins.is_finished()
+  for cell in cells(basins.grid()) {
+    expect basins.ending(cell) == swing_from(basins.viewport.start_of(cell), basins.tabletop)
+  }
+}
+
+test "a magnified map is sketched in first, and its guesses slide with it" {
+  var basins = magnified_map()
+  for _ in 0..3 * 3 { basins.paint_next() }
+  expect cells(basins.grid()).all(cell => basins.guess(cell) is not none)
+
+  slid = basins.slid_to(basins.viewport.slid_toward(Cell { column: 20, row: 0 }))
+  for cell in cells(slid.grid()) {
+    if 8 <= cell.column < 19 { expect slid.guess(cell) == basins.guess(cell.moved(1, 0)) }
+  }
+}

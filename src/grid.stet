@@ -14,6 +14,10 @@ type Pitch = Int where it >= 1
 // It may be outside the grid, as when the bob swings off the screen.
 pub data Cell { column: Int, row: Int }
 
+pub fn Cell.moved(self, across: Int, down: Int) -> Cell {
+  Cell { column: @column + across, row: @row + down }
+}
+
 pub data Grid { columns: Extent, rows: Extent, pitch: Pitch }
 
 // Returns a grid of this size, zoomed out if that's needed to show every magnet.

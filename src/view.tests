@@ -693,6 +693,45 @@ test "each finished cell agrees with the middle one of its nine" {
   }
 }
 
+test "the view slides with the cursor, and keeps its finished cells" {
+  var kiosk = Kiosk.new()
+  _ = kiosk.press("i")
+  before = kiosk.finish_map()
+  _ = kiosk.press("LLLLL")
+  basins = kiosk.exhibit.app.basins
+  expect kiosk.cursor() == (79, 9) and basins.finished_count == 77 * 42
+  for row in 0..42 {
+    for column in 0..80 {
+      expect (basins.ending(Cell { column, row }) is none) == (column >= 77)
+    }
+  }
+
+  for row, letters in kiosk.finish_map() { expect letters[..77] == before[row][3..] }
+  expect kiosk.counts() == (1562, 671, 1127) and kiosk.promises(:yellow)
+  _ = kiosk.press("o")
+  expect kiosk.cursor() == (65, 9) and kiosk.magnification() == 1
+}
+
+test "the whole map's edge stops a slide" {
+  var kiosk = Kiosk.new()
+  _ = kiosk.press("i")
+  corner = kiosk.exhibit.app.basins.viewport.corner
+  _ = kiosk.press("L".repeat(30))
+  expect kiosk.exhibit.app.basins.viewport.corner == corner.moved(45, 0)
+  expect kiosk.cursor() == (79, 9) and kiosk.promises(:red)
+  _ = kiosk.press("o")
+  expect kiosk.cursor() == (79, 9) and kiosk.magnification() == 1
+}
+
+test "a slide reaches each corner of the whole map" {
+  (keys, corner) = each(("HK", (0, 0)), ("LK", (79, 0)), ("HJ", (0, 41)), ("LJ", (79, 41)))
+  var kiosk = Kiosk.new()
+  _ = kiosk.press("i" + keys.repeat(40))
+  expect kiosk.cursor() == corner
+  _ = kiosk.press("o")
+  expect kiosk.cursor() == corner
+}
+
 test "a change of friction keeps a magnified view and its cursor, and repaints" {
   var kiosk = Kiosk.new()
   _ = kiosk.press("iii")

@@ -85,3 +85,10 @@ pub fn Viewport.zoomed_out(self, at: Cell) -> Viewport? {
   column = (@corner.column + at.column) / 3 - at.column
   Viewport.nearest(@grid, zoom, column, (@corner.row + at.row) / 3 - at.row)
 }
+
+// Slides just far enough to bring this cell into view, or until the whole map's edge stops it.
+pub fn Viewport.slid_toward(self, cell: Cell) -> Viewport {
+  inside = @grid.nearest_inside(cell)
+  corner = @corner.moved(cell.column - inside.column, cell.row - inside.row)
+  Viewport.nearest(@grid, @zoom, corner.column, corner.row)
+}
