@@ -4,6 +4,7 @@ import ./app { App }
 import ./basins { Basins }
 import ./grid { Cell }
 import ./inks { Ink, Palette, Shade }
+import ./signposts
 import ./swing { Swing }
 import ./tabletop { Hue }
 
@@ -107,6 +108,11 @@ pub fn draw(edit frame: Frame, app: App, palette: Palette) {
       (text, style) = inks.glyph(upper, lower, palette)
       frame.put(column, line, text, style)
     }
+  }
+
+  for signpost in signposts.for_view(app) {
+    style = inks.label_style(:finished(:captured(signpost.hue), 0), palette)
+    frame.put(signpost.place.column, signpost.place.line, signpost.text(), style)
   }
 
   draw_magnets(edit frame, app, palette)
