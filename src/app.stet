@@ -395,6 +395,9 @@ pub fn App.release(edit self) {
 
 pub fn App.clear_swing(edit self) { @swing = none }
 
+// A bob would leave a magnified view at once, so its swing is shown over the whole table instead.
+pub fn App.is_showing_bare_table(self) -> Bool { @is_magnified() and @swing is not none }
+
 pub fn App.is_swinging(self) -> Bool { @swing is some(watched) and watched.ending() is none }
 
 pub fn App.play_swing(edit self) {

@@ -7,7 +7,14 @@ import ./tabletop { Hue }
 // Longer swings get deeper shades, which bring out the ripples inside a pool.
 pub type Shade = Int where 0 <= it < 4
 
-pub type Ink = blank | guess(Outcome) | finished(Outcome, Shade) | cursor | fresh_path | old_path
+pub type Ink =
+  | blank
+  | guess(Outcome)
+  | finished(Outcome, Shade)
+  | cursor
+  | fresh_path
+  | old_path
+  | pale_path  // an old path with no map behind it, where black wouldn't show
 
 // A terminal with few colors gets a palette of its own. If it were left to pick the nearest color,
 // a deep shade could turn into another magnet's.
@@ -53,6 +60,7 @@ pub fn Ink.color(self, palette: Palette) -> Color {
   :numbered(match self {
     :blank | :old_path => if palette is :rich { 16 } else { 0 }
     :cursor | :fresh_path => if palette is :rich { 231 } else { 15 }
+    :pale_path => if palette is :rich { 249 } else { 15 }
     :guess(outcome) => dye(outcome, palette).guess
     :finished(outcome, shade) => dye(outcome, palette).shades[shade]
   })
@@ -135,6 +143,14 @@ pub proof fn marks_stand_out(under: Ink, hue: Hue, palette: Palette) {
     or (hue_seen_in(label.color) == hue and brightness(label.background) == 0)
 }
 
+// A path over the bare table is bright, and can't be taken for a cell of the map.
+pub proof fn a_pale_path_stands_out(other: Ink, palette: Palette) {
+  claim brightness(Ink.pale_path.color(palette)) > 160
+  claim if other is :blank | :guess(_) | :finished(_, _) {
+    other.color(palette) != Ink.pale_path.color(palette)
+  }
+}
+
 spec fn is_won_by(ink: Ink, hue: Hue) -> Bool {
   ink is :finished(:captured(winner), _) and winner == hue
 }
@@ -186,7 +202,7 @@ pub proof fn a_letter_names_its_magnet(hue: Hue) {
   claim small.bytes == [hue.name[0]] and capital.bytes == [hue.name[0] - 'a' + 'A']
 }
 
-fn Ink.is_mark(self) -> Bool { self is :cursor | :fresh_path | :old_path }
+fn Ink.is_mark(self) -> Bool { self is :cursor | :fresh_path | :old_path | :pale_path }
 
 // One letter has to stand for both cells, so it's a capital only if both are finished and agree.
 fn letter_glyph(upper: Ink, lower: Ink) -> Str {
@@ -225,7 +241,7 @@ test "without colors, a guess is a small letter or a dot, and a mark fills its h
   expect letter_glyph(:finished(:stalled, 0), :finished(:captured(:cyan), 0)) == ":"
   expect letter_glyph(:blank, :blank) == " "
 
-  mark = each(Ink.cursor, Ink.fresh_path, Ink.old_path)
+  mark = each(Ink.cursor, Ink.fresh_path, Ink.old_path, Ink.pale_path)
   expect letter_glyph(mark, :blank) == "▀" and letter_glyph(:blank, mark) == "▄"
   expect letter_glyph(mark, mark) == "█"
 }

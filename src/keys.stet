@@ -54,6 +54,7 @@ pub fn command_for(event: Event) -> Command? {
 }
 
 pub fn obey(edit state: App, command: Command) {
+  if state.is_showing_bare_table() and command is not :quit { state.clear_swing() }
   match command {
     :move(direction, cells) => state.move(direction, cells)
     :zoom_in => state.zoom_in()

@@ -7,6 +7,7 @@ import ./inks { Ink, Palette, Shade }
 import ./signposts
 import ./swing { Swing }
 import ./tabletop { Hue }
+import ./viewport { Viewport }
 
 pub const cells_per_character = 2
 
@@ -40,10 +41,10 @@ fn map_ink(basins: Basins, cell: Cell) -> Ink {
 // What's drawn over the map.
 type Marks = Map<Cell, Ink>
 
-fn mark_path(edit marks: Marks, watched: Swing) {
+fn mark_path(edit marks: Marks, watched: Swing, old_ink: Ink) {
   path = watched.path
   for step in 1..path.size {
-    ink: Ink = if step >= path.size - tail_steps { :fresh_path } else { :old_path }
+    ink: Ink = if step >= path.size - tail_steps { :fresh_path } else { old_ink }
     mark_line(edit marks, path[step - 1], path[step], ink)
   }
 }
@@ -67,6 +68,10 @@ fn mark_cursor(edit marks: Marks, cursor: Cell) {
   _ = marks.swap_remove(cursor)
 }
 
+fn viewport_shown(app: App) -> Viewport {
+  if app.is_showing_bare_table() { Viewport.whole(app.basins.grid()) } else { app.basins.viewport }
+}
+
 // The magnet that the cursor could grab has square brackets. On a small screen labels overlap, so
 // that magnet goes over the others, and every letter goes over the brackets.
 fn draw_magnets(edit frame: Frame, app: App, palette: Palette) {
@@ -84,7 +89,7 @@ fn draw_magnets(edit frame: Frame, app: App, palette: Palette) {
 // Centers the text on this magnet, if it's in view. One that's being carried is lit up.
 fn put_label(edit frame: Frame, app: App, hue: Hue, text: Str, palette: Palette) {
   spot = app.basins.tabletop.magnet(hue) else return
-  cell = app.basins.viewport.cell_at(spot.point())
+  cell = viewport_shown(app).cell_at(spot.point())
   if not app.basins.grid().has(cell) { return }
 
   var style = inks.label_style(:finished(:captured(hue), 0), palette)
@@ -92,27 +97,44 @@ fn put_label(edit frame: Frame, app: App, hue: Hue, text: Str, palette: Palette)
   frame.put(cell.column - text.size / 2, cell.row / cells_per_character, text, style)
 }
 
-fn ink_at(basins: Basins, marks: Marks, cell: Cell) -> Ink {
-  marks.get(cell) else map_ink(basins, cell)
-}
-
-pub fn draw(edit frame: Frame, app: App, palette: Palette) {
-  var marks: Marks = Map()
-  if app.swing is some(watched) { mark_path(edit marks, watched) }
-  mark_cursor(edit marks, app.cursor())
+fn draw_cells(edit frame: Frame, palette: Palette, ink_at: fn(Cell) -> Ink) {
   for line in 0..frame.rows {
     row = line * cells_per_character
     for column in 0..frame.columns {
-      upper = ink_at(app.basins, marks, Cell { column, row })
-      lower = ink_at(app.basins, marks, Cell { column, row: row + 1 })
+      upper = ink_at(Cell { column, row })
+      lower = ink_at(Cell { column, row: row + 1 })
       (text, style) = inks.glyph(upper, lower, palette)
       frame.put(column, line, text, style)
     }
   }
+}
 
+// No map is drawn here, since the larger cell where the bob began may promise another magnet.
+fn draw_bare_table(edit frame: Frame, watched: Swing, palette: Palette) {
+  start = watched.path[0]
+  var marks: Marks = Map()
+  mark_path(edit marks, watched, :pale_path)
+  mark_cursor(edit marks, start)
+  draw_cells(edit frame, palette, cell => marks.get(cell) else :blank)
+  frame.put(start.column, start.row / cells_per_character, "+", inks.label_style(:cursor, palette))
+}
+
+fn draw_map(edit frame: Frame, app: App, palette: Palette) {
+  var marks: Marks = Map()
+  if app.swing is some(watched) { mark_path(edit marks, watched, :old_path) }
+  mark_cursor(edit marks, app.cursor())
+  draw_cells(edit frame, palette, cell => marks.get(cell) else map_ink(app.basins, cell))
   for signpost in signposts.for_view(app) {
     style = inks.label_style(:finished(:captured(signpost.hue), 0), palette)
     frame.put(signpost.place.column, signpost.place.line, signpost.text(), style)
+  }
+}
+
+pub fn draw(edit frame: Frame, app: App, palette: Palette) {
+  if app.is_showing_bare_table() and app.swing is some(watched) {
+    draw_bare_table(edit frame, watched, palette)
+  } else {
+    draw_map(edit frame, app, palette)
   }
 
   draw_magnets(edit frame, app, palette)

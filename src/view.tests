@@ -818,6 +818,90 @@ test "a magnified screen of any shape can be drawn" {
   expect kiosk.magnification() == 243
 }
 
+const down_a_border = "ihhhh" + "ilj" + "il" + "ilj" + "ill" + "ilj"
+
+test "at 729x, bobs from neighboring cells end on different magnets, as promised" {
+  var kiosk = Kiosk.new()
+  expect kiosk.press(down_a_border).contains("729x   cell 0.16 mm") and kiosk.cursor() == (59, 12)
+  expect kiosk.counts() == (715, 270, 2375)
+  expect kiosk.press(" ").contains("The map promises yellow.") and not kiosk.has_map_colors()
+  kiosk.wait_for_calm()
+  expect kiosk.press("").contains("The bob settled on the yellow magnet.")
+  expect kiosk.bob_place() == (47, 13) and not kiosk.has_map_colors()
+
+  screen = kiosk.press("l")
+  expect screen.contains("map finished") and not screen.contains("●") and kiosk.has_map_colors()
+  expect kiosk.cursor() == (60, 12) and kiosk.press(" ").contains("The map promises blue.")
+  kiosk.wait_for_calm()
+  expect kiosk.press("").contains("The bob settled on the blue magnet.")
+
+  _ = kiosk.press("oooooo")
+  expect kiosk.magnification() == 1 and kiosk.cursor() == (56, 9) and kiosk.promises(:red)
+}
+
+test "a swing from a magnified view shows the whole table, its start and a bright path" {
+  var kiosk = Kiosk.new()
+  palette = each(Palette.rich, Palette.basic)
+  kiosk.exhibit.palette = palette
+  places = ["(R)", "(B)", "(Y)"].map(label => kiosk.find_on_map(label))
+  _ = kiosk.press(down_a_border + " ")
+  kiosk.wait_frames(60)
+  expect ["(R)", "(B)", "(Y)"].map(label => kiosk.find_on_map(label)) == places
+  expect kiosk.find_on_map("+") == (56, 4) and kiosk.find_on_map("↓") is none
+
+  // The swing is run again here, with no Swing.
+  app = kiosk.exhibit.app
+  watched = app.swing else panic("it was released")
+  var bob = Bob.released_at(app.basins.viewport.start_of(app.cursor())), visited = List<Cell>()
+  for _ in watched.path {
+    visited.push(app.basins.grid().cell_at(bob.spot()))
+    bob = bob.next(app.basins.tabletop)
+  }
+
+  bright = [Ink.pale_path.color(palette), Ink.fresh_path.color(palette)]
+  for cell, color in kiosk.colors() {
+    if visited.has(cell) and cell != visited[0] { expect bright.has(color) }
+    if not visited.any(step => are_touching(step, cell)) {
+      expect color == Ink.blank.color(palette)
+    }
+  }
+}
+
+test "without colors, that picture has the path and none of the map's letters" {
+  var kiosk = Kiosk.new()
+  kiosk.exhibit.palette = :letters
+  _ = kiosk.press("ii ")
+  kiosk.wait_frames(60)
+  picture = kiosk.map_lines().join("")
+  expect picture.char_list().count(char => char is '█' | '▀' | '▄') > 20 and picture.count("+") == 1
+  expect picture.count("R") == 1 and picture.count("r") == 0
+}
+
+test "any command but q leaves that picture, and then does just what it would have done" {
+  var watcher = Kiosk.new(30, 12), other = Kiosk.new(30, 12)
+  setup = each("ii", "iiiiii+++++" + "L".repeat(6), "\tx\tx\txi")
+  _ = watcher.press(setup)
+  _ = other.press(setup)
+  expect watcher.finish_map() == other.finish_map()
+  _ = watcher.press(" ")
+  watcher.wait_frames(5)
+  _ = watcher.press("z")
+  expect watcher.exhibit.app.swing is not none and not watcher.has_map_colors()
+
+  key = each("h", "L", "i", "o", "a", "c", "x", "+", "-", "n", "\t", " ", "\x1b")
+  expect watcher.press(key) == other.press(key) and watcher.exhibit == other.exhibit
+}
+
+test "q leaves that picture as it is, and a resize goes back to the whole map" {
+  var kiosk = Kiosk.new()
+  expect kiosk.press("ii q").contains("●") and kiosk.session.has_quit()
+
+  var resized = Kiosk.new()
+  _ = resized.press("ii ")
+  resized.session.resize((100, 30))
+  expect resized.bob_place() is none and resized.magnification() == 1
+}
+
 test "a change of friction keeps a magnified view and its cursor, and repaints" {
   var kiosk = Kiosk.new()
   _ = kiosk.press("iii")
