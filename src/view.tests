@@ -2,10 +2,11 @@
 import clock { FakeClock }
 import crc
 import extra/tui { Color, Frame }
+import ./app { Direction }
 import ./grid { Cell }
 import ./inks { Ink }
 import ./pendulum { Bob, Outcome, swing_from }
-import ./tabletop { Hue }
+import ./tabletop { Hue, Point }
 
 const right = "\x1b[C"
 const shift_up = "\x1b[1;2A"
@@ -1001,6 +1002,108 @@ test "whatever a visitor does, the magnets are in view and no color is stale" (s
     if Hue.all.first_where(hue => is_color_of(color, :captured(hue))) is some(hue) {
       expect swing_from(basins.grid().center_of(cell).point(), basins.tabletop).outcome
         == :captured(hue)
+    }
+  }
+}
+
+// A plain model of zooming and sliding, along one side of the screen.
+type Axis {
+  size: Int,
+  times: Int = 1,
+  cell: Int,   // the cursor's, among all of the map's cells at this magnification
+  place: Int,  // the cursor's, on the screen
+}
+
+fn Axis.step(edit self, by: Int) {
+  if not 0 <= @cell + by < @size * @times { return }
+  @cell += by
+  if 0 <= @place + by < @size { @place += by }
+}
+
+fn Axis.zoom_in(edit self) {
+  if @times < 729 { (@times, @cell) = (@times * 3, @cell * 3 + 1) }
+}
+
+fn Axis.zoom_out(edit self) {
+  if @times == 1 { return }
+  (@times, @cell) = (@times / 3, @cell / 3)
+  while @cell - @place < 0 { @place -= 1 }
+  while @cell - @place + @size > @size * @times { @place += 1 }
+}
+
+// Where a place on the screen starts its bob, in 729ths of a millimeter. It's found by going back
+// through the cells that it was split from.
+fn Axis.start(self, place: Int, pitch: Int) -> Int {
+  var cell = @cell - @place + place, times = @times, offset = 0
+  while times > 1 {
+    offset += (cell % 3 - 1) * pitch * 729 / times
+    (cell, times) = (cell / 3, times / 3)
+  }
+
+  ((cell - @size / 2) * pitch + pitch / 2) * 729 + offset
+}
+
+type Presses = Int where 1 <= it <= 12
+type Look = zoom_in | zoom_out | go(Direction, Presses, is_leap: Bool) | swing | paint(u8)
+type Columns = Int where 12 <= it <= 20
+type Lines = Int where 12 <= it <= 16
+
+test "however a visitor zooms and slides, each color is its own starting point's" (
+  columns: Columns,
+  lines: Lines,
+  first_zooms: u8,
+  looks: List<Look>,
+) {
+  set_time_limit(120s)
+  var kiosk = Kiosk.new(columns, lines)
+  (tabletop, grid) = (kiosk.exhibit.app.basins.tabletop, kiosk.exhibit.app.basins.grid())
+  (column, row) = kiosk.cursor()
+  var across = Axis { size: grid.columns, cell: column, place: column }
+  var down = Axis { size: grid.rows, cell: row, place: row }
+  for look in List.filled(first_zooms % 7, Look.zoom_in) + looks.first_items(25) {
+    match look {
+      :zoom_in => {
+        _ = kiosk.press("i")
+        across.zoom_in()
+        down.zoom_in()
+      }
+      :zoom_out => {
+        _ = kiosk.press("o")
+        across.zoom_out()
+        down.zoom_out()
+      }
+      :go(direction, presses, is_leap) => {
+        key = (if is_leap { "HLKJ" } else { "hlkj" })[Int(direction)..Int(direction) + 1]
+        _ = kiosk.press(key.repeat(presses))
+        for _ in 0..presses * (if is_leap { 5 } else { 1 }) {
+          across.step(direction.columns)
+          down.step(direction.rows)
+        }
+      }
+      :swing => {
+        _ = kiosk.press(" ")
+        while kiosk.exhibit.app.is_swinging() { kiosk.exhibit.app.play_swing() }
+        start = Point {
+          x: across.start(across.place, grid.pitch),
+          y: down.start(down.place, grid.pitch),
+        }
+
+        expect kiosk.exhibit.app.swing?.ending() == swing_from(start, tabletop)
+        _ = kiosk.press("\x1b")
+      }
+      :paint(cells) => for _ in 0..cells { kiosk.exhibit.app.paint_next() }
+    }
+
+    expect kiosk.cursor() == (across.place, down.place) and kiosk.magnification() == across.times
+    expect kiosk.exhibit.app.basins.tabletop == tabletop
+    for cell, color in kiosk.colors() {
+      hue = Hue.all.first_where(hue => is_color_of(color, :captured(hue))) else continue
+      start = Point {
+        x: across.start(cell.column, grid.pitch),
+        y: down.start(cell.row, grid.pitch),
+      }
+
+      expect swing_from(start, tabletop).outcome == :captured(hue)
     }
   }
 }

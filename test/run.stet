@@ -31,6 +31,11 @@ fn time_answer(terminal: net.Conn, edit screen: tui.Pane, key: Str, text: Str) -
   delay
 }
 
+fn check_median(delays: [Duration]) {
+  median = delays.sorted()[delays.size / 2]
+  if median > longest_usual_delay { panic("half of the keys took {median} or more") }
+}
+
 fn main() {
   program = settings.program("PROGRAM") else panic("PROGRAM isn't set")
   options = exec.Start {
@@ -58,9 +63,17 @@ fn main() {
     delays.push(time_answer(terminal, edit screen, "x", "no magnet here"))
   }
 
-  median = delays.sorted()[delays.size / 2]
-  if median > longest_usual_delay { panic("half of the keys took {median} or more") }
+  check_median(delays)
 
+  // At each magnification, the view slides, a bob is released, and a key brings the view back.
+  delays.clear()
+  for times in [3, 9, 27, 81, 243, 729] {
+    delays.push(time_answer(terminal, edit screen, "i", "{times}x"))
+    delays.push(time_answer(terminal, edit screen, "L".repeat(14) + " ", "Swinging"))
+    delays.push(time_answer(terminal, edit screen, "x", "on the whole map"))
+  }
+
+  check_median(delays)
   wait_for(terminal, edit screen, "painting")
   terminal.add("q".bytes)
 
