@@ -7,7 +7,8 @@ import ./pendulum { Bob, Ending, Outcome, swing_from }
 import ./tabletop { Tabletop }
 import ./viewport { Viewport }
 
-// Each pass tries the top left cell of every block of this size.
+// Each pass tries the top left cell of every block of this size. They're powers of two, since
+// drawing a large map finds too many corners to divide for each.
 const block_sizes = [8, 4, 2, 1]
 
 // How far the painting has got. Each pass goes through the whole of a map's `order`.
@@ -54,8 +55,8 @@ fn cell_of(grid: Grid, index: Size) -> Cell {
 // that the view's edge cuts has its corner at that edge.
 fn block_corner(viewport: Viewport, cell: Cell, size: Int) -> Cell {
   Cell {
-    column: max(cell.column - (viewport.corner.column + cell.column) % size, 0),
-    row: max(cell.row - (viewport.corner.row + cell.row) % size, 0),
+    column: max(cell.column - ((viewport.corner.column + cell.column) & (size - 1)), 0),
+    row: max(cell.row - ((viewport.corner.row + cell.row) & (size - 1)), 0),
   }
 }
 
