@@ -4,7 +4,7 @@ import ./basins { Basins }
 import ./grid { Cell, Extent, Grid, least_extent }
 import ./swing { Swing }
 import ./tabletop { Friction, Hue, Obstacle, Point, Spot, Tabletop, magnet_spacing }
-import ./viewport { Viewport }
+import ./viewport { Viewport, a_start_is_in_its_own_cell, no_offset, parts_are_a_third_apart }
 
 // The cursor starts where the borders are tangled.
 const first_pointer = Spot { x: 2000, y: -1300 }.point()
@@ -81,6 +81,9 @@ pub fn App.new() -> App {
 fn App.start_over(edit self, tabletop: Tabletop, viewport: Viewport) {
   proved require if @carried is some(hue) { tabletop.magnet(hue)?.point() == @pointer }
   proved require viewport.grid.shows_every_magnet(tabletop)
+  proved require if viewport.is_magnified() {
+    @carried is none and tabletop.magnets == @basins.tabletop.magnets
+  }
 
   claim @basins.tabletop == tabletop and @basins.viewport == viewport
   claim @basins.is_blank() and @swing is none
@@ -96,33 +99,52 @@ fn App.start_over(edit self, tabletop: Tabletop, viewport: Viewport) {
 
 pub fn App.is_magnified(self) -> Bool { @basins.viewport.is_magnified() }
 
-// The cursor goes to the cell of the new view that holds its own cell's start.
-fn App.zoom_to(edit self, viewport: Viewport) {
-  proved require @carried is none and viewport.grid == @basins.grid()
-
-  start = @basins.viewport.start_of(@cursor())
-  @pointer = viewport.start_of(viewport.cell_at(start))
-  @start_over(@basins.tabletop, viewport)
-}
-
 pub fn App.zoom_in(edit self) {
   claim @basins.tabletop == old @basins.tabletop
+  claim fails == (old @carried is not none or old @basins.viewport.zoom.times == 729)
+  claim if fails { identical(self, old self) }
+
+  // The cursor keeps its place on the screen, and its bob starts exactly where it did.
+  claim if succeeds {
+    @basins.viewport.zoom.times == 3 * old @basins.viewport.zoom.times
+      and @cursor() == (old self).cursor()
+      and @basins.viewport.start_of(@cursor()) == (old @basins.viewport).start_of(@cursor())
+  }
 
   if @carried is not none { fail Refusal.carrying }
   closer = @basins.viewport.zoomed_in(@cursor()) else fail Refusal.closest_zoom
-  @zoom_to(closer)
+  cursor = @cursor()
+  proof parts_are_a_third_apart(@basins.viewport, cursor, closer, cursor, no_offset)
+
+  proof a_start_is_in_its_own_cell(closer, cursor)
+  @pointer = closer.start_of(cursor)
+  @start_over(@basins.tabletop, closer)
+}
+
+// The cursor goes to the cell of the wider view that its own was split from.
+fn App.widen_to(edit self, wider: Viewport) {
+  proved require @carried is none and wider.grid == @basins.grid()
+
+  @pointer = wider.start_of(wider.cell_at(@basins.viewport.start_of(@cursor())))
+  @start_over(@basins.tabletop, wider)
 }
 
 pub fn App.zoom_out(edit self) {
   claim @basins.tabletop == old @basins.tabletop
+  claim fails == (old @basins.viewport.zoom.times == 1)
+  claim if fails {
+    identical(self, old self)
+  } else {
+    3 * @basins.viewport.zoom.times == old @basins.viewport.zoom.times
+  }
 
   wider = @basins.viewport.zoomed_out(@cursor()) else fail Refusal.widest_zoom
-  @zoom_to(wider)
+  @widen_to(wider)
 }
 
 // Ends just where zooming out step by step would.
 fn App.show_whole_map(edit self) {
-  if @is_magnified() { @zoom_to(Viewport.whole(@basins.grid())) }
+  if @is_magnified() { @widen_to(Viewport.whole(@basins.grid())) }
 }
 
 // Does nothing if the size is the same.
@@ -169,6 +191,10 @@ pub fn App.cursor(self) -> Cell {
 // fails if the magnet meets an obstacle.
 pub fn App.move(edit self, direction: Direction, cells: Size) {
   claim if old @carried is none { succeeds and @basins.tabletop == old @basins.tabletop }
+  claim if @basins.viewport != old @basins.viewport {
+    @basins == (old @basins).slid_to(@basins.viewport)
+  }
+
   claim if old @carried is none
       and (not @is_magnified() or @basins.viewport == old @basins.viewport) {
     identical(self, App { ..old self, pointer: @pointer })
@@ -208,7 +234,7 @@ fn App.move_cursor_to(edit self, target: Cell) {
 }
 
 fn App.carry_to(edit self, hue: Hue, spot: Spot) {
-  proved require @basins.grid().shows(spot)
+  proved require @basins.grid().shows(spot) and not @is_magnified()
 
   claim @basins.viewport == old @basins.viewport
 
@@ -219,7 +245,7 @@ fn App.carry_to(edit self, hue: Hue, spot: Spot) {
 
 // Afterward no magnet is being carried, since the cursor may not be where this one went.
 fn App.put_magnet(edit self, hue: Hue, spot: Spot) {
-  proved require @basins.grid().shows(spot)
+  proved require @basins.grid().shows(spot) and not @is_magnified()
 
   claim @basins.viewport == old @basins.viewport
   claim succeeds == (old @basins.tabletop).has_room(hue, spot)

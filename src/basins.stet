@@ -5,7 +5,7 @@
 import ./grid { Cell, Grid }
 import ./pendulum { Bob, Ending, Outcome, swing_from }
 import ./tabletop { Tabletop }
-import ./viewport { Viewport }
+import ./viewport { Viewport, no_offset, parts_are_a_third_apart }
 
 // Each pass tries the top left cell of every block of this size. They're powers of two, since
 // drawing a large map finds too many corners to divide for each.
@@ -40,7 +40,27 @@ pub type Basins {
   }
 
 pub spec fn true_ending(tabletop: Tabletop, viewport: Viewport, cell: Cell) -> Ending {
-  Bob.released_at(viewport.start_of(cell)).fate(tabletop)
+  Bob.released_at(viewport.true_start(cell)).fate(tabletop)
+}
+
+// A starting point has one fate on a given table, in whatever view it's painted.
+pub proof fn a_start_has_one_fate(one: Basins, cell: Cell, other: Basins, same: Cell) {
+  require one.tabletop == other.tabletop
+  require one.viewport.start_of(cell) == other.viewport.start_of(same)
+
+  claim if one.ending(cell) is some(first) and other.ending(same) is some(second) {
+    first == second
+  }
+}
+
+pub proof fn a_cell_agrees_with_its_middle(wide: Basins, cell: Cell, close: Basins, middle: Cell) {
+  require wide.tabletop == close.tabletop
+  require wide.viewport.splits_into(cell, close.viewport, middle, no_offset)
+
+  claim close.viewport.start_of(middle) == wide.viewport.start_of(cell)
+    and if wide.ending(cell) is some(whole) and close.ending(middle) is some(part) { whole == part }
+
+  parts_are_a_third_apart(wide.viewport, cell, close.viewport, middle, no_offset)
 }
 
 pub spec fn Basins.is_blank(self) -> Bool {
@@ -91,6 +111,11 @@ pub fn Basins.slid_to(self, viewport: Viewport) -> Basins {
   proved require viewport.grid == @viewport.grid and viewport.zoom == @viewport.zoom
 
   claim result.tabletop == @tabletop and result.viewport == viewport
+  claim every cell: Cell {
+    across = viewport.corner.column - @viewport.corner.column
+    down = viewport.corner.row - @viewport.corner.row
+    if viewport.grid.has(cell) { result.ending(cell) == @ending(cell.moved(across, down)) }
+  }
 
   across = viewport.corner.column - @viewport.corner.column
   down = viewport.corner.row - @viewport.corner.row
@@ -137,6 +162,16 @@ pub fn Basins.guess(self, cell: Cell) -> Outcome? {
 
 // Returns the first turn from the present one whose cell needs painting in its pass.
 fn Basins.next_turn(self) -> Turn? {
+  claim if result is some(turn) {
+    turn.place < @order.size
+      and @endings[@order[turn.place]] is none
+      and if block_sizes[turn.pass] == 1 {
+        every place in 0..turn.place { @endings[@order[place]] is not none }
+      }
+  } else {
+    every place in 0..@order.size { @endings[@order[place]] is not none }
+  }
+
   for pass in @turn.pass..block_sizes.size {
     first = if pass == @turn.pass { @turn.place } else { 0 }
     for place in first..@order.size {
