@@ -43,7 +43,8 @@ None.
   square brackets. After Tab it's always the one that was jumped to.
 - Magnets may share a character on a screen of under about 14 lines, or one that has zoomed far out.
   The one that the cursor would grab is shown on top, and Tab still reaches each.
-- The reason for a refused key stays in the caption until the next command, even if a swing ends.
+- The reason for a refused key stays in the caption until the next command, even if a swing ends. One
+  that's about a magnified view also goes when a resize ends that view.
 - The bob hides the letter of the magnet that it rests on, until its path is cleared.
 - Moving the cursor, picking a magnet up and putting it down keep the map. Each step of a carried
   magnet clears it, and so do a resize and each step of zoom, in or out.

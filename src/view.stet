@@ -46,6 +46,11 @@ pub fn show(edit exhibit: Exhibit) {
     ui.canvas((edit frame) => picture.draw(edit frame, app, exhibit.palette))
   })
 
+  // A resize goes back to 1x with no key, and then these reasons no longer hold.
+  if not app.is_magnified() and exhibit.refusal is some(:magnified | :closest_zoom) {
+    exhibit.refusal = none
+  }
+
   if exhibit.refusal is some(refusal) {
     ui.label(captions.for_refusal(refusal), style: Style { bold: true })
   } else {

@@ -949,6 +949,13 @@ test "n and a resize go back to the whole map" {
   expect kiosk.magnification() == 1 and screen.contains("(R)") and screen.contains("(B)")
 }
 
+test "a resize takes away a refusal that was about the magnified view" {
+  var kiosk = Kiosk.new()
+  expect kiosk.press(each("ix", "iiiiiii")).contains("Press o")
+  kiosk.session.resize((100, 30))
+  expect not kiosk.press("").contains("Press o")
+}
+
 test "Tab, n and a resize act just as they would after repeated o" {
   (key, size) = each(("\t", (80, 24)), ("n", (80, 24)), ("", (200, 55)))
   keys = each("iii", "iHHHHHHHHHHJJiLLLiKKk", "\tiliji")
