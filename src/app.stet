@@ -144,6 +144,9 @@ pub fn App.zoom_out(edit self) {
 
 // Ends just where zooming out step by step would.
 fn App.show_whole_map(edit self) {
+  claim not @is_magnified() and @basins.tabletop == old @basins.tabletop
+  claim (old self).is_magnified() or identical(self, old self)
+
   if @is_magnified() { @widen_to(Viewport.whole(@basins.grid())) }
 }
 
@@ -200,13 +203,21 @@ pub fn App.move(edit self, direction: Direction, cells: Size) {
     identical(self, App { ..old self, pointer: @pointer })
   }
 
-  hue = @carried else {
+  if @carried is some(hue) {
+    @carry_along(hue, direction, cells)
+  } else {
     @move_cursor_to(@cursor().moved(direction.columns * cells, direction.rows * cells))
-    return
   }
+}
+
+fn App.carry_along(edit self, hue: Hue, direction: Direction, cells: Size) {
+  proved require not @is_magnified()
+
+  claim @basins.viewport == old @basins.viewport
 
   grid = @basins.grid()
   for _ in 0..cells {
+    invariant @basins.viewport == old @basins.viewport
     invariant identical(self, App { ..old self, pointer: @pointer })
       or (@basins.is_blank() and @swing is none)
 
@@ -219,6 +230,9 @@ pub fn App.move(edit self, direction: Direction, cells: Size) {
 // A magnified view slides along, if that's needed to keep the cursor in it.
 fn App.move_cursor_to(edit self, target: Cell) {
   proved require @carried is none
+
+  claim @basins.tabletop == old @basins.tabletop
+  claim @basins.grid() == old @basins.grid() and @basins.viewport.zoom == old @basins.viewport.zoom
 
   // A view slides only when the cursor has reached its edge, so the cursor ends up there.
   cursor = @basins.grid().nearest_inside(target)
