@@ -9,6 +9,7 @@ settles. Move the magnets and watch the pools and their tangled borders change.
 | Key | What it does |
 |-|-|
 | Arrows, or `h` `j` `k` `l` | Move the cursor. With Shift, move five cells |
+| `i` `o` | Magnify three times at the cursor, up to 729x, or go back a step |
 | Space | Release the bob at the cursor. Esc clears its path |
 | `a` | Add a magnet |
 | `c` or Enter | Pick up the magnet at the cursor, or put it down |
@@ -25,14 +26,28 @@ colors, works in 16, and draws the map in letters under `NO_COLOR`.
 A bob has *stalled* when it has come to rest in a hollow on open table, and would reach no magnet if
 it were left to roll. One that only pauses or creeps goes on, and the magnet where it settles wins.
 
+## Magnifying
+A tangled border is made of stripes within stripes. `i` splits each cell into nine and paints the
+view around the cursor again. The middle one starts its bob exactly where the old cell did, and the
+others a third of the old width away. At 729x on an 80 by 24 screen, neighbors are 0.16 mm apart,
+and can still end on different magnets. To see that, type `ihhhh`, `ilj`, `il`, `ilj`, `ill` and
+`ilj`.
+
+- Move the cursor past the edge to slide the view. Finished cells slide with it.
+- A magnet that's out of view has its letter at the edge, with an arrow toward it, as in `←R`.
+- Space shows the swing over the whole table, without the map, from a `+` where it began. The next
+  command brings the magnified view back, and then does its usual job.
+- `+` and `-` keep the view. Magnets are arranged on the whole map only, so go back with `o` first.
+  Tab, `n` and a resize go back by themselves.
+
 ## What's proved
 Each proof is about calls that return, so none of them rules out a panic.
 
 - **The promise.** A bob that's released from a finished cell ends just as the map has recorded for
-  that cell. The caption names that ending: for the cell that the bob left while it swings, and for
-  the cursor's cell otherwise. It gives way while a magnet is carried, or after a refused key. An
-  unfinished cell promises nothing. Which cell the cursor is on, and putting the caption on the
-  screen, are only tested.
+  that cell, at every magnification. The caption names that ending: for the cell that the bob left
+  while it swings, and for the cursor's cell otherwise. It gives way while a magnet is carried, or
+  after a refused key. An unfinished cell promises nothing. Which cell the cursor is on, and putting
+  the caption on the screen, are only tested.
 - **Settling and stalling.** A swing ends just when the bob has stayed under 3 cm/s for a whole second
   and is judged unable to climb out of its hollow, or else after five minutes, as never settled. In
   the first case a magnet wins if the bob is within 15 cm of it, and the bob has stalled only if it's
@@ -40,8 +55,18 @@ Each proof is about calls that return, so none of them rules out a panic.
   and so are the forces. It isn't proved that a stalled bob would reach no magnet, that a captured one
   would never leave, or that one at rest is always judged so.
 - **Changes.** Every finished cell, and the swing being shown, belong to the present magnets,
-  friction and map size. A change to any of those leaves no color, no guess and no swing. Moving an
-  empty cursor, jumping to a magnet, picking it up and putting it down keep the map.
+  friction, map size and view. A change to the magnets, the friction, the size or the magnification
+  leaves no color, no guess and no swing. Moving an empty cursor keeps the map unless the view
+  slides. On the whole map, so do jumping to a magnet, picking it up and putting it down.
+- **Magnifying.** A finished cell holds the ending of a swing from its own starting point, so a
+  point has one fate on a given table, however the view got there. The middle one of a cell's nine
+  starts exactly where that cell did, so the two agree, and the others start exactly a third of its
+  width away. Zooming in keeps the cursor's place on the screen and its starting point. It's refused
+  just at 729x or while a magnet is carried, and zooming out just at 1x. A slide keeps every
+  finished cell that stays in view. Neither changes the magnets or the friction, no view reaches
+  past the whole map, and no magnet is carried or changed while magnified. Where zooming out puts
+  the cursor, how far a view slides, and that the bob's floating-point place keeps such fine starts
+  apart, are only tested.
 - **Finishing.** Working out a cell always ends, each turn at painting finishes another cell, and
   the map counts as finished only when every cell is. That the timer keeps giving those turns is
   only tested.
@@ -52,23 +77,26 @@ Each proof is about calls that return, so none of them rules out a panic.
 - **Letters.** Each magnet has its own letters, which begin its name. Without colors, two cells that
   no mark covers get its capital just when it has won both.
 - **Magnets.** No two are closer than half a meter, and each is within 6 m of the pivot and inside
-  the map, whatever is carried or resized. Adding one is refused only for want of a color or of
-  room, and adding or removing one touches no other. From one magnet, Tab goes to the next, which
-  is then the one that the cursor would grab. Anywhere else, it grabs the nearest magnet that's in
-  its cell or within half a meter.
+  the whole map, whatever is carried or resized. Adding or removing one touches no other. On the
+  whole map, adding one is refused only for want of a color or of room. From one magnet there, Tab
+  goes to the next, which is then the one that the cursor would grab. Anywhere else on it, the
+  cursor grabs the nearest magnet that's in its cell or within half a meter.
 
 ## What's only tested
 - That each ending is what a bob does when it's left to roll, on drawn tables, on ridges and gentle
   slopes, and in crowds of magnets.
 - Which key does what, and how the cursor and a carried magnet move.
+- That the cursor and each color on the screen are where a plain model of zooming and sliding puts
+  them. The letters at a magnified view's edge, the picture of a swing over the whole table and
+  leaving it, and that `n` and a resize go back to 1x.
 - Putting each color, letter, magnet and path at the right place on the screen, the title, the
   refusals' words, and choosing the palette for a terminal.
 - That each arrangement gives every magnet a pool, and that a watched swing is over in half a minute.
 - That the terminal is put back at the end.
 - That keys are answered while the map paints. On a simulated clock, a frame has to stop painting
-  after 30 ms. In the built program, on the slowest map at 200 by 55, half of the keys have to be
-  answered within 250 ms and all within a second, which leaves room for a busy machine. Measured by
-  hand, it takes up to 30 ms at that size, and about 100 ms at 480 by 135.
+  after 30 ms. In the built program, on the slowest map at 200 by 55, whole and magnified, half of
+  the keys have to be answered within 250 ms and all within a second, which leaves room for a busy
+  machine. Measured by hand, it takes up to 30 ms at that size, and about 100 ms at 480 by 135.
 
 ## What's checked as it runs
 Arithmetic and indexes that the compiler can't prove safe, that an arrangement's magnets fit on the
