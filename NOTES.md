@@ -19,6 +19,9 @@ None.
    and the middle one of its nine always agree.
 9. Zooming and sliding never change the magnets or the friction, and never show a cell as finished in
    another starting point's color.
+10. After `u`, the friction and every magnet's color and place are exactly as they were before the
+    change that it took back.
+11. Each `u` that isn't refused takes back just one change, the latest that's left.
 
 ## Other rules
 - A cell is half of a character, the upper or the lower, so that cells are square. The cursor moves
@@ -50,7 +53,8 @@ None.
   magnet clears it, and so do a resize and each step of zoom, in or out.
 - A resize zooms out if that's needed to keep every magnet in view. A map is at least two columns wide
   and a line tall, so a screen with less room than that shows only part of it.
-- `n` brings the arrangement's own friction, and drops the visitor's changes. Nothing is saved.
+- `n` brings the arrangement's own friction, and replaces the visitor's table, which `u` can bring
+  back. Nothing is saved between runs.
 - 16 colors may be fainter than 256: a guess may be only a little darker than a finished cell, and
   the cursor faint on gray. `NO_COLOR` is the way out.
 - Without colors, a character stands for two cells. It's a magnet's capital if both are finished and
@@ -63,7 +67,7 @@ None.
   and a refused one leaves it, as any refused key does there.
 - While magnified, the title gives the magnification, and from 60 columns a cell's width to two
   figures. Under 100 columns they take the place of the exhibit's name.
-- From 80 columns up the title tells of `i` and `o`, so the map loses no line to them.
+- From 80 columns up the title tells of `i` and `o`, and at 1x of `u`, so the map loses no line to them.
 - A magnet outside a magnified view has an arrow and its letter at the edge, where a line to it from the
   view's middle leaves the view. It moves along the edge to keep clear of the cursor, a magnet or
   another letter, and around a corner only if its side is full. With no room at all, they overlap.
@@ -73,3 +77,15 @@ None.
 - Any command but `q` ends that picture, even one that's then refused or has nothing to do. A key
   that's no command leaves it.
 - With no magnets, Tab is refused and a magnified view stays.
+- `u` reaches the last twenty changes. A change is adding or removing a magnet, a step of friction,
+  `n`, or a carry, which a step of friction splits in two. There's no redo.
+- A carry is a change from its first step, even if the magnet ends where it began, or a move of five
+  cells is stopped partway. A resize, a refused key, or `+` or `-` at its limit doesn't split it. An
+  `x` or `n` that ends it is a second change.
+- `u` goes back to 1x, ends any carry, clears the path and repaints, even if the table is the same.
+  The cursor stays over its spot of the table. After `n` is taken back, `n` offers the same again.
+- With nothing to take back, `u` is refused like any other key: the magnification, the map, a carry
+  and a path at 1x all stay, and the picture of a swing from a magnified view ends.
+- `u` brings back the whole map's old scale too, and so the very same map, unless the screen has been
+  resized since the change. Then it may zoom out, to that scale or to keep every magnet in view, but
+  never in, which could leave the cursor's spot off the map.
