@@ -2,6 +2,7 @@
 import ./arrangements { Arrangement }
 import ./basins { Basins }
 import ./grid { Cell, Extent, Grid, least_extent }
+import ./history { History, Snapshot }
 import ./swing { Swing }
 import ./tabletop { Friction, Hue, Obstacle, Point, Spot, Tabletop, magnet_spacing }
 import ./viewport { Viewport, a_start_is_in_its_own_cell, no_offset, parts_are_a_third_apart }
@@ -22,6 +23,7 @@ pub type Refusal =
   | no_color_left
   | no_magnet_here
   | no_magnets
+  | nothing_to_undo
   | closest_zoom
   | widest_zoom
   | carrying   // which rules out magnifying
@@ -35,6 +37,7 @@ pub type App {
   pointer: Point = first_pointer,
   pub readonly carried: Hue? = none,
   pub readonly swing: Swing? = none,
+  history: History = History.new(),
 }
   // A swing is never left over from another table or another view of it.
   claim if @swing is some(watched) {
@@ -160,7 +163,24 @@ pub fn App.resize(edit self, columns: Extent, rows: Extent) {
   @start_over(@basins.tabletop, Viewport.whole(Grid.fitting(@basins.tabletop, columns, rows)))
 }
 
+fn App.snapshot(self) -> Snapshot {
+  Snapshot { tabletop: @basins.tabletop, arrangement: @arrangement }
+}
+
+fn App.record_change(edit self, before: Snapshot) { @history.push(before) }
+
+// Takes back the latest change that's left.
+pub fn App.undo(edit self) {
+  before = @history.pop() else fail Refusal.nothing_to_undo
+  @show_whole_map()
+  @arrangement = before.arrangement
+  @carried = none
+  grid = Grid.fitting(before.tabletop, @basins.grid().columns, @basins.grid().rows)
+  @start_over(before.tabletop, Viewport.whole(grid))
+}
+
 pub fn App.next_arrangement(edit self) {
+  @record_change(@snapshot())
   @show_whole_map()
   @arrangement = @arrangement.next()
   @carried = none
@@ -183,6 +203,7 @@ pub fn App.change_friction(edit self, change: Int) {
   claim @basins.viewport == old @basins.viewport and @pointer == old @pointer
 
   friction = Friction.of(@basins.tabletop.friction + change) else return
+  @record_change(@snapshot())
   @start_over(@basins.tabletop.with_friction(friction), @basins.viewport)
 }
 
@@ -287,7 +308,9 @@ pub fn App.add_magnet(edit self) {
 
   if @is_magnified() { fail Refusal.magnified }
   hue = @basins.tabletop.unused_hue() else fail Refusal.no_color_left
+  before = @snapshot()
   @put_magnet(hue, @basins.grid().center_of(@cursor()))
+  @record_change(before)
 }
 
 // Whether the cursor is exactly on this magnet, and not just near it.
@@ -383,6 +406,7 @@ pub fn App.remove_magnet(edit self) {
 
   if @is_magnified() { fail Refusal.magnified }
   (hue, _) = @magnet_in_reach() else fail Refusal.no_magnet_here
+  @record_change(@snapshot())
   @carried = none
   @start_over(@basins.tabletop.without_magnet(hue), @basins.viewport)
 }

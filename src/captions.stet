@@ -10,6 +10,7 @@ pub fn for_refusal(refusal: Refusal) -> Text {
     :no_color_left => "All six magnets are on the table. Carry or remove one."
     :no_magnet_here => "There's no magnet here. Tab jumps to one."
     :no_magnets => "There are no magnets on the table. Press a to add one."
+    :nothing_to_undo => "There's no change left to take back."
     :closest_zoom => "This is as close as it goes. Press o to go back."
     :widest_zoom => "This is the whole map already. Press i to magnify it."
     :carrying => "You can't magnify while carrying a magnet. Press c to put it down."

@@ -16,6 +16,7 @@ pub type Command =
   | remove
   | change_friction(Int)
   | next_arrangement
+  | undo
   | release
   | clear_path
   | quit
@@ -38,6 +39,7 @@ table plain_command(key: Key) -> Command? {
   :char('+' | '=')                          => :change_friction(1)
   :char('-' | '_')                          => :change_friction(-1)
   :char('n' | 'N')                          => :next_arrangement
+  :char('u' | 'U')                          => :undo
   :char(' ')                                => :release
   :escape                                   => :clear_path
   :char('q' | 'Q')                          => :quit
@@ -65,6 +67,7 @@ pub fn obey(edit state: App, command: Command) {
     :remove => state.remove_magnet()
     :change_friction(change) => state.change_friction(change)
     :next_arrangement => state.next_arrangement()
+    :undo => state.undo()
     :release => state.release()
     :clear_path => state.clear_swing()
     :quit => ui.quit()

@@ -22,7 +22,7 @@ test "Enter carries, and Delete and Backspace remove" {
 }
 
 test "a key does the same with Shift or Caps Lock" {
-  pair = each("aA", "cC", "xX", "nN", "iI", "oO", "qQ", "=+", "-_").char_list()
+  pair = each("aA", "cC", "xX", "nN", "uU", "iI", "oO", "qQ", "=+", "-_").char_list()
   expect command_for_char(pair[0]) is not none
   expect command_for_char(pair[0]) == command_for_char(pair[1])
 }

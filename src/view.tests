@@ -889,7 +889,7 @@ test "any command but q leaves that picture, and then does just what it would ha
   _ = watcher.press("z")
   expect watcher.exhibit.app.swing is not none and not watcher.has_map_colors()
 
-  key = each("h", "L", "i", "o", "a", "c", "x", "+", "-", "n", "\t", " ", "\x1b")
+  key = each("h", "L", "i", "o", "a", "c", "x", "+", "-", "n", "u", "\t", " ", "\x1b")
   expect watcher.press(key) == other.press(key) and watcher.exhibit == other.exhibit
 }
 
@@ -1113,4 +1113,67 @@ test "however a visitor zooms and slides, each color is its own starting point's
       expect swing_from(start, tabletop).outcome == :captured(hue)
     }
   }
+}
+
+const undo_refusal = "There's no change left to take back."
+
+fn Kiosk.expect_first_map(edit self) {
+  expect @exhibit.app.basins.tabletop == App.new().basins.tabletop
+  expect @title().contains("friction 5/10") and @counts() == (1222, 1061, 1077)
+}
+
+fn Kiosk.green_count(edit self) -> Int { @finish_map().join("").count("G") }
+
+test "with nothing to take back, u is refused and the view stays" {
+  var kiosk = Kiosk.new()
+  _ = kiosk.finish_map()
+  screen = kiosk.press(" u")
+  expect screen.contains(undo_refusal) and screen.contains("map finished") and screen.contains("●")
+  expect kiosk.press("iiu").contains(undo_refusal) and kiosk.magnification() == 9
+}
+
+test "u takes back an added magnet, and only once" {
+  var kiosk = Kiosk.new()
+  _ = kiosk.press("a")
+  expect kiosk.green_count() == 252
+  expect kiosk.press("u").contains("painting 0%") and not kiosk.has_map_colors()
+  kiosk.expect_first_map()
+  expect kiosk.cursor() == (57, 9)
+  expect kiosk.watch_from(57, 9).contains("The bob settled on the red magnet.")
+  expect kiosk.press("u").contains(undo_refusal)
+}
+
+test "U brings back a removed magnet, and its map cell for cell" {
+  var kiosk = Kiosk.new()
+  first = kiosk.finish_map()
+  _ = kiosk.press("\tx")
+  expect kiosk.counts() == (0, 1680, 1680)
+  _ = kiosk.press("U")
+  expect kiosk.finish_map() == first
+}
+
+test "u takes back n and its friction, and n then offers the same arrangement" {
+  var kiosk = Kiosk.new()
+  _ = kiosk.press("a--n")
+  second = kiosk.exhibit.app.basins.tabletop
+  expect second.magnets.count(magnet => magnet is not none) == 2
+  expect kiosk.press("u").contains("friction 3/10")
+  expect kiosk.counts() == (1108, 970, 1044) and kiosk.green_count() == 238
+  expect kiosk.press("n").contains("friction 4/10") and kiosk.exhibit.app.basins.tabletop == second
+}
+
+test "u passes over what isn't a change, goes back to 1x and clears the path" {
+  var kiosk = Kiosk.new()
+  expect kiosk.press("++++++\tcciii ").contains("●")
+  expect kiosk.press("u").contains("friction 9/10")
+  expect kiosk.magnification() == 1 and kiosk.bob_place() is none and kiosk.cursor() == (40, 12)
+  expect kiosk.counts() == (859, 1251, 1250)
+}
+
+test "u reaches the last twenty changes" {
+  var kiosk = Kiosk.new()
+  _ = kiosk.press("a" + "+-".repeat(10))
+  for _ in 0..20 { expect not kiosk.press("u").contains(undo_refusal) }
+  expect kiosk.press("u").contains(undo_refusal) and kiosk.title().contains("friction 5/10")
+  expect kiosk.counts() == (1105, 1001, 1002) and kiosk.green_count() == 252
 }
