@@ -38,6 +38,8 @@ pub type App {
   pub readonly carried: Hue? = none,
   pub readonly swing: Swing? = none,
   history: History = History.new(),
+  // While a magnet is carried, whether its next step is part of the history's latest change.
+  is_carry_recorded: Bool = false,
 }
   // A swing is never left over from another table or another view of it.
   claim if @swing is some(watched) {
@@ -167,7 +169,10 @@ fn App.snapshot(self) -> Snapshot {
   Snapshot { tabletop: @basins.tabletop, arrangement: @arrangement }
 }
 
-fn App.record_change(edit self, before: Snapshot) { @history.push(before) }
+fn App.record_change(edit self, before: Snapshot) {
+  @history.push(before)
+  @is_carry_recorded = false
+}
 
 // Takes back the latest change that's left.
 pub fn App.undo(edit self) {
@@ -273,9 +278,12 @@ fn App.carry_to(edit self, hue: Hue, spot: Spot) {
 
   claim @basins.viewport == old @basins.viewport
 
+  before = @snapshot()
   @put_magnet(hue, spot)
+  if not @is_carry_recorded { @record_change(before) }
   @pointer = spot.point()
   @carried = hue
+  @is_carry_recorded = true
 }
 
 // Afterward no magnet is being carried, since the cursor may not be where this one went.
@@ -393,6 +401,7 @@ pub fn App.pick_up_or_put_down(edit self) {
   (hue, spot) = @magnet_in_reach() else fail Refusal.no_magnet_here
   @pointer = spot.point()
   @carried = hue
+  @is_carry_recorded = false
 }
 
 pub fn App.remove_magnet(edit self) {

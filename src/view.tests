@@ -1177,3 +1177,66 @@ test "u reaches the last twenty changes" {
   expect kiosk.press("u").contains(undo_refusal) and kiosk.title().contains("friction 5/10")
   expect kiosk.counts() == (1105, 1001, 1002) and kiosk.green_count() == 252
 }
+
+test "one u takes back a whole carry, whether or not the magnet was put down" {
+  var kiosk = Kiosk.new()
+  _ = kiosk.press("\tcLLj" + each("c", ""))
+  expect kiosk.magnet_cell(:red) == Cell { column: 50, row: 13 }
+  expect kiosk.counts() == (870, 1172, 1318)
+  _ = kiosk.press("u")
+  kiosk.expect_first_map()
+  expect kiosk.cursor() == (50, 13) and kiosk.promises(:blue)
+  expect kiosk.press("l").contains("map finished") and kiosk.cursor() == (51, 13)
+  kiosk.expect_first_map()
+}
+
+test "a step of friction splits a carry in two" {
+  var kiosk = Kiosk.new()
+  expect kiosk.press("\tcL+L").contains("friction 6/10")
+  expect kiosk.magnet_cell(:red) == Cell { column: 50, row: 12 }
+  expect kiosk.press("u").contains("friction 6/10") and kiosk.counts() == (1192, 984, 1184)
+  expect kiosk.magnet_cell(:red) == Cell { column: 45, row: 12 }
+  expect kiosk.press("u").contains("friction 5/10") and kiosk.counts() == (1135, 923, 1302)
+  _ = kiosk.press("u")
+  kiosk.expect_first_map()
+}
+
+// Presses u until it's refused, and returns how many changes that took back.
+fn Kiosk.undo_all(edit self) -> Int {
+  var count = 0
+  while not @press("u").contains(undo_refusal) { count += 1 }
+  count
+}
+
+test "what counts as one change" {
+  (keys, changes) = each(
+    ("hJ xcoiaxcLLLLLo\ta", 0),
+    ("\tcc", 0),
+    ("KKacKc", 1),       // The edge keeps the magnet from taking a step.
+    ("aLachc", 2),       // So does another magnet.
+    ("\tclhc", 1),       // It ends in the cell where it began.
+    ("aclhc", 2),        // This one ends at the very spot.
+    ("aLllacH", 3),      // A leap is stopped partway.
+    ("\tcLiaoz L", 1),   // Refused keys and a swing don't split a carry.
+    ("+++++\tcL+L", 6),  // Nor does friction at its limit.
+    ("\tc+Lc", 2),
+    ("\tcL+c", 2),
+    ("\tcLccL", 2),
+    ("\tcL\tcH", 2),
+    ("\tcLx", 2),
+    ("\tcLn", 2),
+    ("\tcLu\tcL", 1),
+    ("+-".repeat(10) + "\tcc", 20),
+  )
+
+  var kiosk = Kiosk.new()
+  _ = kiosk.press(keys)
+  expect kiosk.undo_all() == changes
+  expect kiosk.exhibit.app.basins.tabletop == App.new().basins.tabletop
+}
+
+test "before a carried magnet's first step, u takes back the change before, or leaves it in hand" {
+  var kiosk = Kiosk.new()
+  expect kiosk.press("+\tcu").contains("friction 5/10") and kiosk.exhibit.app.carried is none
+  expect kiosk.press("cu").contains(undo_refusal) and kiosk.exhibit.app.carried == Hue.red
+}
