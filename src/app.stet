@@ -166,7 +166,7 @@ pub fn App.resize(edit self, columns: Extent, rows: Extent) {
 }
 
 fn App.snapshot(self) -> Snapshot {
-  Snapshot { tabletop: @basins.tabletop, arrangement: @arrangement }
+  Snapshot { tabletop: @basins.tabletop, arrangement: @arrangement, grid: @basins.grid() }
 }
 
 fn App.record_change(edit self, before: Snapshot) {
@@ -180,8 +180,7 @@ pub fn App.undo(edit self) {
   @show_whole_map()
   @arrangement = before.arrangement
   @carried = none
-  grid = Grid.fitting(before.tabletop, @basins.grid().columns, @basins.grid().rows)
-  @start_over(before.tabletop, Viewport.whole(grid))
+  @start_over(before.tabletop, Viewport.whole(before.grid_to_restore(@basins.grid())))
 }
 
 pub fn App.next_arrangement(edit self) {

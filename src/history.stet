@@ -1,11 +1,24 @@
 // What's needed to take back a visitor's latest changes.
 import ./arrangements { Arrangement }
+import ./grid { Grid }
 import ./tabletop { Tabletop }
 
 const max_changes = 20
 
 // How things stood just before a change.
-pub data Snapshot { tabletop: Tabletop, arrangement: Arrangement }
+pub data Snapshot { tabletop: Tabletop, arrangement: Arrangement, grid: Grid }
+
+// The old grid brings back the very same map, but a resize may have ruled it out. This never zooms
+// in, which could leave the cursor's spot off the map.
+pub fn Snapshot.grid_to_restore(self, present: Grid) -> Grid {
+  is_same_size = @grid.columns == present.columns and @grid.rows == present.rows
+  grid = if is_same_size and @grid.pitch > present.pitch { @grid } else { present }
+  if @tabletop.magnets.any(magnet => magnet is some(spot) and not grid.has(grid.cell_at(spot))) {
+    Grid.fitting(@tabletop, grid.columns, grid.rows)
+  } else {
+    grid
+  }
+}
 
 pub type History {
   pub readonly snapshots: List<Snapshot> = [],  // oldest first

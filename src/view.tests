@@ -1240,3 +1240,57 @@ test "before a carried magnet's first step, u takes back the change before, or l
   expect kiosk.press("+\tcu").contains("friction 5/10") and kiosk.exhibit.app.carried is none
   expect kiosk.press("cu").contains(undo_refusal) and kiosk.exhibit.app.carried == Hue.red
 }
+
+fn Kiosk.resize(edit self, columns: Int, lines: Int) {
+  @session.resize((columns, lines))
+  _ = @screen()
+}
+
+test "u brings back the very same map, on a screen that had zoomed out for a magnet" {
+  var kiosk = Kiosk.new()
+  _ = kiosk.press("LLLLa")
+  kiosk.resize(40, 40)
+  _ = kiosk.press(each("", "x", "cHHc"))
+  before = kiosk.exhibit.app.basins
+  _ = kiosk.press(each("+u", "nu", "n+nuuu"))
+  expect kiosk.exhibit.app.basins == before
+}
+
+// Fitting a grid afresh to this magnet would zoom out a little.
+test "u keeps the scale with a magnet in the last of an odd number of columns" {
+  var kiosk = Kiosk.new(81, 24)
+  _ = kiosk.press("LLLLLa")
+  before = kiosk.exhibit.app.basins
+  _ = kiosk.press("xu")
+  expect kiosk.exhibit.app.basins == before
+}
+
+test "u zooms out to bring back a magnet that a narrower screen has no room for" {
+  var kiosk = Kiosk.new()
+  _ = kiosk.press("LLLLa")
+  before = kiosk.exhibit.app.basins.tabletop
+  _ = kiosk.press("x")
+  kiosk.resize(40, 40)
+  expect kiosk.press("u").contains("[G") and kiosk.exhibit.app.basins.tabletop == before
+}
+
+test "u doesn't zoom in and lose the cursor's spot" {
+  var kiosk = Kiosk.new(40, 40)
+  _ = kiosk.press("+")
+  kiosk.resize(80, 24)
+  _ = kiosk.press("LLLLa")
+  kiosk.resize(40, 40)
+  (grid, cursor) = (kiosk.exhibit.app.basins.grid(), kiosk.cursor())
+  expect kiosk.undo_all() == 2
+  expect kiosk.exhibit.app.basins.grid() == grid and kiosk.cursor() == cursor
+}
+
+test "a resize is no change, and doesn't split a carry" {
+  var kiosk = Kiosk.new()
+  _ = kiosk.press("\tcL")
+  kiosk.resize(100, 30)
+  _ = kiosk.press("L")
+  expect kiosk.undo_all() == 1
+  kiosk.resize(80, 24)
+  kiosk.expect_first_map()
+}
