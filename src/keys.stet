@@ -88,8 +88,11 @@ const hints = [
 pub fn help() -> List<Run> { runs_for(hints) }
 
 // These go in the title. The other hints all but fill 80 columns, and a second line of them would
-// come out of the map.
-pub fn zoom_help() -> List<Run> { runs_for([("i", "magnify"), ("o", "back")]) }
+// come out of the map. A magnified view's title needs the room of the last for its scale.
+pub fn title_help(state: App) -> List<Run> {
+  zoom_help = runs_for([("i", "magnify"), ("o", "back")])
+  if state.is_magnified() { zoom_help } else { zoom_help + runs_for([("u", "undo")]) }
+}
 
 fn runs_for(keys: [(Str, Str)]) -> List<Run> {
   keys.flat_map(((key, action)) => [

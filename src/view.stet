@@ -88,7 +88,7 @@ fn title_line(app: App) {
     }
 
     ui.label("friction {app.basins.tabletop.friction}/{max_friction}")
-    if columns >= 80 { ui.styled_text(keys.zoom_help(), wraps: false) }
+    if columns >= 80 { ui.styled_text(keys.title_help(app), wraps: false) }
     ui.spacer()
     ui.label(if app.basins.is_finished() { "map finished" } else { "painting {percent}%" })
   }))

@@ -1294,3 +1294,21 @@ test "a resize is no change, and doesn't split a carry" {
   kiosk.resize(80, 24)
   kiosk.expect_first_map()
 }
+
+test "from 80 columns up the screen at 1x tells of u and every other key, and the map is no smaller" {
+  (columns, lines) = each((80, 4), (80, 24), (81, 25), (80, 135), (100, 30))
+  var kiosk = Kiosk.new(columns, lines)
+  _ = kiosk.press("+++++")
+  kiosk.wait_frames(10)
+  painting = kiosk.press("")
+  _ = kiosk.finish_map()
+  for (screen, progress) in [(painting, "%"), (kiosk.press(""), "map finished")] {
+    title = screen.lines()[0].trim_end()
+    expect title.starts_with("Magnet Pendulum   friction 10/10   i magnify  o back  u undo")
+    expect title.ends_with(progress) and not title.contains("…")
+    expect screen.lines()[lines - 1].trim_end()
+      == "←↑↓→ move  space swing  a add  c carry  x remove  +- friction  n new  q quit"
+  }
+
+  expect kiosk.exhibit.app.basins.grid().rows == 2 * (lines - 3)
+}
