@@ -3,10 +3,11 @@ import clock { FakeClock }
 import crc
 import extra/tui { Color, Frame }
 import ./app { Direction }
+import ./arrangements { Arrangement }
 import ./grid { Cell }
 import ./inks { Ink }
 import ./pendulum { Bob, Outcome, swing_from }
-import ./tabletop { Hue, Point }
+import ./tabletop { Hue, Point, Tabletop }
 
 const right = "\x1b[C"
 const shift_up = "\x1b[1;2A"
@@ -973,9 +974,9 @@ test "zooming clears a path on the whole map, and a refused zoom leaves it" {
   expect not kiosk.press("i").contains("●") and not kiosk.press("o").contains("●")
 }
 
-const every_key = "hjklHJKL\tacx+-n \x1b"
+const every_key = "hjklHJKL\tacx+-nu \x1b"
 
-type KeyNumber = Int where 0 <= it < 17
+type KeyNumber = Int where 0 <= it < 18
 type Side = Int where 5 <= it <= 40
 type Step = press(KeyNumber) | wait | resize(Side, Side)
 
@@ -1311,4 +1312,82 @@ test "from 80 columns up the screen at 1x tells of u and every other key, and th
   }
 
   expect kiosk.exhibit.app.basins.grid().rows == 2 * (lines - 3)
+}
+
+// A plain model of the history. It learns of changes by watching the table, and forgets none.
+type Diary {
+  tables: List<(Tabletop, Int)> = [],  // before each change, with the count of `n`s in force
+  reachable: Int = 0,
+  arrangements_passed: Int = 0,
+  is_mid_carry: Bool = false,
+}
+
+fn Diary.watch(edit self, key: Char, before: App, after: App) {
+  if key == 'n' or after.basins.tabletop != before.basins.tabletop {
+    is_step = "hjkl".contains("{key.lower_ascii()}")
+    if not (is_step and @is_mid_carry) {
+      @tables.push((before.basins.tabletop, @arrangements_passed))
+      @reachable = min(@reachable + 1, 20)
+    }
+
+    @is_mid_carry = is_step
+  }
+
+  if after.carried is none { @is_mid_carry = false }
+  if key == 'n' {
+    @arrangements_passed += 1
+    expect after.basins.tabletop == Arrangement.all[@arrangements_passed % 6].tabletop()
+  }
+}
+
+fn Diary.check_undo(edit self, edit kiosk: Kiosk) {
+  before = kiosk.exhibit.app
+  _ = kiosk.press("u")
+  after = kiosk.exhibit.app
+  if @reachable == 0 {
+    expect kiosk.exhibit.refusal == Refusal.nothing_to_undo
+    expect after.basins == before.basins and after.carried == before.carried
+    return
+  }
+
+  (tabletop, passed) = @tables.pop() else panic("a change is within reach")
+  (@reachable, @arrangements_passed, @is_mid_carry) = (@reachable - 1, passed, false)
+  expect kiosk.exhibit.refusal is none and after.basins.tabletop == tabletop
+  expect kiosk.magnification() == 1 and after.carried is none
+  expect not kiosk.has_map_colors() and kiosk.bob_place() is none
+  for hue in Hue.all {
+    if kiosk.magnet_cell(hue) is some(cell) { expect after.basins.grid().has(cell) }
+  }
+
+  if after.basins.grid() == before.basins.grid() {
+    spot = before.basins.viewport.start_of(before.cursor())
+    expect after.cursor() == after.basins.viewport.cell_at(spot)
+  }
+}
+
+// Some are several keys, so that a short visit often carries a magnet or fills the history.
+const phrases = [
+  "h", "j", "K", "L", "\t", "a", "c", "x", "+", "-", "n", "i", "o", " ", "\tc", "\tcH", "LLLLa",
+  "++++++", "-+-+-+-+-+-+",
+]
+
+type PhraseNumber = Int where 0 <= it < phrases.size
+type Act = press(PhraseNumber, PhraseNumber, PhraseNumber) | undo | resize(Side, Side)
+
+test "whatever a visitor does, u takes back the last twenty changes one by one" (acts: List<Act>) {
+  set_time_limit(120s)
+  var kiosk = Kiosk.new(30, 12), diary = Diary {}
+  for act in acts.first_items(25) {
+    match act {
+      :press(a, b, c) => for key in "{phrases[a]}{phrases[b]}{phrases[c]}".chars {
+        before = kiosk.exhibit.app
+        _ = kiosk.press("{key}")
+        diary.watch(key, before, kiosk.exhibit.app)
+      }
+      :undo => diary.check_undo(edit kiosk)
+      :resize(columns, lines) => kiosk.resize(columns, lines)
+    }
+  }
+
+  for _ in 0..=diary.reachable { diary.check_undo(edit kiosk) }
 }

@@ -75,6 +75,14 @@ fn main() {
 
   check_median(delays)
   wait_for(terminal, edit screen, "painting")
+
+  // Each step of friction is taken back, the first from 729x.
+  delays.clear()
+  for friction in 1..=7 {
+    delays.push(time_answer(terminal, edit screen, "u", "friction {friction}/10"))
+  }
+
+  check_median(delays)
   terminal.add("q".bytes)
 
   // Read to the end, since it can't end while the terminal's buffer is full.
