@@ -5,7 +5,10 @@ import ./grid { Cell, Extent, Grid, least_extent }
 import ./history { History, Snapshot }
 import ./swing { Swing }
 import ./tabletop { Friction, Hue, Obstacle, Point, Spot, Tabletop, magnet_spacing }
-import ./viewport { Viewport, a_start_is_in_its_own_cell, no_offset, parts_are_a_third_apart }
+import ./viewport {
+  Viewport, a_start_is_in_its_own_cell, no_offset, parts_are_a_third_apart,
+  the_whole_view_is_the_grid,
+}
 
 // The cursor starts where the borders are tangled.
 const first_pointer = Spot { x: 2000, y: -1300 }.point()
@@ -66,6 +69,33 @@ pub type App {
       @basins.is_blank() and @swing is none
     }
   }
+
+  // A new table is one change, unless it's a later step of a carry, and nothing else is a change.
+  claim every pub method except [undo, next_arrangement] {
+    if @basins.tabletop == old @basins.tabletop {
+      @history == old @history
+        and @is_mid_carry() == ((old self).is_mid_carry() and @carried == old @carried)
+    } else if (old self).is_mid_carry() and @is_mid_carry() {
+      @history == old @history
+    } else {
+      @is_one_change_after(old self)
+    }
+  }
+
+  // Only a carried magnet's step begins or continues a carry's change. Any other change ends it.
+  claim every pub method except [move] {
+    if @basins.tabletop != old @basins.tabletop { not @is_mid_carry() }
+  }
+
+spec fn App.is_mid_carry(self) -> Bool { @carried is not none and @is_carry_recorded }
+
+spec fn App.is_one_change_after(self, earlier: App) -> Bool {
+  @history.adds_to(earlier.history, Snapshot {
+    tabletop: earlier.basins.tabletop,
+    arrangement: earlier.arrangement,
+    grid: earlier.basins.grid(),
+  })
+}
 
 // A bob that's released from a finished cell ends just as that cell promised.
 pub proof fn the_map_keeps_its_promise(state: App) {
@@ -176,6 +206,19 @@ fn App.record_change(edit self, before: Snapshot) {
 
 // Takes back the latest change that's left.
 pub fn App.undo(edit self) {
+  claim if (old @history).snapshots.last() is some(latest) {
+    succeeds
+      and @basins.tabletop == latest.tabletop
+      and @arrangement == latest.arrangement
+      and @history.snapshots + [latest] == old @history.snapshots
+  } else {
+    fails and identical(self, old self)
+  }
+
+  claim if succeeds {
+    not @is_magnified() and @carried is none and @swing is none and @basins.is_blank()
+  }
+
   before = @history.pop() else fail Refusal.nothing_to_undo
   @show_whole_map()
   @arrangement = before.arrangement
@@ -184,6 +227,8 @@ pub fn App.undo(edit self) {
 }
 
 pub fn App.next_arrangement(edit self) {
+  claim @is_one_change_after(old self) and @carried is none
+
   @record_change(@snapshot())
   @show_whole_map()
   @arrangement = @arrangement.next()
@@ -206,6 +251,7 @@ pub fn App.change_friction(edit self, change: Int) {
 
   claim @basins.viewport == old @basins.viewport and @pointer == old @pointer
 
+  if change == 0 { return }
   friction = Friction.of(@basins.tabletop.friction + change) else return
   @record_change(@snapshot())
   @start_over(@basins.tabletop.with_friction(friction), @basins.viewport)
@@ -228,6 +274,8 @@ pub fn App.move(edit self, direction: Direction, cells: Size) {
     identical(self, App { ..old self, pointer: @pointer })
   }
 
+  claim if @basins.tabletop != old @basins.tabletop { @is_mid_carry() }
+
   if @carried is some(hue) {
     @carry_along(hue, direction, cells)
   } else {
@@ -235,19 +283,59 @@ pub fn App.move(edit self, direction: Direction, cells: Size) {
   }
 }
 
+spec fn Direction.leads(self, from: Point, to: Point) -> Bool {
+  match self {
+    :left => to.x < from.x
+    :right => to.x > from.x
+    :up => to.y < from.y
+    :down => to.y > from.y
+  }
+}
+
+proof fn a_step_leads_onward(whole: Viewport, from: Point, direction: Direction, to: Cell) {
+  require not whole.is_magnified() and whole.grid.has(to)
+  require to
+    == whole.grid.nearest_inside(whole.cell_at(from)).moved(direction.columns, direction.rows)
+
+  claim direction.leads(from, whole.grid.center_of(to).point())
+
+  the_whole_view_is_the_grid(whole, to)
+}
+
+// Whether a step has cleared the map, and left the carry in the history just once.
+spec fn App.has_carried_on_from(self, earlier: App) -> Bool {
+  @basins.is_blank()
+    and @swing is none
+    and @is_mid_carry()
+    and if earlier.is_mid_carry() {
+      @history == earlier.history
+    } else {
+      @is_one_change_after(earlier)
+    }
+}
+
 fn App.carry_along(edit self, hue: Hue, direction: Direction, cells: Size) {
-  proved require not @is_magnified()
+  proved require not @is_magnified() and @carried == hue
 
   claim @basins.viewport == old @basins.viewport
+  claim if @basins.tabletop == old @basins.tabletop {
+    identical(self, old self)
+  } else {
+    @has_carried_on_from(old self)
+  }
 
   grid = @basins.grid()
-  for _ in 0..cells {
-    invariant @basins.viewport == old @basins.viewport
-    invariant identical(self, App { ..old self, pointer: @pointer })
-      or (@basins.is_blank() and @swing is none)
+  for steps in 0..cells {
+    invariant @basins.viewport == old @basins.viewport and @carried == hue
+    invariant if steps == 0 { identical(self, old self) } else { @has_carried_on_from(old self) }
+
+    // Each step leads farther away, so the table never comes back to what it was.
+    invariant steps == 0 or direction.leads(old @pointer, @pointer)
+    invariant @basins.tabletop.magnet(hue)?.point() == @pointer
 
     to = @cursor().moved(direction.columns, direction.rows)
     if not grid.has(to) { return }
+    proof a_step_leads_onward(@basins.viewport, @pointer, direction, to)
     @carry_to(hue, grid.center_of(to))
   }
 }
@@ -273,9 +361,11 @@ fn App.move_cursor_to(edit self, target: Cell) {
 }
 
 fn App.carry_to(edit self, hue: Hue, spot: Spot) {
-  proved require @basins.grid().shows(spot) and not @is_magnified()
+  proved require @basins.grid().shows(spot) and @carried == hue
 
-  claim @basins.viewport == old @basins.viewport
+  claim @basins.viewport == old @basins.viewport and @carried == hue
+  claim if fails { identical(self, old self) }
+  claim if succeeds { @pointer == spot.point() and @has_carried_on_from(old self) }
 
   before = @snapshot()
   @put_magnet(hue, spot)

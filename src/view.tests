@@ -1236,6 +1236,12 @@ test "what counts as one change" {
   expect kiosk.exhibit.app.basins.tabletop == App.new().basins.tabletop
 }
 
+test "a change of friction by nothing is no change" {
+  var app = App.new()
+  app.change_friction(0)
+  expect app.undo() fails :nothing_to_undo
+}
+
 test "before a carried magnet's first step, u takes back the change before, or leaves it in hand" {
   var kiosk = Kiosk.new()
   expect kiosk.press("+\tcu").contains("friction 5/10") and kiosk.exhibit.app.carried is none
