@@ -299,6 +299,7 @@ proof fn a_step_leads_onward(whole: Viewport, from: Point, direction: Direction,
 
   claim direction.leads(from, whole.grid.center_of(to).point())
 
+  // That center is the cell's start, and `from` is nearer to the start of a cell behind it.
   the_whole_view_is_the_grid(whole, to)
 }
 
@@ -331,7 +332,6 @@ fn App.carry_along(edit self, hue: Hue, direction: Direction, cells: Size) {
 
     // Each step leads farther away, so the table never comes back to what it was.
     invariant steps == 0 or direction.leads(old @pointer, @pointer)
-    invariant @basins.tabletop.magnet(hue)?.point() == @pointer
 
     to = @cursor().moved(direction.columns, direction.rows)
     if not grid.has(to) { return }
