@@ -17,6 +17,7 @@ settles. Move the magnets and watch the pools and their tangled borders change.
 | Tab | Jump to the next magnet |
 | `+` `-` | Change the friction, from 0 to 10 |
 | `n` | Start from the next of six arrangements |
+| `u` | Take back the latest change, as far as the last twenty |
 | `q` | Quit |
 
 Bright cells are finished, and deeper shades took longer to settle. Dark blocks are coarse guesses.
@@ -38,7 +39,13 @@ and can still end on different magnets. To see that, type `ihhhh`, `ilj`, `il`, 
 - Space shows the swing over the whole table, without the map, from a `+` where it began. The next
   command brings the magnified view back, and then does its usual job.
 - `+` and `-` keep the view. Magnets are arranged on the whole map only, so go back with `o` first.
-  Tab, `n` and a resize go back by themselves.
+  Tab, `n`, `u` and a resize go back by themselves.
+
+## Taking back a change
+Each `u` takes back one change: adding or removing a magnet, a step of friction, `n`, or a whole
+carry, which a step of friction along the way splits in two. It goes back to 1x, ends any carry and
+repaints, and the cursor stays over its spot of the table. There's no redo, but once `n` has been
+taken back, the next `n` offers that arrangement again.
 
 ## What's proved
 Each proof is about calls that return, so none of them rules out a panic.
@@ -67,6 +74,13 @@ Each proof is about calls that return, so none of them rules out a panic.
   past the whole map, and no magnet is carried or changed while magnified. Where zooming out puts
   the cursor, how far a view slides, and that the bob's floating-point place keeps such fine starts
   apart, are only tested.
+- **Taking back.** `n`, and whatever else alters the magnets or the friction, records the table as it
+  was, as one change. The exception is a carry's later steps, until the magnet is put down or
+  something else changes. Nothing else is recorded, and just the last twenty are kept. Taking back
+  is refused just when none is left, and then changes nothing. Otherwise it removes the latest
+  record alone, and restores exactly its magnets, its friction and its place among the arrangements,
+  with a blank map at 1x, no carry and no swing. That the cursor stays, and which scale the whole
+  map comes back at, are only tested.
 - **Finishing.** Working out a cell always ends, each turn at painting finishes another cell, and
   the map counts as finished only when every cell is. That the timer keeps giving those turns is
   only tested.
