@@ -48,63 +48,64 @@ repaints, and the cursor stays over its spot of the table. There's no redo, but 
 taken back, the next `n` offers that arrangement again.
 
 ## What's proved
-Each proof is about calls that return, so none of them rules out a panic.
+The proofs are about the exhibit's rules. Which key does what, and putting the result on the screen,
+are only tested. No proof rules out a panic.
 
 - **The promise.** A bob that's released from a finished cell ends just as the map has recorded for
-  that cell, at every magnification. The caption names that ending: for the cell that the bob left
-  while it swings, and for the cursor's cell otherwise. It gives way while a magnet is carried, or
-  after a refused key. An unfinished cell promises nothing. Which cell the cursor is on, and putting
-  the caption on the screen, are only tested.
-- **Settling and stalling.** A swing ends just when the bob has stayed under 3 cm/s for a whole second
-  and is judged unable to climb out of its hollow, or else after five minutes, as never settled. In
-  the first case a magnet wins if the bob is within 15 cm of it, and the bob has stalled only if it's
-  that near to none. So a slow second alone never ends a swing. The judgment itself is only tested,
-  and so are the forces. It isn't proved that a stalled bob would reach no magnet, that a captured one
-  would never leave, or that one at rest is always judged so.
+  that cell, at every magnification. While the bob swings, the caption gives the promise of the cell
+  that it left, and otherwise that of the cursor's cell, unless it's telling of a carried magnet or
+  a refused key. An unfinished cell promises nothing.
+- **Settling and stalling.** A swing ends once the bob has stayed under 3 cm/s for a whole second
+  and is judged unable to climb out of its hollow. A magnet within 15 cm then wins, and with none
+  that near, the bob has stalled. Any other swing ends after five minutes, as never settled. The
+  forces and that judgment are only tested. So it isn't proved that a stalled bob would reach no
+  magnet, that a captured one would never leave, or that a bob at rest is always judged to have
+  settled.
 - **Changes.** Every finished cell, and the swing being shown, belong to the present magnets,
   friction, map size and view. A change to the magnets, the friction, the size or the magnification
-  leaves no color, no guess and no swing. Moving an empty cursor keeps the map unless the view
-  slides. On the whole map, so do jumping to a magnet, picking it up and putting it down.
-- **Magnifying.** A finished cell holds the ending of a swing from its own starting point, so a
-  point has one fate on a given table, however the view got there. The middle one of a cell's nine
-  starts exactly where that cell did, so the two agree, and the others start exactly a third of its
-  width away. Zooming in keeps the cursor's place on the screen and its starting point. It's refused
-  just at 729x or while a magnet is carried, and zooming out just at 1x. A slide keeps every
-  finished cell that stays in view. Neither changes the magnets or the friction, no view reaches
-  past the whole map, and no magnet is carried or changed while magnified. Where zooming out puts
-  the cursor, how far a view slides, and that the bob's floating-point place keeps such fine starts
-  apart, are only tested.
-- **Taking back.** `n`, and whatever else alters the magnets or the friction, records the table as it
-  was, as one change. The exception is a carry's later steps, until the magnet is put down or
-  something else changes. Nothing else is recorded, and just the last twenty are kept. Taking back
-  is refused just when none is left, and then changes nothing. Otherwise it removes the latest
-  record alone, and restores exactly its magnets, its friction and its place among the arrangements,
-  with a blank map at 1x, no carry and no swing. That the cursor stays, and which scale the whole
-  map comes back at, are only tested.
+  leaves no color, no guess and no swing. Moving just the cursor keeps the map, unless the view
+  slides. At 1x, so do jumping to a magnet, picking it up and putting it down.
+- **Magnifying.** A starting point has one fate on a given table, however the view got there. The
+  middle one of a cell's nine has that cell's starting point, so the two agree, and the others are
+  exactly a third of its width away. That the bob is really let go from that point is only tested.
+- **Zooming and sliding.** Zooming in keeps the cursor's place on the screen and its starting point.
+  It's refused exactly when the view is at 729x or a magnet is carried, and zooming out exactly at
+  1x. A slide keeps every finished cell that stays in view. Neither changes the magnets or the
+  friction, no view reaches past the whole map, and no magnet is carried or changed while magnified.
+  Where zooming out puts the cursor, and how far a view slides, are only tested.
+- **Taking back.** Each `n`, and anything else that alters the magnets or the friction, counts as
+  one change, and nothing else does. A carry counts once, until the magnet is put down or something
+  else changes. The last twenty changes are kept. Taking back is refused exactly when none is left.
+  Otherwise it undoes just the latest: the magnets, the friction and the place among the six
+  arrangements are exactly as they were, with a blank map at 1x, no carry and no swing. That the
+  cursor stays, which scale the map comes back at, and what `n` offers next are only tested.
 - **Finishing.** Working out a cell always ends, each turn at painting finishes another cell, and
   the map counts as finished only when every cell is. That the timer keeps giving those turns is
   only tested.
-- **Colors.** In 256 colors and in 16, a magnet's cells look like the color that it's named for,
-  and nothing else has a hue. A guess is darker than a finished cell with the same outcome, and no
-  cell has the cursor's color, though in 16 colors both differences can be slight. That's by a model
-  of xterm's usual palette, which a terminal's theme can change.
-- **Letters.** Each magnet has its own letters, which begin its name. Without colors, two cells that
-  no mark covers get its capital just when it has won both.
+- **Colors.** In 256 colors and in 16, a magnet's cells look like the color that it's named for, and
+  every other cell is black, gray or white. A guess is darker than a finished cell with the same
+  outcome, and no cell has the cursor's color, though in 16 colors both differences can be slight.
+  This assumes xterm's usual palette, which a terminal's theme can change.
+- **Letters.** Each magnet has its own letter, the first of its name. Without colors, the map shows
+  that capital exactly where the magnet has won both of a character's cells, unless the cursor, a
+  path or a label covers them.
 - **Magnets.** No two are closer than half a meter, and each is within 6 m of the pivot and inside
-  the whole map, whatever is carried or resized. Adding or removing one touches no other. On the
-  whole map, adding one is refused only for want of a color or of room. From one magnet there, Tab
-  goes to the next, which is then the one that the cursor would grab. Anywhere else on it, the
-  cursor grabs the nearest magnet that's in its cell or within half a meter.
+  the whole map, whatever is carried or resized. Adding or removing one touches no other. At 1x,
+  adding one is refused only if there's no color or no room for it.
+- **Reaching a magnet.** Pressing Tab again and again visits every magnet in turn. The magnet that's
+  removed is the one just jumped to or being carried, or else the nearest that's in the cursor's
+  cell or within half a meter. That `c` picks up that same magnet, and which magnet the first Tab
+  goes to, are only tested.
 
 ## What's only tested
 - That each ending is what a bob does when it's left to roll, on drawn tables, on ridges and gentle
   slopes, and in crowds of magnets.
-- Which key does what, and how the cursor and a carried magnet move.
+- Which key does what, which cell the cursor is on, and how it and a carried magnet move.
 - That the cursor and each color on the screen are where a plain model of zooming and sliding puts
   them. The letters at a magnified view's edge, the picture of a swing over the whole table and
   leaving it, and that `n` and a resize go back to 1x.
 - Putting each color, letter, magnet and path at the right place on the screen, the title, the
-  refusals' words, and choosing the palette for a terminal.
+  caption, the refusals' words, and choosing the palette for a terminal.
 - That each arrangement gives every magnet a pool, and that a watched swing is over in half a minute.
 - That the terminal is put back at the end.
 - That keys are answered while the map paints. On a simulated clock, a frame has to stop painting
