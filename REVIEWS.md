@@ -30,3 +30,33 @@ Apart from the last, these were typed into the built program on a terminal.
    repeats, which is under a second at 30 a second. `u` stops at the second arrangement, and the
    table with green is gone. That's the ticket's limit of twenty, but also the loss that it set out
    to prevent. One stray `q` loses the table too, since nothing is saved.
+
+## 2027-01-07, a second look
+No bug found. The two points above are still for the owner, and I have none to add.
+
+### What I tried
+I looked at the terminal around the program, and at what's drawn over the map. Apart from the last,
+these were run on the built program.
+- Ctrl-Z and `fg` while magnified, a resize while suspended and then `u`, four signals, and closing
+  the terminal. Pipes on either side, and ten settings of `TERM`, `NO_COLOR` and the like.
+- A terminal that stops reading for 20 s, and one at 115,200 baud, where a key took about 2 s to show
+  while the map painted.
+- Bursts of up to 1,500 arrows, as from a mouse wheel, at three sizes. None was misread as a letter.
+- 83,000 random keys and resizes in one run of seven minutes. Nothing panicked, and memory stayed
+  near 5 MB. A finished map that's left alone uses no processor time.
+- 1,025 views at six sizes, against a separate model of where each magnet's letter goes, with 3,349
+  letters at an edge. On 164 finished maps, 256 colors, 16 and none agreed cell for cell, and so did
+  the caption's promise. The title at 13 widths, from 12 to 100.
+- The shallowest hollows on a magnet. A scratch copy of the physics picked them from 30 million
+  crowded tables, and ran 110,000 swings from in and around them. No magnet won a bob that then left
+  it, and with any friction, no bob that settled on one in time got the neutral mark. No hollow's
+  bottom lay more than 13.8 cm from its magnet.
+
+### Seen, but not counted as bugs
+- **With no friction, a bob that's only just trapped on a crowded magnet is gray.** At 80 by 24, put
+  five magnets alone at (77, 40), (73, 37), (71, 41), (77, 35) and (71, 31), and set the friction to 0.
+  From the first, type `iii`, `h` 23 times and `k` 21 times. The caption says that the bob doesn't
+  settle, though in the scratch copy it stays under 3 cm/s and within 14 cm of red for an hour. This
+  is the shallow hollow that NOTES.md allows for, and the bob really does rock for ever.
+- **An arrow whose bytes arrive 100 ms apart is read as Esc and a letter,** so Up adds a magnet, which
+  `u` can take back. At 60 ms it was still an arrow. Only a very poor link would do that.
