@@ -1123,6 +1123,8 @@ fn Kiosk.expect_first_map(edit self) {
   expect @title().contains("friction 5/10") and @counts() == (1222, 1061, 1077)
 }
 
+fn Kiosk.tabletop(self) -> Tabletop { @exhibit.app.basins.tabletop }
+
 fn Kiosk.green_count(edit self) -> Int { @finish_map().join("").count("G") }
 
 test "with nothing to take back, u is refused and the view stays" {
@@ -1161,6 +1163,45 @@ test "u takes back n and its friction, and n then offers the same arrangement" {
   expect kiosk.press("u").contains("friction 3/10")
   expect kiosk.counts() == (1108, 970, 1044) and kiosk.green_count() == 238
   expect kiosk.press("n").contains("friction 4/10") and kiosk.exhibit.app.basins.tabletop == second
+}
+
+test "one u brings back the table from before a held n" {
+  var kiosk = Kiosk.new()
+  _ = kiosk.press("a" + "n".repeat(21))
+  expect kiosk.press("u").contains("friction 5/10")
+  expect kiosk.magnet_cell(:green) == Cell { column: 57, row: 9 }
+  expect kiosk.counts() == (1105, 1001, 1002) and kiosk.green_count() == 252
+  expect kiosk.press("n").contains("friction 4/10")
+    and kiosk.tabletop() == Arrangement.pair.tabletop()
+  _ = kiosk.press("uu")
+  kiosk.expect_first_map()
+  expect kiosk.press("u").contains(undo_refusal)
+}
+
+test "another change splits the presses of n" {
+  var kiosk = Kiosk.new()
+  expect kiosk.press("nn+nnu").contains("friction 7/10")
+  expect kiosk.tabletop() == Arrangement.square.tabletop().with_friction(7)
+  expect kiosk.press("u").contains("friction 6/10")
+    and kiosk.tabletop() == Arrangement.square.tabletop()
+  _ = kiosk.press("u")
+  kiosk.expect_first_map()
+  expect kiosk.press("u").contains(undo_refusal)
+}
+
+test "moving and zooming don't split the presses of n" {
+  var kiosk = Kiosk.new()
+  _ = kiosk.press("nliinu")
+  kiosk.expect_first_map()
+  expect kiosk.cursor() == (58, 9) and kiosk.press("u").contains(undo_refusal)
+}
+
+test "u splits the presses of n" {
+  var kiosk = Kiosk.new()
+  expect kiosk.press("n+unu").contains("friction 4/10")
+    and kiosk.tabletop() == Arrangement.pair.tabletop()
+  _ = kiosk.press("u")
+  kiosk.expect_first_map()
 }
 
 test "u passes over what isn't a change, goes back to 1x and clears the path" {
