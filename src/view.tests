@@ -1268,6 +1268,13 @@ test "what counts as one change" {
     ("\tcLx", 2),
     ("\tcLn", 2),
     ("\tcLu\tcL", 1),
+    ("nlio n", 1),      // Moving, zooming and a swing don't split the presses of n.
+    ("nxoian", 1),      // Nor do refused keys.
+    ("n\tccn\tcn", 1),  // Nor does a carry with no step.
+    ("nan", 3),
+    ("n\txn", 3),
+    ("n\tcLn", 3),
+    ("nn\tcLun", 2),
     ("+-".repeat(10) + "\tcc", 20),
   )
 
@@ -1275,6 +1282,16 @@ test "what counts as one change" {
   _ = kiosk.press(keys)
   expect kiosk.undo_all() == changes
   expect kiosk.exhibit.app.basins.tabletop == App.new().basins.tabletop
+}
+
+test "whichever key is held down, u can bring back the table from before it" {
+  var kiosk = Kiosk.new()
+  _ = kiosk.press(each("a", "ac", "acL", "aLaLa", "a-----", "aii", "na"))
+  before = kiosk.tabletop()
+  key = each((every_key.replace("u", "") + "io").char_list())
+  _ = kiosk.press("{key}".repeat(45))
+  while kiosk.tabletop() != before { expect not kiosk.press("u").contains(undo_refusal) }
+  expect kiosk.tabletop() == before
 }
 
 test "a change of friction by nothing is no change" {
@@ -1343,6 +1360,16 @@ test "a resize is no change, and doesn't split a carry" {
   kiosk.expect_first_map()
 }
 
+test "a resize doesn't split the presses of n, and nor does a long wait" {
+  var kiosk = Kiosk.new()
+  _ = kiosk.press("n")
+  kiosk.resize(30, 12)
+  kiosk.wait_for_calm()
+  kiosk.session.advance(1h)
+  _ = kiosk.press("n")
+  expect kiosk.undo_all() == 1 and kiosk.tabletop() == App.new().basins.tabletop
+}
+
 test "from 80 columns up the screen at 1x tells of u and every other key, and the map is no smaller" {
   (columns, lines) = each((80, 4), (80, 24), (81, 25), (80, 135), (100, 30))
   var kiosk = Kiosk.new(columns, lines)
@@ -1367,17 +1394,18 @@ type Diary {
   reachable: Int = 0,
   arrangements_passed: Int = 0,
   is_mid_carry: Bool = false,
+  follows_n: Bool = false,  // with no other change and no `u` since
 }
 
 fn Diary.watch(edit self, key: Char, before: App, after: App) {
   if key == 'n' or after.basins.tabletop != before.basins.tabletop {
     is_step = "hjkl".contains("{key.lower_ascii()}")
-    if not (is_step and @is_mid_carry) {
+    if not (is_step and @is_mid_carry) and not (key == 'n' and @follows_n) {
       @tables.push((before.basins.tabletop, @arrangements_passed))
       @reachable = min(@reachable + 1, 20)
     }
 
-    @is_mid_carry = is_step
+    (@is_mid_carry, @follows_n) = (is_step, key == 'n')
   }
 
   if after.carried is none { @is_mid_carry = false }
@@ -1391,6 +1419,7 @@ fn Diary.check_undo(edit self, edit kiosk: Kiosk) {
   before = kiosk.exhibit.app
   _ = kiosk.press("u")
   after = kiosk.exhibit.app
+  @follows_n = false
   if @reachable == 0 {
     expect kiosk.exhibit.refusal == Refusal.nothing_to_undo
     expect after.basins == before.basins and after.carried == before.carried
@@ -1415,7 +1444,7 @@ fn Diary.check_undo(edit self, edit kiosk: Kiosk) {
 // Some are several keys, so that a short visit often carries a magnet or fills the history.
 const phrases = [
   "h", "j", "K", "L", "\t", "a", "c", "x", "+", "-", "n", "i", "o", " ", "\tc", "\tcH", "LLLLa",
-  "++++++", "-+-+-+-+-+-+",
+  "++++++", "-+-+-+-+-+-+", "nnn",
 ]
 
 type PhraseNumber = Int where 0 <= it < phrases.size
