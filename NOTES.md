@@ -22,6 +22,7 @@ None.
 10. After `u`, the friction and every magnet's color and place are exactly as they were before the
     change that it took back.
 11. Each `u` that isn't refused takes back just one change, the latest that's left.
+12. However long I hold `n`, one `u` brings back the table that I had before.
 
 ## Other rules
 - A cell is half of a character, the upper or the lower, so that cells are square. The cursor moves
@@ -78,12 +79,15 @@ None.
   that's no command leaves it.
 - With no magnets, Tab is refused and a magnified view stays.
 - `u` reaches the last twenty changes. A change is adding or removing a magnet, a step of friction,
-  `n`, or a carry, which a step of friction splits in two. There's no redo.
+  a run of `n`s, or a carry, which a step of friction splits in two. There's no redo.
+- Only another change or `u` ends a run of `n`s. Moving the cursor, zooming, a swing, a refused key, a
+  resize, a carry with no step and any wait don't. A run is a change even if it ends on the same table.
 - A carry is a change from its first step, even if the magnet ends where it began, or a move of five
   cells is stopped partway. A resize, a refused key, or `+` or `-` at its limit doesn't split it. An
   `x` or `n` that ends it is a second change.
 - `u` goes back to 1x, ends any carry, clears the path and repaints, even if the table is the same.
-  The cursor stays over its spot of the table. After `n` is taken back, `n` offers the same again.
+  The cursor stays over its spot of the table. After a run of `n`s is taken back, `n` offers what the
+  first of them did.
 - With nothing to take back, `u` is refused like any other key: the magnification, the map, a carry
   and a path at 1x all stay, and the picture of a swing from a magnified view ends.
 - `u` brings back the whole map's old scale too, and so the very same map, unless the screen has been

@@ -42,10 +42,12 @@ and can still end on different magnets. To see that, type `ihhhh`, `ilj`, `il`, 
   Tab, `n`, `u` and a resize go back by themselves.
 
 ## Taking back a change
-Each `u` takes back one change: adding or removing a magnet, a step of friction, `n`, or a whole
-carry, which a step of friction along the way splits in two. It goes back to 1x, ends any carry and
-repaints, and the cursor stays over its spot of the table. There's no redo, but once `n` has been
-taken back, the next `n` offers that arrangement again.
+Each `u` takes back one change: adding or removing a magnet, a step of friction, a run of `n`s, or a
+whole carry, which a step of friction along the way splits in two. It goes back to 1x, ends any
+carry and repaints, and the cursor stays over its spot of the table. There's no redo.
+
+Presses of `n` are one run until there's another change or a `u`. So however long `n` is held, one
+`u` brings back the table from before, and the next `n` offers what the first of them did.
 
 ## What's proved
 The proofs are about the exhibit's rules. Which key does what, and putting the result on the screen,
@@ -73,10 +75,11 @@ are only tested. No proof rules out a panic.
   1x. A slide keeps every finished cell that stays in view. Neither changes the magnets or the
   friction, no view reaches past the whole map, and no magnet is carried or changed while magnified.
   Where zooming out puts the cursor, and how far a view slides, are only tested.
-- **Taking back.** Each `n`, and anything else that alters the magnets or the friction, counts as
-  one change, and nothing else does. A carry counts once, until the magnet is put down or something
-  else changes. The last twenty changes are kept. Taking back is refused exactly when none is left.
-  Otherwise it undoes just the latest: the magnets, the friction and the place among the six
+- **Taking back.** `n`, and anything else that alters the magnets or the friction, counts as one
+  change, and nothing else does. A carry counts once, until the magnet is put down or something else
+  changes. Presses of `n` count once, however many there are, until something else changes or
+  they're taken back. The last twenty changes are kept. Taking back is refused exactly when none is
+  left. Otherwise it undoes just the latest: the magnets, the friction and the place among the six
   arrangements are exactly as they were, with a blank map at 1x, no carry and no swing. That the
   cursor stays, which scale the map comes back at, and what `n` offers next are only tested.
 - **Finishing.** Working out a cell always ends, each turn at painting finishes another cell, and

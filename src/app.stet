@@ -32,6 +32,11 @@ pub type Refusal =
   | carrying   // which rules out magnifying
   | magnified  // which rules out arranging magnets
 
+// A change that takes any number of keys.
+type LongChange =
+  | carry     // the steps of one magnet, while it's in hand
+  | browsing  // a run of `n`s
+
 // The table is kept only inside its map, so there's no way to change it and keep the old colors.
 pub type App {
   pub readonly basins: Basins,
@@ -41,8 +46,8 @@ pub type App {
   pub readonly carried: Hue? = none,
   pub readonly swing: Swing? = none,
   history: History = History.new(),
-  // While a magnet is carried, whether its next step is part of the history's latest change.
-  is_carry_recorded: Bool = false,
+  // What the history's latest change was, if more of the same would be part of it.
+  open_change: LongChange? = none,
 }
   // A swing is never left over from another table or another view of it.
   claim if @swing is some(watched) {
@@ -87,7 +92,14 @@ pub type App {
     if @basins.tabletop != old @basins.tabletop { not @is_mid_carry() }
   }
 
-spec fn App.is_mid_carry(self) -> Bool { @carried is not none and @is_carry_recorded }
+  // Any other change ends a run of `n`s, and nothing but `n` begins one.
+  claim every pub method except [undo, next_arrangement] {
+    @is_browsing() == ((old self).is_browsing() and @basins.tabletop == old @basins.tabletop)
+  }
+
+spec fn App.is_mid_carry(self) -> Bool { @carried is not none and @open_change == :carry }
+
+spec fn App.is_browsing(self) -> Bool { @open_change == :browsing }
 
 spec fn App.is_one_change_after(self, earlier: App) -> Bool {
   @history.adds_to(earlier.history, Snapshot {
@@ -201,13 +213,14 @@ fn App.snapshot(self) -> Snapshot {
 
 fn App.record_change(edit self, before: Snapshot) {
   @history.push(before)
-  @is_carry_recorded = false
+  @open_change = none
 }
 
 // Takes back the latest change that's left.
 pub fn App.undo(edit self) {
   claim if (old @history).snapshots.last() is some(latest) {
     succeeds
+      and not @is_browsing()
       and @basins.tabletop == latest.tabletop
       and @arrangement == latest.arrangement
       and @history.snapshots + [latest] == old @history.snapshots
@@ -220,16 +233,24 @@ pub fn App.undo(edit self) {
   }
 
   before = @history.pop() else fail Refusal.nothing_to_undo
+  @open_change = none
   @show_whole_map()
   @arrangement = before.arrangement
   @carried = none
   @start_over(before.tabletop, Viewport.whole(before.grid_to_restore(@basins.grid())))
 }
 
+// A run of these is one change, so a held key can't push the visitor's table out of the history.
 pub fn App.next_arrangement(edit self) {
-  claim @is_one_change_after(old self) and @carried is none
+  claim @is_browsing() and @carried is none
+  claim if (old self).is_browsing() {
+    @history == old @history
+  } else {
+    @is_one_change_after(old self)
+  }
 
-  @record_change(@snapshot())
+  if @open_change != :browsing { @record_change(@snapshot()) }
+  @open_change = :browsing
   @show_whole_map()
   @arrangement = @arrangement.next()
   @carried = none
@@ -369,10 +390,10 @@ fn App.carry_to(edit self, hue: Hue, spot: Spot) {
 
   before = @snapshot()
   @put_magnet(hue, spot)
-  if not @is_carry_recorded { @record_change(before) }
+  if @open_change != :carry { @record_change(before) }
   @pointer = spot.point()
   @carried = hue
-  @is_carry_recorded = true
+  @open_change = :carry
 }
 
 // Afterward no magnet is being carried, since the cursor may not be where this one went.
@@ -490,7 +511,7 @@ pub fn App.pick_up_or_put_down(edit self) {
   (hue, spot) = @magnet_in_reach() else fail Refusal.no_magnet_here
   @pointer = spot.point()
   @carried = hue
-  @is_carry_recorded = false
+  if @open_change == :carry { @open_change = none }
 }
 
 pub fn App.remove_magnet(edit self) {

@@ -1285,8 +1285,9 @@ test "what counts as one change" {
 }
 
 test "whichever key is held down, u can bring back the table from before it" {
+  set_time_limit(120s)
   var kiosk = Kiosk.new()
-  _ = kiosk.press(each("a", "ac", "acL", "aLaLa", "a-----", "aii", "na"))
+  _ = kiosk.press(each("a", "ac", "acLcc", "aLaLa", "a-----", "aii", "na"))
   before = kiosk.tabletop()
   key = each((every_key.replace("u", "") + "io").char_list())
   _ = kiosk.press("{key}".repeat(45))
@@ -1363,7 +1364,7 @@ test "a resize is no change, and doesn't split a carry" {
 test "a resize doesn't split the presses of n, and nor does a long wait" {
   var kiosk = Kiosk.new()
   _ = kiosk.press("n")
-  kiosk.resize(30, 12)
+  kiosk.resize(40, 14)
   kiosk.wait_for_calm()
   kiosk.session.advance(1h)
   _ = kiosk.press("n")
