@@ -1468,3 +1468,36 @@ test "whatever a visitor does, u takes back the last twenty changes one by one" 
 
   for _ in 0..=diary.reachable { diary.check_undo(edit kiosk) }
 }
+
+// Returns the lines between the map and the list of keys.
+fn Kiosk.caption_lines(edit self) -> List<Text> {
+  lines = @press("").lines()
+  end = lines.find_where(line => line.starts_with("←↑↓→ move")) else panic("the keys are listed")
+  lines[1 + @exhibit.app.basins.grid().rows / 2..end].map(line => "{line.trim_end()}")
+}
+
+fn Kiosk.map_size(self) -> (Int, Int) {
+  (@exhibit.app.basins.grid().columns, @exhibit.app.basins.grid().rows)
+}
+
+test "at 40 columns a caption has two lines, and a new one leaves the map finished" {
+  var kiosk = Kiosk.new(40, 24)
+  _ = kiosk.finish_map()
+  expect kiosk.caption_lines() == ["From here the bob settles on the red", "magnet."]
+  expect kiosk.map_size() == (40, 38) and kiosk.cursor() == (35, 8)
+  expect kiosk.press("\tc").contains("map finished")
+  expect kiosk.caption_lines()
+    == ["Carrying the red magnet. Move it, and", "press c to put it down."]
+  expect kiosk.press("i").contains("map finished")
+  expect kiosk.caption_lines()
+    == ["You can't magnify while carrying a", "magnet. Press c to put it down."]
+}
+
+test "from 72 columns up a caption has one line" {
+  expect Kiosk.new(71, 24).map_size() == (71, 38)
+  var kiosk = Kiosk.new(72, 24)
+  _ = kiosk.press("ia")
+  expect kiosk.map_size() == (72, 40)
+  expect kiosk.caption_lines()
+    == ["Magnets are arranged on the whole map. Press o until you're back there."]
+}
