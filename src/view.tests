@@ -1501,3 +1501,60 @@ test "from 72 columns up a caption has one line" {
   expect kiosk.caption_lines()
     == ["Magnets are arranged on the whole map. Press o until you're back there."]
 }
+
+// The screen has to show all of the caption, with no word broken, in lines that are always there.
+fn Kiosk.expect_whole_caption(edit self) {
+  lines = @caption_lines()
+  caption = if @exhibit.refusal is some(refusal) {
+    captions.for_refusal(refusal)
+  } else {
+    captions.status(@exhibit.app)
+  }
+
+  columns = @map_size().0
+  expect lines.join(" ").trim_end() == caption
+  expect lines.size == if columns < 72 { 2 } else { 1 }
+  if caption.char_count() <= columns { expect lines[0] == caption }
+}
+
+type TallEnough = Int where 6 <= it <= 12
+
+test "from 40 columns up every refusal is shown whole, and leaves the map alone" (
+  refusal: Refusal,
+  lines: TallEnough,
+) {
+  var kiosk = Kiosk.new(each(40, 41, 55, 71, 72, 76), lines)
+  _ = kiosk.press("i")
+  kiosk.exhibit.app.paint_next()
+  before = kiosk.exhibit.app
+  kiosk.exhibit.refusal = refusal
+  kiosk.expect_whole_caption()
+  expect kiosk.exhibit.app == before
+}
+
+// Six lines are the fewest that have room for the map at all of these widths.
+test "from 40 columns up every other caption is shown whole, and leaves the map alone" {
+  set_time_limit(120s)
+  var kiosk = Kiosk.new(each(40..=76), 6)
+  size = kiosk.map_size()
+
+  // A bob is released on each of six magnets, then with none, and then with no friction either.
+  for keys in ["nnnnn\t", "\t", "\t", "\t", "\t", "\t", "\tx".repeat(6), "-------LL"] {
+    _ = kiosk.press(keys)
+    kiosk.expect_whole_caption()
+    while kiosk.exhibit.app.basins.ending(kiosk.exhibit.app.cursor()) is none {
+      kiosk.exhibit.app.paint_next()
+    }
+
+    before = kiosk.exhibit.app.basins
+    for key in ["", "c", "i", "c", " "] {
+      if key == "i" and kiosk.exhibit.app.carried is none { continue }
+      _ = kiosk.press(key)
+      kiosk.expect_whole_caption()
+    }
+
+    while kiosk.exhibit.app.is_swinging() { kiosk.exhibit.app.play_swing() }
+    kiosk.expect_whole_caption()
+    expect kiosk.exhibit.app.basins == before and kiosk.map_size() == size
+  }
+}
