@@ -23,6 +23,7 @@ None.
     change that it took back.
 11. Each `u` that isn't refused takes back just one change, the latest that's left.
 12. However long I hold `n`, one `u` brings back the table that I had before.
+13. From 40 columns up, if there's room for the map, I can read the whole caption.
 
 ## Other rules
 - A cell is half of a character, the upper or the lower, so that cells are square. The cursor moves
@@ -47,6 +48,8 @@ None.
   square brackets. After Tab it's always the one that was jumped to.
 - Magnets may share a character on a screen of under about 14 lines, or one that has zoomed far out.
   The one that the cursor would grab is shown on top, and Tab still reaches each.
+- Under 72 columns the caption has two lines, broken between words, even if the second is blank. From
+  72 up it has one. So a change of caption never resizes or repaints the map.
 - The reason for a refused key stays in the caption until the next command, even if a swing ends. One
   that's about a magnified view also goes when a resize ends that view.
 - The bob hides the letter of the magnet that it rests on, until its path is cleared.

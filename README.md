@@ -27,6 +27,10 @@ colors, works in 16, and draws the map in letters under `NO_COLOR`.
 A bob has *stalled* when it has come to rest in a hollow on open table, and would reach no magnet if
 it were left to roll. One that only pauses or creeps goes on, and the magnet where it settles wins.
 
+Under 72 columns the caption takes two lines, and the map is a line shorter. A screen that's narrower
+than 40 columns, or too short for the title, the map, the caption and the list of keys, may cut a
+caption off.
+
 ## Magnifying
 A tangled border is made of stripes within stripes. `i` splits each cell into nine and paints the
 view around the cursor again. The middle one starts its bob exactly where the old cell did, and the
@@ -109,6 +113,7 @@ are only tested. No proof rules out a panic.
   leaving it, and that `n` and a resize go back to 1x.
 - Putting each color, letter, magnet and path at the right place on the screen, the title, the
   caption, the refusals' words, and choosing the palette for a terminal.
+- That from 40 columns up every caption is shown whole, and a new one leaves the map alone.
 - That each arrangement gives every magnet a pool, and that a watched swing is over in half a minute.
 - That the terminal is put back at the end.
 - That keys are answered while the map paints. On a simulated clock, a frame has to stop painting

@@ -19,6 +19,9 @@ const paint_time = 20ms
 // Even a fast machine takes this many frames over a map, so that the visitor sees it sharpen.
 const least_frames_per_map = 75
 
+// From this width up, every caption fits on one line.
+const one_line_caption_columns = 72
+
 pub data Exhibit {
   app: App = App.new(),
   palette: Palette = :rich,
@@ -51,11 +54,13 @@ pub fn show(edit exhibit: Exhibit) {
     exhibit.refusal = none
   }
 
-  if exhibit.refusal is some(refusal) {
-    ui.label(captions.for_refusal(refusal), style: Style { bold: true })
-  } else {
-    ui.label(captions.status(app))
-  }
+  ui.with_size(height: :fit, (columns, _) => {
+    if exhibit.refusal is some(refusal) {
+      caption(captions.for_refusal(refusal), Style { bold: true }, columns)
+    } else {
+      caption(captions.status(app), Style {}, columns)
+    }
+  })
 
   ui.styled_text(keys.help())
   is_busy = app.is_swinging() or not app.basins.is_finished()
@@ -74,6 +79,12 @@ fn paint_a_little(edit app: App) {
     app.paint_next()
     if Clock.monotonic() >= deadline { break }
   }
+}
+
+// Its height goes by the width alone, since a new size would repaint the map.
+fn caption(text: Str, style: Style, columns: Size) {
+  lines = if columns < one_line_caption_columns { 2 } else { 1 }
+  ui.column(height: :fixed(lines), () => ui.text(text, style))
 }
 
 fn title_line(app: App) {

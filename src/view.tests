@@ -678,7 +678,7 @@ test "zooming goes from 1x to 729x and back, and is refused past either end" {
 }
 
 test "each finished cell agrees with the middle one of its nine" {
-  var kiosk = Kiosk.new(30, 12)
+  var kiosk = Kiosk.new(30, 13)
   for _ in 0..6 {
     _ = kiosk.finish_map()
     (wide, cursor) = (kiosk.exhibit.app.basins, kiosk.exhibit.app.cursor())
@@ -1500,6 +1500,15 @@ test "from 72 columns up a caption has one line" {
   expect kiosk.map_size() == (72, 40)
   expect kiosk.caption_lines()
     == ["Magnets are arranged on the whole map. Press o until you're back there."]
+}
+
+test "the caption and the map follow a resize at once" {
+  var kiosk = Kiosk.new()
+  for (columns, rows) in [(71, 38), (72, 40), (40, 38), (80, 42), (39, 38)] {
+    kiosk.session.resize((columns, 24))
+    var fresh = Kiosk.new(columns, 24)
+    expect kiosk.screen().text() == fresh.screen().text() and kiosk.map_size() == (columns, rows)
+  }
 }
 
 // The screen has to show all of the caption, with no word broken, in lines that are always there.
