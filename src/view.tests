@@ -1567,3 +1567,23 @@ test "from 40 columns up every other caption is shown whole, and leaves the map 
     expect kiosk.exhibit.app.basins == before and kiosk.map_size() == size
   }
 }
+
+// Returns the lines from the list of keys on.
+fn Kiosk.help_lines(edit self) -> List<Text> {
+  lines = @press("").lines()
+  start = lines.find_where(line => line.starts_with("←↑↓→ move")) else panic("the keys are listed")
+  lines[start..].map(line => "{line.trim_end()}")
+}
+
+test "the list of keys breaks before a key" {
+  (columns, rest) = each(
+    (41, "x remove  +- friction  n new  q quit"),
+    (60, "+- friction  n new  q quit"),
+    (64, "n new  q quit"),
+    (72, "q quit"),
+    (76, ""),
+  )
+
+  var kiosk = Kiosk.new(columns, 24)
+  expect kiosk.help_lines()[1..].join("\n") == rest
+}
