@@ -1371,6 +1371,8 @@ test "a resize doesn't split the presses of n, and nor does a long wait" {
   expect kiosk.undo_all() == 1 and kiosk.tabletop() == App.new().basins.tabletop
 }
 
+const list_of_keys = "←↑↓→ move  space swing  a add  c carry  x remove  +- friction  n new  q quit"
+
 test "from 80 columns up the screen at 1x tells of u and every other key, and the map is no smaller" {
   (columns, lines) = each((80, 4), (80, 24), (81, 25), (80, 135), (100, 30))
   var kiosk = Kiosk.new(columns, lines)
@@ -1382,8 +1384,7 @@ test "from 80 columns up the screen at 1x tells of u and every other key, and th
     title = screen.lines()[0].trim_end()
     expect title.starts_with("Magnet Pendulum   friction 10/10   i magnify  o back  u undo")
     expect title.ends_with(progress) and not title.contains("…")
-    expect screen.lines()[lines - 1].trim_end()
-      == "←↑↓→ move  space swing  a add  c carry  x remove  +- friction  n new  q quit"
+    expect screen.lines()[lines - 1].trim_end() == list_of_keys
   }
 
   expect kiosk.exhibit.app.basins.grid().rows == 2 * (lines - 3)
@@ -1586,4 +1587,20 @@ test "the list of keys breaks before a key" {
 
   var kiosk = Kiosk.new(columns, 24)
   expect kiosk.help_lines()[1..].join("\n") == rest
+}
+
+test "from 40 columns up each key is beside its word, in order and in as few lines as will do" {
+  columns = each(40..=100)
+  var kiosk = Kiosk.new(columns, 8)
+  lines = kiosk.help_lines()
+
+  // One space follows a key and two follow its word, so this fails for a break after a key.
+  expect lines.join("  ") == list_of_keys
+  expect lines.size == if columns < list_of_keys.char_count() { 2 } else { 1 }
+}
+
+test "under 40 columns the list of keys breaks at any word, which saves lines" {
+  columns = each(12..40)
+  var kiosk = Kiosk.new(columns, 24)
+  expect kiosk.help_lines().size == tui.wrap([tui.Run { text: list_of_keys }], columns).size
 }
