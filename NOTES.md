@@ -50,6 +50,8 @@ None.
   The one that the cursor would grab is shown on top, and Tab still reaches each.
 - Under 72 columns the caption has two lines, broken between words, even if the second is blank. From
   72 up it has one. So a change of caption never resizes or repaints the map.
+- From 40 columns up, the list of keys keeps each key on the same line as its word. Under 40 it breaks
+  at any word, which can save the map a line.
 - The reason for a refused key stays in the caption until the next command, even if a swing ends. One
   that's about a magnified view also goes when a resize ends that view.
 - The bob hides the letter of the magnet that it rests on, until its path is cleared.

@@ -113,7 +113,8 @@ are only tested. No proof rules out a panic.
   leaving it, and that `n` and a resize go back to 1x.
 - Putting each color, letter, magnet and path at the right place on the screen, the title, the
   caption, the refusals' words, and choosing the palette for a terminal.
-- That from 40 columns up every caption is shown whole, and a new one leaves the map alone.
+- That from 40 columns up every caption is shown whole, a new one leaves the map alone, and the list
+  of keys keeps each key beside its word.
 - That each arrangement gives every magnet a pool, and that a watched swing is over in half a minute.
 - That the terminal is put back at the end.
 - That keys are answered while the map paints. On a simulated clock, a frame has to stop painting

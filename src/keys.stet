@@ -85,7 +85,26 @@ const hints = [
   ("q", "quit"),
 ]
 
-pub fn help() -> List<Run> { runs_for(hints) }
+// On a narrower screen, keeping each key beside its word could take another line from the map.
+const whole_hint_columns = 40
+
+pub fn help(columns: Size) -> List<Run> {
+  if columns < whole_hint_columns { return runs_for(hints) }
+
+  var runs = List<Run>(), used = 0
+  for (key, action) in hints {
+    if used + tui.display_width("{key} {action}") > columns {
+      runs.push(Run { text: "\n" })
+      used = 0
+    }
+
+    hint = runs_for([(key, action)])
+    used += tui.row_width(hint)
+    runs += hint
+  }
+
+  runs
+}
 
 // These go in the title. The other hints all but fill 80 columns, and a second line of them would
 // come out of the map. A magnified view's title needs the room of the last for its scale.

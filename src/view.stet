@@ -62,7 +62,7 @@ pub fn show(edit exhibit: Exhibit) {
     }
   })
 
-  ui.styled_text(keys.help())
+  ui.with_size(height: :fit, (columns, _) => ui.styled_text(keys.help(columns)))
   is_busy = app.is_swinging() or not app.basins.is_finished()
   if is_busy and ui.every("frame", frame_time) {
     app.play_swing()
