@@ -1351,6 +1351,51 @@ test "u doesn't zoom in and lose the cursor's spot" {
   expect kiosk.exhibit.app.basins.grid() == grid and kiosk.cursor() == cursor
 }
 
+test "u leaves a cursor that a resize pushed to the edge over the spot where it was shown" {
+  (size, pushed, green, cursor) = each(
+    ((80, 48), (79, 23), Cell { column: 79, row: 33 }, (61, 33)),
+    ((40, 24), (39, 8), Cell { column: 39, row: 13 }, (30, 13)),
+  )
+
+  var kiosk = Kiosk.new()
+  _ = kiosk.press("LLLLLax")
+  kiosk.resize(size.0, size.1)
+  expect kiosk.cursor() == pushed
+  _ = kiosk.press("u")
+  expect kiosk.magnet_cell(:green) == green and kiosk.cursor() == cursor and kiosk.promises(:yellow)
+}
+
+test "so it does if n pushed it there" {
+  var kiosk = Kiosk.new()
+  _ = kiosk.press("LLLLLa")
+  kiosk.resize(80, 48)
+  _ = kiosk.press("n")
+  expect kiosk.cursor() == (79, 23)
+  _ = kiosk.press("u")
+  expect kiosk.magnet_cell(:green) == Cell { column: 79, row: 33 } and kiosk.cursor() == (61, 33)
+}
+
+// The middle of the cell that it was split from is in column 57 of the new map.
+test "u leaves a magnified cursor over its spot, when it zooms out for a magnet" {
+  var kiosk = Kiosk.new()
+  _ = kiosk.press("LLLLLax")
+  kiosk.resize(80, 48)
+  _ = kiosk.press("Hhil")
+  spot = kiosk.exhibit.app.basins.viewport.start_of(kiosk.exhibit.app.cursor())
+  _ = kiosk.press("u")
+  expect kiosk.exhibit.app.cursor() == kiosk.exhibit.app.basins.viewport.cell_at(spot)
+}
+
+test "resizing there and back puts the cursor back, even after a refused u" {
+  (before, between) = each(("LLLLLax", ""), ("LLLLL", "u"))
+  var kiosk = Kiosk.new()
+  _ = kiosk.press(before)
+  kiosk.resize(80, 48)
+  _ = kiosk.press(between)
+  kiosk.resize(80, 24)
+  expect kiosk.cursor() == (79, 9)
+}
+
 test "a resize is no change, and doesn't split a carry" {
   var kiosk = Kiosk.new()
   _ = kiosk.press("\tcL")
