@@ -216,6 +216,13 @@ fn App.record_change(edit self, before: Snapshot) {
   @open_change = none
 }
 
+// Where the visitor sees the cursor. If a resize or `n` has pushed it to an edge, that's the middle
+// of the edge's cell.
+spec fn App.spot_shown(self) -> Point {
+  viewport = @basins.viewport
+  if viewport.cell_at(@pointer) == @cursor() { @pointer } else { viewport.start_of(@cursor()) }
+}
+
 // Takes back the latest change that's left.
 pub fn App.undo(edit self) {
   claim if (old @history).snapshots.last() is some(latest) {
@@ -230,6 +237,11 @@ pub fn App.undo(edit self) {
 
   claim if succeeds {
     not @is_magnified() and @carried is none and @swing is none and @basins.is_blank()
+  }
+
+  // Whatever scale the map comes back at, the cursor is over the spot where it was last seen.
+  claim if succeeds {
+    @cursor() == @basins.viewport.cell_at((old self).spot_shown())
   }
 
   before = @history.pop() else fail Refusal.nothing_to_undo

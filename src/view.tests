@@ -1482,9 +1482,14 @@ fn Diary.check_undo(edit self, edit kiosk: Kiosk) {
     if kiosk.magnet_cell(hue) is some(cell) { expect after.basins.grid().has(cell) }
   }
 
-  if after.basins.grid() == before.basins.grid() {
-    spot = before.basins.viewport.start_of(before.cursor())
+  spot = before.basins.viewport.start_of(before.cursor())
+  if before.is_magnified() or after.basins.grid() == before.basins.grid() {
     expect after.cursor() == after.basins.viewport.cell_at(spot)
+  } else {
+    // The cursor's spot may have been anywhere in its old cell, so the two cells have to overlap.
+    middle = after.basins.viewport.start_of(after.cursor())
+    widths = before.basins.viewport.cell_width() + after.basins.viewport.cell_width()
+    expect 2 * max((middle.x - spot.x).abs(), (middle.y - spot.y).abs()) < widths
   }
 }
 
