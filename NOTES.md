@@ -24,6 +24,7 @@ None.
 11. Each `u` that isn't refused takes back just one change, the latest that's left.
 12. However long I hold `n`, one `u` brings back the table that I had before.
 13. From 40 columns up, if there's room for the map, I can read the whole caption.
+14. `u` leaves the cursor over the spot where I last saw it.
 
 ## Other rules
 - A cell is half of a character, the upper or the lower, so that cells are square. The cursor moves
@@ -91,8 +92,10 @@ None.
   cells is stopped partway. A resize, a refused key, or `+` or `-` at its limit doesn't split it. An
   `x` or `n` that ends it is a second change.
 - `u` goes back to 1x, ends any carry, clears the path and repaints, even if the table is the same.
-  The cursor stays over its spot of the table. After a run of `n`s is taken back, `n` offers what the
-  first of them did.
+  After a run of `n`s is taken back, `n` offers what the first of them did.
+- If a resize or `n` leaves the cursor's spot off the map, the cursor is shown at the edge, and resizing
+  back returns it to its spot. A `u` that isn't refused takes the middle of that edge cell as its spot.
+- From a magnified view, `u` puts the cursor on the cell that has its spot, at the scale that `u` ends on.
 - With nothing to take back, `u` is refused like any other key: the magnification, the map, a carry
   and a path at 1x all stay, and the picture of a swing from a magnified view ends.
 - `u` brings back the whole map's old scale too, and so the very same map, unless the screen has been

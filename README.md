@@ -48,7 +48,8 @@ and can still end on different magnets. To see that, type `ihhhh`, `ilj`, `il`, 
 ## Taking back a change
 Each `u` takes back one change: adding or removing a magnet, a step of friction, a run of `n`s, or a
 whole carry, which a step of friction along the way splits in two. It goes back to 1x, ends any
-carry and repaints, and the cursor stays over its spot of the table. There's no redo.
+carry and repaints. The cursor stays over the spot where it was last shown, even if a resize or `n`
+had pushed it to an edge. There's no redo.
 
 Presses of `n` are one run until there's another change or a `u`. So however long `n` is held, one
 `u` brings back the table from before, and the next `n` offers what the first of them did.
@@ -84,8 +85,9 @@ are only tested. No proof rules out a panic.
   changes. Presses of `n` count once, however many there are, until something else changes or
   they're taken back. The last twenty changes are kept. Taking back is refused exactly when none is
   left. Otherwise it undoes just the latest: the magnets, the friction and the place among the six
-  arrangements are exactly as they were, with a blank map at 1x, no carry and no swing. That the
-  cursor stays, which scale the map comes back at, and what `n` offers next are only tested.
+  arrangements are exactly as they were, with a blank map at 1x, no carry and no swing. The map
+  never comes back closer, and the cursor is on the cell that has the spot where it was last shown.
+  Just which scale the map comes back at, and what `n` offers next, are only tested.
 - **Finishing.** Working out a cell always ends, each turn at painting finishes another cell, and
   the map counts as finished only when every cell is. That the timer keeps giving those turns is
   only tested.

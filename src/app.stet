@@ -6,8 +6,8 @@ import ./history { History, Snapshot }
 import ./swing { Swing }
 import ./tabletop { Friction, Hue, Obstacle, Point, Spot, Tabletop, magnet_spacing }
 import ./viewport {
-  Viewport, a_start_is_in_its_own_cell, no_offset, parts_are_a_third_apart,
-  the_whole_view_is_the_grid,
+  Viewport, a_start_is_in_its_own_cell, a_start_is_on_the_map, a_view_is_of_the_map,
+  a_wider_map_covers_more, no_offset, parts_are_a_third_apart, the_whole_view_is_the_grid,
 }
 
 // The cursor starts where the borders are tangled.
@@ -240,16 +240,45 @@ pub fn App.undo(edit self) {
   }
 
   // Whatever scale the map comes back at, the cursor is over the spot where it was last seen.
-  claim if succeeds {
-    @cursor() == @basins.viewport.cell_at((old self).spot_shown())
+  claim if succeeds and @cursor() returns cell {
+    cell == @basins.viewport.cell_at((old self).spot_shown())
   }
 
   before = @history.pop() else fail Refusal.nothing_to_undo
-  @open_change = none
-  @show_whole_map()
-  @arrangement = before.arrangement
+  whole = Viewport.whole(before.grid_to_restore(@basins.grid()))
+  @pointer = @pointer_for(whole)
   @carried = none
-  @start_over(before.tabletop, Viewport.whole(before.grid_to_restore(@basins.grid())))
+  @open_change = none
+  @arrangement = before.arrangement
+  @start_over(before.tabletop, whole)
+}
+
+// Returns the pointer that keeps the cursor over its spot, on a whole map that's no closer.
+fn App.pointer_for(self, whole: Viewport) -> Point {
+  proved require not whole.is_magnified() and whole.grid.is_no_closer_than(@basins.grid())
+
+  claim if whole.cell_at(result) returns cell {
+    cell == whole.cell_at(@spot_shown()) and whole.grid.has(cell)
+  }
+
+  (viewport, cursor) = (@basins.viewport, @cursor())
+  is_pushed_to_edge = not viewport.grid.has(viewport.cell_at(@pointer))
+  spot = if is_pushed_to_edge { viewport.start_of(cursor) } else { @pointer }
+  proof if is_pushed_to_edge {
+    a_start_is_on_the_map(viewport, cursor)
+  } else {
+    a_view_is_of_the_map(viewport, spot)
+  }
+
+  proof a_wider_map_covers_more(viewport.grid, whole.grid, spot)
+  prove spot == @spot_shown()
+  target = whole.cell_at(spot)
+  proof a_view_is_of_the_map(whole, spot)
+  if not @is_magnified() { return spot }
+
+  // A magnified cursor lands in the middle of a cell, as it does when zooming out.
+  proof a_start_is_in_its_own_cell(whole, target)
+  whole.start_of(target)
 }
 
 // A run of these is one change, so a held key can't push the visitor's table out of the history.

@@ -48,6 +48,16 @@ pub spec fn Grid.shows_every_magnet(self, tabletop: Tabletop) -> Bool {
   }
 }
 
+pub spec fn Grid.is_no_closer_than(self, other: Grid) -> Bool {
+  @columns == other.columns and @rows == other.rows and @pitch >= other.pitch
+}
+
+pub proof fn a_map_that_shows_more_is_wider(wider: Grid, grid: Grid, tabletop: Tabletop) {
+  require wider.shows_every_magnet(tabletop) and not grid.shows_every_magnet(tabletop)
+
+  claim not grid.is_no_closer_than(wider)
+}
+
 pub fn Grid.has(self, cell: Cell) -> Bool { 0 <= cell.column < @columns and 0 <= cell.row < @rows }
 
 pub fn Grid.nearest_inside(self, cell: Cell) -> Cell {

@@ -1,6 +1,6 @@
 // What's needed to take back a visitor's latest changes.
 import ./arrangements { Arrangement }
-import ./grid { Grid }
+import ./grid { Grid, a_map_that_shows_more_is_wider }
 import ./tabletop { Tabletop }
 
 const max_changes = 20
@@ -11,13 +11,15 @@ pub data Snapshot { tabletop: Tabletop, arrangement: Arrangement, grid: Grid }
 // The old grid brings back the very same map, but a resize may have ruled it out. This never zooms
 // in, which could leave the cursor's spot off the map.
 pub fn Snapshot.grid_to_restore(self, present: Grid) -> Grid {
-  claim result.columns == present.columns and result.rows == present.rows
+  claim result.is_no_closer_than(present)
   claim result.shows_every_magnet(@tabletop)
 
   is_same_size = @grid.columns == present.columns and @grid.rows == present.rows
   grid = if is_same_size and @grid.pitch > present.pitch { @grid } else { present }
   if @tabletop.magnets.any(magnet => magnet is some(spot) and not grid.has(grid.cell_at(spot))) {
-    Grid.fitting(@tabletop, grid.columns, grid.rows)
+    wider = Grid.fitting(@tabletop, grid.columns, grid.rows)
+    proof a_map_that_shows_more_is_wider(wider, grid, @tabletop)
+    wider
   } else {
     grid
   }

@@ -609,7 +609,7 @@ fn Kiosk.magnification(self) -> Int { @exhibit.app.basins.viewport.zoom.times }
 // Finishes the map, and returns whether the caption promises the cursor's cell to this magnet.
 fn Kiosk.promises(edit self, hue: Hue) -> Bool {
   _ = @finish_map()
-  @press("").contains("From here the bob settles on the {hue.name} magnet.")
+  @caption_lines().join(" ").trim_end() == "From here the bob settles on the {hue.name} magnet."
 }
 
 test "i magnifies three times around the cursor" {
@@ -1337,7 +1337,7 @@ test "u zooms out to bring back a magnet that a narrower screen has no room for"
   before = kiosk.exhibit.app.basins.tabletop
   _ = kiosk.press("x")
   kiosk.resize(40, 40)
-  expect kiosk.press("u").contains("[G") and kiosk.exhibit.app.basins.tabletop == before
+  expect kiosk.press("u").contains("(G") and kiosk.exhibit.app.basins.tabletop == before
 }
 
 test "u doesn't zoom in and lose the cursor's spot" {
@@ -1365,7 +1365,7 @@ test "u leaves a cursor that a resize pushed to the edge over the spot where it 
   expect kiosk.magnet_cell(:green) == green and kiosk.cursor() == cursor and kiosk.promises(:yellow)
 }
 
-test "so it does if n pushed it there" {
+test "u leaves a cursor that n pushed to the edge over the spot where it was shown" {
   var kiosk = Kiosk.new()
   _ = kiosk.press("LLLLLa")
   kiosk.resize(80, 48)

@@ -103,6 +103,56 @@ pub proof fn the_whole_view_is_the_grid(viewport: Viewport, cell: Cell) {
   claim viewport.is_magnified() or viewport.start_of(cell) == viewport.grid.center_of(cell).point()
 }
 
+// Whether a point is nearer to the start of one of the whole map's cells than to any beyond them.
+pub spec fn is_on_map(grid: Grid, point: Point) -> Bool {
+  is_along(point.x, grid.columns, grid.pitch) and is_along(point.y, grid.rows, grid.pitch)
+}
+
+// With an odd pitch, a cell's start is half a millimeter short of its middle.
+spec fn is_along(at: Int, cells: Int, pitch: Int) -> Bool {
+  -(cells / 2) * pitch * 729 <= at + 364 * (pitch % 2) < (cells - cells / 2) * pitch * 729
+}
+
+pub proof fn a_start_is_on_the_map(viewport: Viewport, cell: Cell) {
+  require viewport.grid.has(cell)
+
+  claim is_on_map(viewport.grid, viewport.start_of(cell))
+}
+
+// The map ends at the same place at every zoom. `count` is what `cell_at` finds along one side.
+proof fn a_side_ends_with_its_cells(at: Int, cells: Int, pitch: Int, zoom: Zoom) {
+  require cells >= 2 and pitch >= 1
+
+  spec width = pitch * (729 / zoom.times)
+  spec distance = at - (-(cells / 2) * pitch + pitch / 2) * 729 + width / 2
+  spec count = distance.floor_div(width) + zoom.times / 2
+  claim is_along(at, cells, pitch) == (0 <= count < cells * zoom.times)
+
+  spec from_edge = at + 364 * (pitch % 2) + (cells / 2) * pitch * 729
+  prove width >= 1 and width * zoom.times == pitch * 729 by { cases zoom }
+  prove from_edge == distance + (zoom.times / 2) * width by { cases zoom }
+  prove count * width <= from_edge < (count + 1) * width
+  prove (0 <= count) == (0 <= from_edge)
+  prove (count < cells * zoom.times) == (from_edge < cells * zoom.times * width)
+  prove cells * zoom.times * width == cells * pitch * 729
+}
+
+pub proof fn a_view_is_of_the_map(viewport: Viewport, point: Point) {
+  claim if viewport.grid.has(viewport.cell_at(point)) { is_on_map(viewport.grid, point) }
+  claim if not viewport.is_magnified() and is_on_map(viewport.grid, point) {
+    viewport.grid.has(viewport.cell_at(point))
+  }
+
+  a_side_ends_with_its_cells(point.x, viewport.grid.columns, viewport.grid.pitch, viewport.zoom)
+  a_side_ends_with_its_cells(point.y, viewport.grid.rows, viewport.grid.pitch, viewport.zoom)
+}
+
+pub proof fn a_wider_map_covers_more(grid: Grid, wider: Grid, point: Point) {
+  require wider.is_no_closer_than(grid) and is_on_map(grid, point)
+
+  claim is_on_map(wider, point)
+}
+
 pub const no_offset = Cell { column: 0, row: 0 }
 
 // Whether `part`, in the closer view, is this far from the middle one of the nine that `cell`
