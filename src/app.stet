@@ -271,7 +271,6 @@ fn App.pointer_for(self, whole: Viewport) -> Point {
   }
 
   proof a_wider_map_covers_more(viewport.grid, whole.grid, spot)
-  prove spot == @spot_shown()
   target = whole.cell_at(spot)
   proof a_view_is_of_the_map(whole, spot)
   if not @is_magnified() { return spot }

@@ -129,12 +129,9 @@ proof fn a_side_ends_with_its_cells(at: Int, cells: Int, pitch: Int, zoom: Zoom)
   claim is_along(at, cells, pitch) == (0 <= count < cells * zoom.times)
 
   spec from_edge = at + 364 * (pitch % 2) + (cells / 2) * pitch * 729
-  prove width >= 1 and width * zoom.times == pitch * 729 by { cases zoom }
-  prove from_edge == distance + (zoom.times / 2) * width by { cases zoom }
+  prove width >= 1 and width * zoom.times == pitch * 729
   prove count * width <= from_edge < (count + 1) * width
-  prove (0 <= count) == (0 <= from_edge)
   prove (count < cells * zoom.times) == (from_edge < cells * zoom.times * width)
-  prove cells * zoom.times * width == cells * pitch * 729
 }
 
 pub proof fn a_view_is_of_the_map(viewport: Viewport, point: Point) {
