@@ -58,6 +58,8 @@ None.
 - The bob hides the letter of the magnet that it rests on, until its path is cleared.
 - Moving the cursor, picking a magnet up and putting it down keep the map. Each step of a carried
   magnet clears it, and so do a resize and each step of zoom, in or out.
+- A resize that leaves the map's size the same, such as 80 by 3 to 80 by 4, changes nothing. Wherever
+  these notes speak of a resize, they mean one that changes the map's size.
 - A resize zooms out if that's needed to keep every magnet in view. A map is at least two columns wide
   and a line tall, so a screen with less room than that shows only part of it.
 - `n` brings the arrangement's own friction, and replaces the visitor's table, which `u` can bring

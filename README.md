@@ -31,6 +31,10 @@ Under 72 columns the caption takes two lines, and the map is a line shorter. A s
 than 40 columns, or too short for the title, the map, the caption and the list of keys, may cut a
 caption off.
 
+A terminal sends an arrow as several bytes. On a very slow link, where they arrive more than 50 ms
+apart, an arrow can be read as Esc and a letter, so that Up adds a magnet. `h`, `j`, `k` and `l` are
+safe there.
+
 ## Magnifying
 A tangled border is made of stripes within stripes. `i` splits each cell into nine and paints the
 view around the cursor again. The middle one starts its bob exactly where the old cell did, and the
@@ -43,7 +47,7 @@ and can still end on different magnets. To see that, type `ihhhh`, `ilj`, `il`, 
 - Space shows the swing over the whole table, without the map, from a `+` where it began. The next
   command brings the magnified view back, and then does its usual job.
 - `+` and `-` keep the view. Magnets are arranged on the whole map only, so go back with `o` first.
-  Tab, `n`, `u` and a resize go back by themselves.
+  Tab, `n`, `u` and a resize of the map go back by themselves.
 
 ## Taking back a change
 Each `u` takes back one change: adding or removing a magnet, a step of friction, a run of `n`s, or a

@@ -950,6 +950,16 @@ test "n and a resize go back to the whole map" {
   expect kiosk.magnification() == 1 and screen.contains("(R)") and screen.contains("(B)")
 }
 
+test "a resize that leaves the map's size the same changes nothing" {
+  (columns, from, to) = each((80, 3, 4), (80, 4, 3), (40, 5, 6), (40, 6, 4))
+  var kiosk = Kiosk.new(columns, from)
+  _ = kiosk.press(each(" ", "iix", "ii "))
+  kiosk.wait_frames(2)
+  before = kiosk.exhibit
+  kiosk.resize(columns, to)
+  expect kiosk.exhibit == before
+}
+
 test "a resize takes away a refusal that was about the magnified view" {
   var kiosk = Kiosk.new()
   expect kiosk.press(each("ix", "iiiiiii")).contains("Press o")
