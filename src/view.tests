@@ -951,7 +951,7 @@ test "n and a resize go back to the whole map" {
 }
 
 test "a resize that leaves the map's size the same changes nothing" {
-  (columns, from, to) = each((80, 3, 4), (80, 4, 3), (40, 5, 6), (40, 6, 4))
+  (columns, from, to) = each((80, 3, 4), (80, 4, 3), (80, 0, 4), (40, 5, 6), (40, 6, 4), (40, 1, 6))
   var kiosk = Kiosk.new(columns, from)
   _ = kiosk.press(each(" ", "iix", "ii "))
   kiosk.wait_frames(2)
