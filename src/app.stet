@@ -239,6 +239,8 @@ pub fn App.undo(edit self) {
     not @is_magnified() and @carried is none and @swing is none and @basins.is_blank()
   }
 
+  claim @basins.grid().is_no_closer_than(old @basins.grid())
+
   // Whatever scale the map comes back at, the cursor is over the spot where it was last seen.
   claim if succeeds and @cursor() returns cell {
     cell == @basins.viewport.cell_at((old self).spot_shown())
