@@ -6,12 +6,22 @@ type Tenths = Int where -45 <= it <= 45
 
 fn spot_at(place: (Tenths, Tenths)) -> Spot { Spot { x: place.0 * 100, y: place.1 * 100 } }
 
-// Leaves out the magnets that the table refuses.
-fn tabletop_with(places: [(Tenths, Tenths)], friction: Friction) -> Tabletop {
+// The places are in tenths of a meter, and it leaves out those that the table refuses.
+fn tabletop_of_those_that_fit(places: [(Tenths, Tenths)], friction: Friction) -> Tabletop {
   var tabletop = Tabletop.new().with_friction(friction)
   for place in places {
     hue = tabletop.unused_hue() else break
     tabletop = tabletop.with_magnet(hue, spot_at(place)) catch _ { continue }
+  }
+
+  tabletop
+}
+
+// The places are in millimeters, and it fails if the table refuses one.
+fn tabletop_of_exactly(places: [(Int, Int)]) -> Tabletop {
+  var tabletop = Tabletop.new()
+  for index, (x, y) in places {
+    tabletop = tabletop.with_magnet(Hue.all[index], Spot { x, y })
   }
 
   tabletop
@@ -39,26 +49,26 @@ test "a start isn't rounded to the millimeter" (x: i32) {
 }
 
 test "a bob released beside a magnet settles on it" {
-  tabletop = tabletop_with([(-10, 0), (10, 0)], each(1..=10))
+  tabletop = tabletop_of_those_that_fit([(-10, 0), (10, 0)], each(1..=10))
   expect outcome_from((-11, 1), tabletop) == :captured(:red)
   expect outcome_from((11, 1), tabletop) == :captured(:blue)
 }
 
 test "with no magnets, the bob stalls" {
-  expect outcome_from((20, 10), tabletop_with([], each(1..=10))) == :stalled
+  expect outcome_from((20, 10), tabletop_of_those_that_fit([], each(1..=10))) == :stalled
 }
 
 test "a bob that balances between two magnets belongs to neither" {
-  expect outcome_from((0, 15), tabletop_with([(-10, 0), (10, 0)], 5)) == :unsettled
+  expect outcome_from((0, 15), tabletop_of_those_that_fit([(-10, 0), (10, 0)], 5)) == :unsettled
 }
 
 test "with no friction, a bob that keeps crossing a magnet never settles" {
-  ending = swing_from(spot_at((20, 0)).point(), tabletop_with([(0, 0)], 0))
+  ending = swing_from(spot_at((20, 0)).point(), tabletop_of_those_that_fit([(0, 0)], 0))
   expect ending == Ending { outcome: :unsettled, steps: max_steps }
 }
 
 test "a bob that's held still over one magnet hasn't settled yet" {
-  tabletop = tabletop_with([(0, 0)], 5)
+  tabletop = tabletop_of_those_that_fit([(0, 0)], 5)
   expect Bob.released_at(spot_at((0, 0)).point()).next(tabletop).ending(tabletop) is none
   expect outcome_from((0, 0), tabletop) == :captured(:red)
 }
@@ -94,36 +104,33 @@ test "a captured bob would never have left its magnet" (
   friction: Friction,
   start: (Tenths, Tenths),
 ) {
-  expect_no_escape(spot_at(start), tabletop_with(places, friction))
+  expect_no_escape(spot_at(start), tabletop_of_those_that_fit(places, friction))
 }
 
-test "nor would one among six magnets that are packed together" {
-  tabletop = tabletop_with([(0, 0), (5, 0), (10, 0), (0, 5), (5, 5), (10, 5)], each(1, 5, 10))
+test "a captured bob would never have left one of six magnets that are packed together" {
+  tabletop =
+    tabletop_of_those_that_fit([(0, 0), (5, 0), (10, 0), (0, 5), (5, 5), (10, 5)], each(1, 5, 10))
   for x in -2000..2000 by 410 {
     for y in -2000..2000 by 390 { expect_no_escape(Spot { x, y }, tabletop) }
   }
 }
 
-test "nor in any arrangement, with little friction or much" {
+test "a captured bob would never have left its magnet in any arrangement, at friction 1 or 10" {
   tabletop = each(Arrangement.all).tabletop().with_friction(each(1, 10))
   for x in -2300..2400 by 1130 {
     for y in -2300..2400 by 1170 { expect_no_escape(Spot { x, y }, tabletop) }
   }
 }
 
-fn tabletop_of(places: [(Int, Int)]) -> Tabletop {
-  var tabletop = Tabletop.new()
-  for index, (x, y) in places {
-    tabletop = tabletop.with_magnet(Hue.all[index], Spot { x, y })
-  }
-
-  tabletop
-}
-
 // Gravity and the other four all but cancel the red magnet's pull, 11 cm from it.
 test "a bob that lingers beside a magnet and then rolls away isn't won by it" {
-  tabletop =
-    tabletop_of([(-2703, -1293), (-2233, -1105), (-2327, -588), (-1716, -1293), (-1763, -729)])
+  tabletop = tabletop_of_exactly([
+    (-2703, -1293),
+    (-2233, -1105),
+    (-2327, -588),
+    (-1716, -1293),
+    (-1763, -729),
+  ])
   start = Spot { x: -2609, y: -1246 }
   expect_no_escape(start, tabletop)
   expect swing_from(start.point(), tabletop).outcome != :captured(:red)
@@ -171,7 +178,7 @@ test "a crowded magnet wins a lingering bob just when the bob would never leave 
 
   var tried = 0
   for distance in 0..6000 by 100 {
-    tabletop = tabletop_of(crowd.map(((x, y)) => (x - distance, y))).with_friction(friction)
+    tabletop = tabletop_of_exactly(crowd.map(((x, y)) => (x - distance, y))).with_friction(friction)
     magnet = Spot { x: -distance, y: 0 }
     for start in lingering_spots(magnet, tabletop) {
       tried += 1
@@ -228,7 +235,8 @@ test "stiffness is the energy's least curve, and changes no faster than its limi
   x: Beside,
   y: Beside,
 ) {
-  tabletop = tabletop_of([(0, 0), (500, 0), (250, 434), (-250, 434), (-500, 0), (250, -434)])
+  tabletop =
+    tabletop_of_exactly([(0, 0), (500, 0), (250, 434), (-250, 434), (-500, 0), (250, -434)])
   bob = Bob.released_at(Spot { x, y }.point())
   expect (bob.stiffness(tabletop) - least_curve(bob.position, tabletop)).abs() < 0.02
 
@@ -285,12 +293,15 @@ test "on any table, the map says where a bob that's left to roll comes to rest" 
   start: (Tenths, Tenths),
 ) {
   set_time_limit(120s)
-  tabletop = tabletop_with(places, friction)
+  tabletop = tabletop_of_those_that_fit(places, friction)
   for spot in quiet_spots(tabletop) + [spot_at(start)] { expect_true_ending(spot, tabletop) }
 }
 
 // As the magnet goes outward, the slope toward it flattens, and then a hollow opens in it.
-test "so it does as a lone magnet is carried outward" (degrees: u8, friction: Friction) {
+test "the map says where a bob comes to rest, as a lone magnet is carried outward" (
+  degrees: u8,
+  friction: Friction,
+) {
   set_time_limit(120s)
   angle = F64(degrees).to_radians()
   for centimeters in 225..250 by 2 {
@@ -303,7 +314,7 @@ test "so it does as a lone magnet is carried outward" (degrees: u8, friction: Fr
 
 // Magnets on both flanks steady the outermost one's hollow, while the crowd and gravity pull its
 // bottom farther and farther off that magnet.
-test "so it does in a crowd that pulls a resting bob well off its magnet" (
+test "the map says where a bob comes to rest, in a crowd that pulls it well off its magnet" (
   gap: Gap,
   nudges: [Nudge; 3],
   friction: Friction,
@@ -319,14 +330,14 @@ test "so it does in a crowd that pulls a resting bob well off its magnet" (
   ]
 
   for distance in 0..6000 by 200 {
-    tabletop = tabletop_of(crowd.map(((x, y)) => (x - distance, y))).with_friction(friction)
+    tabletop = tabletop_of_exactly(crowd.map(((x, y)) => (x - distance, y))).with_friction(friction)
     expect_true_ending(Spot { x: 110 - distance, y: 0 }, tabletop)
   }
 }
 
 // It takes all six, packed almost as tightly and as far out as they can go.
 test "a bob at rest just over 15 cm from a magnet has stalled" {
-  tabletop = tabletop_of([
+  tabletop = tabletop_of_exactly([
     (-2136, 5603),
     (-2312, 4619),
     (-1160, 5389),
@@ -344,7 +355,8 @@ test "a bob at rest just over 15 cm from a magnet has stalled" {
 // be held, so a hollow that's taken to be deeper than it is would let it out.
 test "a bob that's held on open table never gets to a magnet, even with no friction" {
   set_time_limit(120s)
-  tabletop = tabletop_of([(each(2370, 2380, 2400, 2450, 2600, 3000, 6000), 0)]).with_friction(0)
+  tabletop =
+    tabletop_of_exactly([(each(2370, 2380, 2400, 2450, 2600, 3000, 6000), 0)]).with_friction(0)
   var tried = 0
   for x in 0..2000 by 20 {
     var bob = Bob.released_at(Spot { x, y: 0 }.point())
@@ -368,6 +380,7 @@ test "a bob that's held on open table never gets to a magnet, even with no frict
 test "more friction stops the bob sooner" {
   friction = each(1..10)
   start = spot_at((20, 10))
-  slower = swing_from(start.point(), tabletop_with([], friction))
-  expect swing_from(start.point(), tabletop_with([], friction + 1)).steps < slower.steps
+  slower = swing_from(start.point(), tabletop_of_those_that_fit([], friction))
+  expect swing_from(start.point(), tabletop_of_those_that_fit([], friction + 1)).steps
+    < slower.steps
 }

@@ -158,7 +158,7 @@ test "a change clears the colors at once" {
   expect not kiosk.has_map_colors()
 }
 
-test "so does a resize" {
+test "a resize clears the colors at once" {
   var kiosk = Kiosk.new()
   kiosk.wait_frames(5)
   kiosk.session.resize((60, 30))
@@ -869,7 +869,7 @@ test "a swing from a magnified view shows the whole table, its start and a brigh
   }
 }
 
-test "without colors, that picture has the path and none of the map's letters" {
+test "without colors, a swing from a magnified view shows its path and none of the map's letters" {
   var kiosk = Kiosk.new()
   kiosk.exhibit.palette = :letters
   _ = kiosk.press("ii ")
@@ -879,7 +879,7 @@ test "without colors, that picture has the path and none of the map's letters" {
   expect picture.count("R") == 1 and picture.count("r") == 0
 }
 
-test "any command but q leaves that picture, and then does just what it would have done" {
+test "any command but q ends a swing from a magnified view, and then does its usual job" {
   var watcher = Kiosk.new(30, 12), other = Kiosk.new(30, 12)
   setup = each("ii", "iiiiii+++++" + "L".repeat(6), "\tx\tx\txi")
   _ = watcher.press(setup)
@@ -894,7 +894,7 @@ test "any command but q leaves that picture, and then does just what it would ha
   expect watcher.press(key) == other.press(key) and watcher.exhibit == other.exhibit
 }
 
-test "q leaves that picture as it is, and a resize goes back to the whole map" {
+test "q leaves a swing from a magnified view on the screen, and a resize goes back to 1x" {
   var kiosk = Kiosk.new()
   expect kiosk.press("ii q").contains("●") and kiosk.session.has_quit()
 
@@ -1260,7 +1260,7 @@ fn Kiosk.undo_all(edit self) -> Int {
   count
 }
 
-test "what counts as one change" {
+test "each step of friction, added or removed magnet, carry and run of n is one change" {
   (keys, changes) = each(
     ("hJ xcoiaxcLLLLLo\ta", 0),
     ("\tcc", 0),
@@ -1603,7 +1603,7 @@ test "from 40 columns up every refusal is shown whole, and leaves the map alone"
 }
 
 // Six lines are the fewest that have room for the map at all of these widths.
-test "from 40 columns up every other caption is shown whole, and leaves the map alone" {
+test "from 40 columns up every status caption is shown whole, and leaves the map alone" {
   set_time_limit(120s)
   var kiosk = Kiosk.new(each(40..=76), 6)
   size = kiosk.map_size()
