@@ -10,7 +10,7 @@ import ./picture
 import ./tabletop { max_friction, points_per_millimeter }
 import ./viewport { Viewport }
 
-const frame_time = 33ms
+pub const frame_time = 33ms
 
 // Painting stops after this long in each frame, which is the most that it keeps a key waiting,
 // apart from the swing in hand.

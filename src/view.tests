@@ -1,4 +1,3 @@
-// A Session runs the view with no terminal.
 import clock { FakeClock }
 import crc
 import extra/tui { Color, Frame }
@@ -8,81 +7,10 @@ import ./grid { Cell }
 import ./inks { Ink }
 import ./pendulum { Bob, Outcome, swing_from }
 import ./tabletop { Hue, Point, Tabletop }
+import ./visits/kiosk { Kiosk, are_touching, every_key, is_color_of, magnet_letters, undo_refusal }
 
 const right = "\x1b[C"
 const shift_up = "\x1b[1;2A"
-
-type Kiosk { exhibit: Exhibit, session: ui.Session }
-
-fn Kiosk.new(columns: Int = 80, lines: Int = 24) -> Kiosk {
-  var kiosk = Kiosk { exhibit: Exhibit {}, session: ui.Session.new((columns, lines)) }
-  _ = kiosk.screen()
-  kiosk
-}
-
-fn Kiosk.screen(edit self) -> Frame {
-  @session.render((edit provider) => with ui.View = edit provider { show(edit @exhibit) })
-}
-
-// Returns the text on the screen after these keys.
-fn Kiosk.press(edit self, keys: Str) -> Text {
-  @session.send_keys(keys)
-  @screen().text()
-}
-
-fn Kiosk.wait_frames(edit self, count: Int) {
-  for _ in 0..count {
-    @session.advance(frame_time)
-    _ = @screen()
-  }
-}
-
-// Waits until nothing on the screen is moving.
-fn Kiosk.wait_for_calm(edit self) {
-  while @session.next_timeout() is not none { @wait_frames(1) }
-}
-
-// Reads the colors of the cells back from the screen, leaving out those that text covers.
-fn Kiosk.colors(edit self) -> Map<Cell, Color> {
-  var colors = Map<Cell, Color>()
-  lines = @screen().runs()
-  for line, runs in lines[1..1 + @exhibit.app.basins.grid().rows / 2] {
-    var column = 0
-    for run in runs {
-      for char in run.text.chars {
-        if char is ' ' | '▀' {
-          upper = if char == ' ' { run.style.background } else { run.style.color }
-          colors[Cell { column, row: 2 * line }] = upper
-          colors[Cell { column, row: 2 * line + 1 }] = run.style.background
-        }
-
-        column += 1
-      }
-    }
-  }
-
-  colors
-}
-
-fn is_color_of(color: Color, outcome: Outcome) -> Bool {
-  [0, 1, 2, 3].any(shade => Ink.finished(outcome, shade).color(:rich) == color)
-}
-
-fn Kiosk.has_map_colors(edit self) -> Bool {
-  @colors().any((_, color) => Hue.all.any(hue => {
-    is_color_of(color, :captured(hue)) or color == Ink.guess(:captured(hue)).color(:rich)
-  }))
-}
-
-fn Kiosk.is_beside_cursor(self, cell: Cell) -> Bool {
-  cursor = @exhibit.app.cursor()
-  max((cell.column - cursor.column).abs(), (cell.row - cursor.row).abs()) == 1
-}
-
-fn Kiosk.magnet_cell(self, hue: Hue) -> Cell? {
-  basins = @exhibit.app.basins
-  basins.viewport.cell_at((try basins.tabletop.magnet(hue)).point())
-}
 
 test "+ and - change the friction, and stop at its ends" {
   var kiosk = Kiosk.new()
@@ -291,15 +219,6 @@ test "Tab reaches each magnet in turn, however short the screen" {
   expect reached.size == 6
 }
 
-// Returns the letter that's shown at a magnet's place, and its style.
-fn Kiosk.label_at(edit self, hue: Hue) -> (Char, Style) {
-  cell = @magnet_cell(hue) else panic("it's on the table")
-  line = @screen().runs()[1 + cell.row / 2]
-  line.flat_map(run => run.text.char_list().map(char => (char, run.style)))[cell.column]
-}
-
-const magnet_letters = "RBYGMC"
-
 test "each magnet shows its own letter and color, even right beside another" {
   var kiosk = Kiosk.new(80, each(6, 7, 24))
   _ = kiosk.press("nnnnn")
@@ -328,15 +247,6 @@ test "a carried magnet is lit up" {
   expect kiosk.label_at(:red).1 == Style { ..resting, reverse: not resting.reverse }
 }
 
-// Returns the column and the line of the bob on the screen.
-fn Kiosk.bob_place(edit self) -> (Int, Int)? {
-  for line, text in @press("").lines() {
-    if text.char_list().find('●') is some(column) { return (column, line) }
-  }
-
-  none
-}
-
 test "the bob is seen to end on the magnet whose color was under the cursor" {
   var kiosk = Kiosk.new()
   _ = kiosk.press(each("", "l", "j", "LLL", "HHHHHHHHHHJJJJJ"))
@@ -358,10 +268,6 @@ test "the bob is seen to end on the magnet whose color was under the cursor" {
 
 fn is_path_color(color: Color) -> Bool {
   color == Ink.fresh_path.color(:rich) or color == Ink.old_path.color(:rich)
-}
-
-fn are_touching(a: Cell, b: Cell) -> Bool {
-  (a.column - b.column).abs() <= 1 and (a.row - b.row).abs() <= 1
 }
 
 test "the bob and its path are drawn where it has really been, and Esc leaves no trace" {
@@ -436,45 +342,6 @@ test "a bob that stalls or never settles starts from a gray cell" {
   kiosk.wait_for_calm()
   expect kiosk.press("").contains(report)
   expect kiosk.colors().get(kiosk.exhibit.app.cursor()) == Color.numbered(243)
-}
-
-fn Kiosk.move_to(edit self, column: Int, row: Int) {
-  cursor = @exhibit.app.cursor()
-  (across, down) = (column - cursor.column, row - cursor.row)
-  _ = @press((if across < 0 { "h" } else { "l" }).repeat(across.abs()))
-  _ = @press((if down < 0 { "k" } else { "j" }).repeat(down.abs()))
-}
-
-// Removes the first three magnets, and adds one at each of these cells.
-fn Kiosk.leave_only(edit self, cells: [(Int, Int)]) {
-  _ = @press("\tx\tx\tx")
-  for (column, row) in cells {
-    @move_to(column, row)
-    _ = @press("a")
-  }
-}
-
-// Finishes the map, and returns a letter for each cell, row by row. A gray cell's is a dash.
-fn Kiosk.finish_map(edit self) -> List<Text> {
-  while not @exhibit.app.basins.is_finished() { @exhibit.app.paint_next() }
-  basins = @exhibit.app.basins
-  List.filled_by(basins.grid().rows, row => {
-    var letters = ""
-    for column in 0..basins.grid().columns {
-      ending = basins.ending(Cell { column, row }) else panic("the map is finished")
-      letters.push(if ending.outcome is :captured(hue) { magnet_letters[Int(hue)] } else { '-' })
-    }
-
-    letters
-  })
-}
-
-// Releases the bob at this cell, and returns the screen once its swing is over.
-fn Kiosk.watch_from(edit self, column: Int, row: Int) -> Text {
-  @move_to(column, row)
-  _ = @press(" ")
-  for _ in 0..30 * 30 { @exhibit.app.play_swing() }
-  @press("")
 }
 
 test "a bob that creeps toward a lone magnet is won by it" {
@@ -596,22 +463,6 @@ test "a terminal with no colors gets a map of letters" {
   }
 }
 
-// Finishes the map, and counts its red, blue and yellow cells.
-fn Kiosk.counts(edit self) -> (Int, Int, Int) {
-  cells = @finish_map().join("")
-  (cells.count("R"), cells.count("B"), cells.count("Y"))
-}
-
-fn Kiosk.cursor(self) -> (Int, Int) { (@exhibit.app.cursor().column, @exhibit.app.cursor().row) }
-
-fn Kiosk.magnification(self) -> Int { @exhibit.app.basins.viewport.zoom.times }
-
-// Finishes the map, and returns whether the caption promises the cursor's cell to this magnet.
-fn Kiosk.promises(edit self, hue: Hue) -> Bool {
-  _ = @finish_map()
-  @caption_lines().join(" ").trim_end() == "From here the bob settles on the {hue.name} magnet."
-}
-
 test "i magnifies three times around the cursor" {
   var kiosk = Kiosk.new()
   expect kiosk.press("i").contains("painting 0%") and kiosk.magnification() == 3
@@ -621,8 +472,6 @@ test "i magnifies three times around the cursor" {
   _ = kiosk.press("i")
   expect kiosk.counts() == (1887, 578, 895)
 }
-
-fn Kiosk.title(edit self) -> Text { @press("").lines()[0] }
 
 test "the title gives the magnification and a cell's width" {
   var kiosk = Kiosk.new()
@@ -732,20 +581,6 @@ test "a slide reaches each corner of the whole map" {
   expect kiosk.cursor() == corner
   _ = kiosk.press("o")
   expect kiosk.cursor() == corner
-}
-
-// Returns the lines of the screen that the map takes.
-fn Kiosk.map_lines(edit self) -> List<Text> {
-  @press("").lines()[1..1 + @exhibit.app.basins.grid().rows / 2].map(line => "{line}")
-}
-
-// Returns the column and the line of the map where this text begins.
-fn Kiosk.find_on_map(edit self, text: Str) -> (Int, Int)? {
-  for line, shown in @map_lines() {
-    if shown.cut_text(text) is (before, some(_)) { return (before.char_count(), line) }
-  }
-
-  none
 }
 
 test "a magnet out of view has an arrow and its letter at the edge that's toward it" {
@@ -984,8 +819,6 @@ test "zooming clears a path on the whole map, and a refused zoom leaves it" {
   expect not kiosk.press("i").contains("●") and not kiosk.press("o").contains("●")
 }
 
-const every_key = "hjklHJKL\tacx+-nu \x1b"
-
 type KeyNumber = Int where 0 <= it < 18
 type Side = Int where 5 <= it <= 40
 type Step = press(KeyNumber) | wait | resize(Side, Side)
@@ -1126,17 +959,6 @@ test "however a visitor zooms and slides, each color is its own starting point's
   }
 }
 
-const undo_refusal = "There's no change left to take back."
-
-fn Kiosk.expect_first_map(edit self) {
-  expect @exhibit.app.basins.tabletop == App.new().basins.tabletop
-  expect @title().contains("friction 5/10") and @counts() == (1222, 1061, 1077)
-}
-
-fn Kiosk.tabletop(self) -> Tabletop { @exhibit.app.basins.tabletop }
-
-fn Kiosk.green_count(edit self) -> Int { @finish_map().join("").count("G") }
-
 test "with nothing to take back, u is refused and the view stays" {
   var kiosk = Kiosk.new()
   _ = kiosk.finish_map()
@@ -1253,13 +1075,6 @@ test "a step of friction splits a carry in two" {
   kiosk.expect_first_map()
 }
 
-// Presses u until it's refused, and returns how many changes that took back.
-fn Kiosk.undo_all(edit self) -> Int {
-  var count = 0
-  while not @press("u").contains(undo_refusal) { count += 1 }
-  count
-}
-
 test "each step of friction, added or removed magnet, carry and run of n is one change" {
   (keys, changes) = each(
     ("hJ xcoiaxcLLLLLo\ta", 0),
@@ -1315,11 +1130,6 @@ test "before a carried magnet's first step, u takes back the change before, or l
   var kiosk = Kiosk.new()
   expect kiosk.press("+\tcu").contains("friction 5/10") and kiosk.exhibit.app.carried is none
   expect kiosk.press("cu").contains(undo_refusal) and kiosk.exhibit.app.carried == Hue.red
-}
-
-fn Kiosk.resize(edit self, columns: Int, lines: Int) {
-  @session.resize((columns, lines))
-  _ = @screen()
 }
 
 test "u brings back the very same map, on a screen that had zoomed out for a magnet" {
@@ -1530,17 +1340,6 @@ test "whatever a visitor does, u takes back the last twenty changes one by one" 
   for _ in 0..=diary.reachable { diary.check_undo(edit kiosk) }
 }
 
-// Returns the lines between the map and the list of keys.
-fn Kiosk.caption_lines(edit self) -> List<Text> {
-  lines = @press("").lines()
-  end = lines.find_where(line => line.starts_with("←↑↓→ move")) else panic("the keys are listed")
-  lines[1 + @exhibit.app.basins.grid().rows / 2..end].map(line => "{line.trim_end()}")
-}
-
-fn Kiosk.map_size(self) -> (Int, Int) {
-  (@exhibit.app.basins.grid().columns, @exhibit.app.basins.grid().rows)
-}
-
 test "at 40 columns a caption has two lines, and a new one leaves the map finished" {
   var kiosk = Kiosk.new(40, 24)
   _ = kiosk.finish_map()
@@ -1627,13 +1426,6 @@ test "from 40 columns up every status caption is shown whole, and leaves the map
     kiosk.expect_whole_caption()
     expect kiosk.exhibit.app.basins == before and kiosk.map_size() == size
   }
-}
-
-// Returns the lines from the list of keys on.
-fn Kiosk.help_lines(edit self) -> List<Text> {
-  lines = @press("").lines()
-  start = lines.find_where(line => line.starts_with("←↑↓→ move")) else panic("the keys are listed")
-  lines[start..].map(line => "{line.trim_end()}")
 }
 
 test "the list of keys breaks before a key" {

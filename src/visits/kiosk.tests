@@ -1,0 +1,227 @@
+// Runs the view with no terminal, for the tests in this folder. They type keys and read the screen.
+import extra/term_ui as ui
+import extra/tui { Color, Frame, Style }
+import ../app { App }
+import ../grid { Cell }
+import ../inks { Ink }
+import ../pendulum { Outcome }
+import ../tabletop { Hue, Tabletop }
+import ../view { Exhibit, frame_time, show }
+
+pub const magnet_letters = "RBYGMC"
+
+pub const undo_refusal = "There's no change left to take back."
+
+pub const every_key = "hjklHJKL\tacx+-nu \x1b"
+
+pub data Kiosk { exhibit: Exhibit, session: ui.Session }
+
+pub fn Kiosk.new(columns: Int = 80, lines: Int = 24) -> Kiosk {
+  var kiosk = Kiosk { exhibit: Exhibit {}, session: ui.Session.new((columns, lines)) }
+  _ = kiosk.screen()
+  kiosk
+}
+
+// ## Acting as a visitor
+
+// Returns the text on the screen after these keys.
+pub fn Kiosk.press(edit self, keys: Str) -> Text {
+  @session.send_keys(keys)
+  @screen().text()
+}
+
+pub fn Kiosk.resize(edit self, columns: Int, lines: Int) {
+  @session.resize((columns, lines))
+  _ = @screen()
+}
+
+pub fn Kiosk.wait_frames(edit self, count: Int) {
+  for _ in 0..count {
+    @session.advance(frame_time)
+    _ = @screen()
+  }
+}
+
+// Waits until nothing on the screen is moving.
+pub fn Kiosk.wait_for_calm(edit self) {
+  while @session.next_timeout() is not none { @wait_frames(1) }
+}
+
+pub fn Kiosk.move_to(edit self, column: Int, row: Int) {
+  cursor = @exhibit.app.cursor()
+  (across, down) = (column - cursor.column, row - cursor.row)
+  _ = @press((if across < 0 { "h" } else { "l" }).repeat(across.abs()))
+  _ = @press((if down < 0 { "k" } else { "j" }).repeat(down.abs()))
+}
+
+// Removes the first three magnets, and adds one at each of these cells.
+pub fn Kiosk.leave_only(edit self, cells: [(Int, Int)]) {
+  _ = @press("\tx\tx\tx")
+  for (column, row) in cells {
+    @move_to(column, row)
+    _ = @press("a")
+  }
+}
+
+// Releases the bob at this cell, and returns the screen once its swing is over.
+pub fn Kiosk.watch_from(edit self, column: Int, row: Int) -> Text {
+  @move_to(column, row)
+  _ = @press(" ")
+  for _ in 0..30 * 30 { @exhibit.app.play_swing() }
+  @press("")
+}
+
+// Presses u until it's refused, and returns how many changes that took back.
+pub fn Kiosk.undo_all(edit self) -> Int {
+  var count = 0
+  while not @press("u").contains(undo_refusal) { count += 1 }
+  count
+}
+
+// ## Reading the screen
+
+pub fn Kiosk.screen(edit self) -> Frame {
+  @session.render((edit provider) => with ui.View = edit provider { show(edit @exhibit) })
+}
+
+pub fn Kiosk.title(edit self) -> Text { @press("").lines()[0] }
+
+// Returns the lines of the screen that the map takes.
+pub fn Kiosk.map_lines(edit self) -> List<Text> {
+  @press("").lines()[1..1 + @exhibit.app.basins.grid().rows / 2].map(line => "{line}")
+}
+
+// Returns the lines between the map and the list of keys.
+pub fn Kiosk.caption_lines(edit self) -> List<Text> {
+  lines = @press("").lines()
+  end = lines.find_where(line => line.starts_with("←↑↓→ move")) else panic("the keys are listed")
+  lines[1 + @exhibit.app.basins.grid().rows / 2..end].map(line => "{line.trim_end()}")
+}
+
+// Returns the lines from the list of keys on.
+pub fn Kiosk.help_lines(edit self) -> List<Text> {
+  lines = @press("").lines()
+  start = lines.find_where(line => line.starts_with("←↑↓→ move")) else panic("the keys are listed")
+  lines[start..].map(line => "{line.trim_end()}")
+}
+
+// Returns the column and the line of the map where this text begins.
+pub fn Kiosk.find_on_map(edit self, text: Str) -> (Int, Int)? {
+  for line, shown in @map_lines() {
+    if shown.cut_text(text) is (before, some(_)) { return (before.char_count(), line) }
+  }
+
+  none
+}
+
+// Returns the column and the line of the bob on the screen.
+pub fn Kiosk.bob_place(edit self) -> (Int, Int)? {
+  for line, text in @press("").lines() {
+    if text.char_list().find('●') is some(column) { return (column, line) }
+  }
+
+  none
+}
+
+// Returns the letter that's shown at a magnet's place, and its style.
+pub fn Kiosk.label_at(edit self, hue: Hue) -> (Char, Style) {
+  cell = @magnet_cell(hue) else panic("it's on the table")
+  line = @screen().runs()[1 + cell.row / 2]
+  line.flat_map(run => run.text.char_list().map(char => (char, run.style)))[cell.column]
+}
+
+// Reads the colors of the cells back from the screen, leaving out those that text covers.
+pub fn Kiosk.colors(edit self) -> Map<Cell, Color> {
+  var colors = Map<Cell, Color>()
+  lines = @screen().runs()
+  for line, runs in lines[1..1 + @exhibit.app.basins.grid().rows / 2] {
+    var column = 0
+    for run in runs {
+      for char in run.text.chars {
+        if char is ' ' | '▀' {
+          upper = if char == ' ' { run.style.background } else { run.style.color }
+          colors[Cell { column, row: 2 * line }] = upper
+          colors[Cell { column, row: 2 * line + 1 }] = run.style.background
+        }
+
+        column += 1
+      }
+    }
+  }
+
+  colors
+}
+
+pub fn Kiosk.has_map_colors(edit self) -> Bool {
+  @colors().any((_, color) => Hue.all.any(hue => {
+    is_color_of(color, :captured(hue)) or color == Ink.guess(:captured(hue)).color(:rich)
+  }))
+}
+
+pub fn is_color_of(color: Color, outcome: Outcome) -> Bool {
+  [0, 1, 2, 3].any(shade => Ink.finished(outcome, shade).color(:rich) == color)
+}
+
+// ## Reading the state
+
+pub fn Kiosk.tabletop(self) -> Tabletop { @exhibit.app.basins.tabletop }
+
+pub fn Kiosk.map_size(self) -> (Int, Int) {
+  (@exhibit.app.basins.grid().columns, @exhibit.app.basins.grid().rows)
+}
+
+pub fn Kiosk.magnification(self) -> Int { @exhibit.app.basins.viewport.zoom.times }
+
+pub fn Kiosk.cursor(self) -> (Int, Int) {
+  (@exhibit.app.cursor().column, @exhibit.app.cursor().row)
+}
+
+pub fn Kiosk.magnet_cell(self, hue: Hue) -> Cell? {
+  basins = @exhibit.app.basins
+  basins.viewport.cell_at((try basins.tabletop.magnet(hue)).point())
+}
+
+pub fn Kiosk.is_beside_cursor(self, cell: Cell) -> Bool {
+  cursor = @exhibit.app.cursor()
+  max((cell.column - cursor.column).abs(), (cell.row - cursor.row).abs()) == 1
+}
+
+pub fn are_touching(a: Cell, b: Cell) -> Bool {
+  (a.column - b.column).abs() <= 1 and (a.row - b.row).abs() <= 1
+}
+
+// ## Reading a finished map
+
+// Finishes the map, and returns a letter for each cell, row by row. A gray cell's is a dash.
+pub fn Kiosk.finish_map(edit self) -> List<Text> {
+  while not @exhibit.app.basins.is_finished() { @exhibit.app.paint_next() }
+  basins = @exhibit.app.basins
+  List.filled_by(basins.grid().rows, row => {
+    var letters = ""
+    for column in 0..basins.grid().columns {
+      ending = basins.ending(Cell { column, row }) else panic("the map is finished")
+      letters.push(if ending.outcome is :captured(hue) { magnet_letters[Int(hue)] } else { '-' })
+    }
+
+    letters
+  })
+}
+
+// Finishes the map, and counts its red, blue and yellow cells.
+pub fn Kiosk.counts(edit self) -> (Int, Int, Int) {
+  cells = @finish_map().join("")
+  (cells.count("R"), cells.count("B"), cells.count("Y"))
+}
+
+pub fn Kiosk.green_count(edit self) -> Int { @finish_map().join("").count("G") }
+
+// Finishes the map, and returns whether the caption promises the cursor's cell to this magnet.
+pub fn Kiosk.promises(edit self, hue: Hue) -> Bool {
+  _ = @finish_map()
+  @caption_lines().join(" ").trim_end() == "From here the bob settles on the {hue.name} magnet."
+}
+
+pub fn Kiosk.expect_first_map(edit self) {
+  expect @exhibit.app.basins.tabletop == App.new().basins.tabletop
+  expect @title().contains("friction 5/10") and @counts() == (1222, 1061, 1077)
+}
