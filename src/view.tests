@@ -7,7 +7,9 @@ import ./grid { Cell }
 import ./inks { Ink }
 import ./pendulum { Bob, Outcome, swing_from }
 import ./tabletop { Hue, Point, Tabletop }
-import ./visits/kiosk { Kiosk, are_touching, every_key, is_color_of, magnet_letters, undo_refusal }
+import ./visits/kiosk {
+  Kiosk, cells_apart, is_color_of, keys_that_stay_at_1x, magnet_letters, undo_refusal,
+}
 
 const right = "\x1b[C"
 const shift_up = "\x1b[1;2A"
@@ -64,7 +66,7 @@ test "a finished map shows each cell's own outcome, and then the program rests" 
   expect kiosk.press("").contains("map finished")
   for cell, color in kiosk.colors() {
     ending = kiosk.exhibit.app.basins.ending(cell) else panic("the map is finished")
-    expect is_color_of(color, ending.outcome) or kiosk.is_beside_cursor(cell)
+    expect is_color_of(color, ending.outcome) or cells_apart(cell, kiosk.exhibit.app.cursor()) == 1
   }
 }
 
@@ -125,7 +127,8 @@ test "the cursor moves by one cell or by five, and stops at the edge" {
   _ = kiosk.press(right + "l" + shift_up)
   expect kiosk.exhibit.app.cursor() == Cell { column: 2, row: 36 }
   for cell, color in kiosk.colors() {
-    expect (color == Ink.cursor.color(:rich)) == kiosk.is_beside_cursor(cell)
+    expect (color == Ink.cursor.color(:rich))
+      == (cells_apart(cell, kiosk.exhibit.app.cursor()) == 1)
   }
 }
 
@@ -259,11 +262,11 @@ test "the bob is seen to end on the magnet whose color was under the cursor" {
   kiosk.wait_for_calm()
   expect kiosk.press("").contains("settled on the {hue.name} magnet")
   magnet = kiosk.magnet_cell(hue) else panic("it's on the table")
-  expect kiosk.bob_place() == (magnet.column, 1 + magnet.row / 2)
+  expect kiosk.find_on_map("●") == (magnet.column, magnet.row / 2)
 
   // The path that was drawn leads there too.
   last = kiosk.exhibit.app.swing?.path.last() else panic("the swing is still shown")
-  expect (last.column - magnet.column).abs() <= 1 and (last.row - magnet.row).abs() <= 1
+  expect cells_apart(last, magnet) <= 1
 }
 
 fn is_path_color(color: Color) -> Bool {
@@ -289,12 +292,12 @@ test "the bob and its path are drawn where it has really been, and Esc leaves no
   }
 
   now = visited[visited.size - 1]
-  expect now != app.cursor() and kiosk.bob_place() == (now.column, 1 + now.row / 2)
+  expect now != app.cursor() and kiosk.find_on_map("●") == (now.column, now.row / 2)
   for cell, color in kiosk.colors() {
-    if are_touching(cell, app.cursor()) { continue }
+    if cells_apart(cell, app.cursor()) <= 1 { continue }
     if visited.has(cell) { expect is_path_color(color) }
     if visited.last_items(10).has(cell) { expect color == Ink.fresh_path.color(:rich) }
-    if not visited.any(step => are_touching(step, cell)) { expect color == before[cell] }
+    if visited.all(step => cells_apart(step, cell) > 1) { expect color == before[cell] }
   }
 
   _ = kiosk.press("\x1b")
@@ -308,7 +311,7 @@ test "the bob is shown just when it's over the map" {
   while kiosk.exhibit.app.is_swinging() and not has_been_just_above {
     kiosk.wait_frames(1)
     cell = kiosk.exhibit.app.swing?.bob_cell() else panic("it was released")
-    expect (kiosk.bob_place() is not none) == kiosk.exhibit.app.basins.grid().has(cell)
+    expect kiosk.shows_bob() == kiosk.exhibit.app.basins.grid().has(cell)
     has_been_just_above = cell.row == -1
   }
 
@@ -347,7 +350,7 @@ test "a bob that stalls or never settles starts from a gray cell" {
 test "a bob that creeps toward a lone magnet is won by it" {
   var kiosk = Kiosk.new()
   kiosk.leave_only([(40, 0)])
-  expect kiosk.finish_map().join("").count("R") == 3360
+  expect kiosk.counts("R") == [3360]
   kiosk.move_to(40, 13)
   expect kiosk.press(" ").contains("The map promises red.")
   expect kiosk.watch_from(40, 13).contains("The bob settled on the red magnet.")
@@ -357,7 +360,7 @@ test "a bob that pauses on a ridge rolls on" {
   var kiosk = Kiosk.new()
   _ = kiosk.press("nn++++")
   rows = kiosk.finish_map()
-  expect rows.join("").count("-") == 0
+  expect kiosk.counts("-") == [0]
   expect [rows[8][27], rows[8][52], rows[33][52], rows[33][27]] == ['R', 'B', 'Y', 'G']
 }
 
@@ -372,16 +375,14 @@ test "a bob that creeps past one magnet is won by the next" {
 test "a bob at rest on a crowded magnet is won by it" {
   var kiosk = Kiosk.new()
   kiosk.leave_only([(2, 20), (9, 18), (5, 16), (12, 22), (6, 22)])
-  gray_cells = kiosk.finish_map().join("").count("-")
+  expect kiosk.counts("-") == [0]
   expect kiosk.watch_from(3, 20).contains("The bob settled on the red magnet.")
-  expect gray_cells == 0
 }
 
 test "a magnet that's far enough out leaves a hollow near the pivot, where the bob stalls" {
   var kiosk = Kiosk.new()
   kiosk.leave_only([(45, 0)])
-  cells = kiosk.finish_map().join("")
-  expect cells.count("R") == 869 and cells.count("-") == 2491
+  expect kiosk.counts("R-") == [869, 2491]
   expect kiosk.watch_from(40, 20).contains("The bob stalled away from every magnet.")
 }
 
@@ -409,9 +410,7 @@ test "the six arrangements keep their maps" {
   _ = kiosk.press(keys)
   cells = kiosk.finish_map().join("")
   expect Int(crc.crc32(0, cells.bytes)) == checksum
-  if keys == "" {
-    expect (cells.count("R"), cells.count("B"), cells.count("Y")) == (1222, 1061, 1077)
-  }
+  if keys == "" { expect kiosk.counts("RBY") == [1222, 1061, 1077] }
 }
 
 test "a change or Esc takes the bob away, and moving the cursor doesn't" {
@@ -467,10 +466,10 @@ test "i magnifies three times around the cursor" {
   var kiosk = Kiosk.new()
   expect kiosk.press("i").contains("painting 0%") and kiosk.magnification() == 3
   expect kiosk.cursor() == (57, 9) and kiosk.promises(:red)
-  expect kiosk.counts() == (1649, 635, 1076)
+  expect kiosk.counts("RBY") == [1649, 635, 1076]
   expect kiosk.magnet_cell(:red) == Cell { column: 5, row: 17 } and kiosk.label_at(:red).0 == 'R'
   _ = kiosk.press("i")
-  expect kiosk.counts() == (1887, 578, 895)
+  expect kiosk.counts("RBY") == [1887, 578, 895]
 }
 
 test "the title gives the magnification and a cell's width" {
@@ -523,7 +522,7 @@ test "zooming goes from 1x to 729x and back, and is refused past either end" {
   expect screen.contains("as close as it goes") and screen.contains("map finished")
   expect kiosk.magnification() == 729
   _ = kiosk.press("oooooo")
-  expect kiosk.counts() == (1222, 1061, 1077) and kiosk.cursor() == (57, 9)
+  expect kiosk.counts("RBY") == [1222, 1061, 1077] and kiosk.cursor() == (57, 9)
 }
 
 test "each finished cell agrees with the middle one of its nine" {
@@ -558,7 +557,7 @@ test "the view slides with the cursor, and keeps its finished cells" {
   }
 
   for row, letters in kiosk.finish_map() { expect letters[..77] == before[row][3..] }
-  expect kiosk.counts() == (1562, 671, 1127) and kiosk.promises(:yellow)
+  expect kiosk.counts("RBY") == [1562, 671, 1127] and kiosk.promises(:yellow)
   _ = kiosk.press("o")
   expect kiosk.cursor() == (65, 9) and kiosk.magnification() == 1
 }
@@ -660,11 +659,11 @@ const down_a_border = "ihhhh" + "ilj" + "il" + "ilj" + "ill" + "ilj"
 test "at 729x, bobs from neighboring cells end on different magnets, as promised" {
   var kiosk = Kiosk.new()
   expect kiosk.press(down_a_border).contains("729x   cell 0.16 mm") and kiosk.cursor() == (59, 12)
-  expect kiosk.counts() == (715, 270, 2375)
+  expect kiosk.counts("RBY") == [715, 270, 2375]
   expect kiosk.press(" ").contains("The map promises yellow.") and not kiosk.has_map_colors()
   kiosk.wait_for_calm()
   expect kiosk.press("").contains("The bob settled on the yellow magnet.")
-  expect kiosk.bob_place() == (47, 13) and not kiosk.has_map_colors()
+  expect kiosk.find_on_map("●") == (47, 12) and not kiosk.has_map_colors()
 
   screen = kiosk.press("l")
   expect screen.contains("map finished") and not screen.contains("●") and kiosk.has_map_colors()
@@ -698,9 +697,7 @@ test "a swing from a magnified view shows the whole table, its start and a brigh
   bright = [Ink.pale_path.color(palette), Ink.fresh_path.color(palette)]
   for cell, color in kiosk.colors() {
     if visited.has(cell) and cell != visited[0] { expect bright.has(color) }
-    if not visited.any(step => are_touching(step, cell)) {
-      expect color == Ink.blank.color(palette)
-    }
+    if visited.all(step => cells_apart(step, cell) > 1) { expect color == Ink.blank.color(palette) }
   }
 }
 
@@ -736,16 +733,16 @@ test "q leaves a swing from a magnified view on the screen, and a resize goes ba
   var resized = Kiosk.new()
   _ = resized.press("ii ")
   resized.session.resize((100, 30))
-  expect resized.bob_place() is none and resized.magnification() == 1
+  expect not resized.shows_bob() and resized.magnification() == 1
 }
 
 test "a change of friction keeps a magnified view and its cursor, and repaints" {
   var kiosk = Kiosk.new()
   _ = kiosk.press("iii")
-  expect kiosk.counts() == (2559, 92, 709)
+  expect kiosk.counts("RBY") == [2559, 92, 709]
   expect kiosk.press("---").contains("friction 2/10") and not kiosk.has_map_colors()
   expect kiosk.magnification() == 27 and kiosk.cursor() == (57, 9)
-  expect kiosk.counts() == (1176, 1300, 884) and kiosk.promises(:blue)
+  expect kiosk.counts("RBY") == [1176, 1300, 884] and kiosk.promises(:blue)
 }
 
 test "magnets are arranged on the whole map only" {
@@ -819,7 +816,7 @@ test "zooming clears a path on the whole map, and a refused zoom leaves it" {
   expect not kiosk.press("i").contains("●") and not kiosk.press("o").contains("●")
 }
 
-type KeyNumber = Int where 0 <= it < 18
+type KeyNumber = Int where 0 <= it < keys_that_stay_at_1x.size
 type Side = Int where 5 <= it <= 40
 type Step = press(KeyNumber) | wait | resize(Side, Side)
 
@@ -829,7 +826,7 @@ test "whatever a visitor does, the magnets are in view and no color is stale" (s
   for step in steps {
     before = kiosk.exhibit.app.basins
     match step {
-      :press(key) => _ = kiosk.press(every_key[key..key + 1])
+      :press(key) => _ = kiosk.press(keys_that_stay_at_1x[key..key + 1])
       :wait => kiosk.wait_frames(1)
       :resize(columns, lines) => {
         kiosk.session.resize((columns, lines))
@@ -844,7 +841,7 @@ test "whatever a visitor does, the magnets are in view and no color is stale" (s
 
     // Whatever has moved, nothing that was on the screen before is left.
     if basins.tabletop != before.tabletop or basins.grid() != before.grid() {
-      expect not kiosk.has_map_colors() and kiosk.bob_place() is none
+      expect not kiosk.has_map_colors() and not kiosk.shows_bob()
     }
   }
 
@@ -970,7 +967,7 @@ test "with nothing to take back, u is refused and the view stays" {
 test "u takes back an added magnet, and only once" {
   var kiosk = Kiosk.new()
   _ = kiosk.press("a")
-  expect kiosk.green_count() == 252
+  expect kiosk.counts("G") == [252]
   expect kiosk.press("u").contains("painting 0%") and not kiosk.has_map_colors()
   kiosk.expect_first_map()
   expect kiosk.cursor() == (57, 9)
@@ -982,7 +979,7 @@ test "U brings back a removed magnet, and its map cell for cell" {
   var kiosk = Kiosk.new()
   first = kiosk.finish_map()
   _ = kiosk.press("\tx")
-  expect kiosk.counts() == (0, 1680, 1680)
+  expect kiosk.counts("RBY") == [0, 1680, 1680]
   _ = kiosk.press("U")
   expect kiosk.finish_map() == first
 }
@@ -993,7 +990,7 @@ test "u takes back n and its friction, and n then offers the same arrangement" {
   second = kiosk.exhibit.app.basins.tabletop
   expect second.magnets.count(magnet => magnet is not none) == 2
   expect kiosk.press("u").contains("friction 3/10")
-  expect kiosk.counts() == (1108, 970, 1044) and kiosk.green_count() == 238
+  expect kiosk.counts("RBYG") == [1108, 970, 1044, 238]
   expect kiosk.press("n").contains("friction 4/10") and kiosk.exhibit.app.basins.tabletop == second
 }
 
@@ -1002,7 +999,7 @@ test "one u brings back the table from before a held n" {
   _ = kiosk.press("a" + "n".repeat(21))
   expect kiosk.press("u").contains("friction 5/10")
   expect kiosk.magnet_cell(:green) == Cell { column: 57, row: 9 }
-  expect kiosk.counts() == (1105, 1001, 1002) and kiosk.green_count() == 252
+  expect kiosk.counts("RBYG") == [1105, 1001, 1002, 252]
   expect kiosk.press("n").contains("friction 4/10")
     and kiosk.tabletop() == Arrangement.pair.tabletop()
   _ = kiosk.press("uu")
@@ -1040,8 +1037,8 @@ test "u passes over what isn't a change, goes back to 1x and clears the path" {
   var kiosk = Kiosk.new()
   expect kiosk.press("++++++\tcciii ").contains("●")
   expect kiosk.press("u").contains("friction 9/10")
-  expect kiosk.magnification() == 1 and kiosk.bob_place() is none and kiosk.cursor() == (40, 12)
-  expect kiosk.counts() == (859, 1251, 1250)
+  expect kiosk.magnification() == 1 and not kiosk.shows_bob() and kiosk.cursor() == (40, 12)
+  expect kiosk.counts("RBY") == [859, 1251, 1250]
 }
 
 test "u reaches the last twenty changes" {
@@ -1049,14 +1046,14 @@ test "u reaches the last twenty changes" {
   _ = kiosk.press("a" + "+-".repeat(10))
   for _ in 0..20 { expect not kiosk.press("u").contains(undo_refusal) }
   expect kiosk.press("u").contains(undo_refusal) and kiosk.title().contains("friction 5/10")
-  expect kiosk.counts() == (1105, 1001, 1002) and kiosk.green_count() == 252
+  expect kiosk.counts("RBYG") == [1105, 1001, 1002, 252]
 }
 
 test "one u takes back a whole carry, whether or not the magnet was put down" {
   var kiosk = Kiosk.new()
   _ = kiosk.press("\tcLLj" + each("c", ""))
   expect kiosk.magnet_cell(:red) == Cell { column: 50, row: 13 }
-  expect kiosk.counts() == (870, 1172, 1318)
+  expect kiosk.counts("RBY") == [870, 1172, 1318]
   _ = kiosk.press("u")
   kiosk.expect_first_map()
   expect kiosk.cursor() == (50, 13) and kiosk.promises(:blue)
@@ -1068,9 +1065,9 @@ test "a step of friction splits a carry in two" {
   var kiosk = Kiosk.new()
   expect kiosk.press("\tcL+L").contains("friction 6/10")
   expect kiosk.magnet_cell(:red) == Cell { column: 50, row: 12 }
-  expect kiosk.press("u").contains("friction 6/10") and kiosk.counts() == (1192, 984, 1184)
+  expect kiosk.press("u").contains("friction 6/10") and kiosk.counts("RBY") == [1192, 984, 1184]
   expect kiosk.magnet_cell(:red) == Cell { column: 45, row: 12 }
-  expect kiosk.press("u").contains("friction 5/10") and kiosk.counts() == (1135, 923, 1302)
+  expect kiosk.press("u").contains("friction 5/10") and kiosk.counts("RBY") == [1135, 923, 1302]
   _ = kiosk.press("u")
   kiosk.expect_first_map()
 }
@@ -1114,7 +1111,7 @@ test "whichever key is held down, u can bring back the table from before it" {
   var kiosk = Kiosk.new()
   _ = kiosk.press(each("a", "ac", "acLcc", "aLaLa", "a-----", "aii", "na"))
   before = kiosk.tabletop()
-  key = each((every_key.replace("u", "") + "io").char_list())
+  key = each((keys_that_stay_at_1x.replace("u", "") + "io").char_list())
   _ = kiosk.press("{key}".repeat(45))
   while kiosk.tabletop() != before { expect not kiosk.press("u").contains(undo_refusal) }
   expect kiosk.tabletop() == before
@@ -1297,7 +1294,7 @@ fn Diary.check_undo(edit self, edit kiosk: Kiosk) {
   (@reachable, @arrangements_passed, @is_mid_carry) = (@reachable - 1, passed, false)
   expect kiosk.exhibit.refusal is none and after.basins.tabletop == tabletop
   expect kiosk.magnification() == 1 and after.carried is none
-  expect not kiosk.has_map_colors() and kiosk.bob_place() is none
+  expect not kiosk.has_map_colors() and not kiosk.shows_bob()
   for hue in Hue.all {
     if kiosk.magnet_cell(hue) is some(cell) { expect after.basins.grid().has(cell) }
   }
@@ -1343,13 +1340,13 @@ test "whatever a visitor does, u takes back the last twenty changes one by one" 
 test "at 40 columns a caption has two lines, and a new one leaves the map finished" {
   var kiosk = Kiosk.new(40, 24)
   _ = kiosk.finish_map()
-  expect kiosk.caption_lines() == ["From here the bob settles on the red", "magnet."]
+  expect kiosk.footer().caption == ["From here the bob settles on the red", "magnet."]
   expect kiosk.map_size() == (40, 38) and kiosk.cursor() == (35, 8)
   expect kiosk.press("\tc").contains("map finished")
-  expect kiosk.caption_lines()
+  expect kiosk.footer().caption
     == ["Carrying the red magnet. Move it, and", "press c to put it down."]
   expect kiosk.press("i").contains("map finished")
-  expect kiosk.caption_lines()
+  expect kiosk.footer().caption
     == ["You can't magnify while carrying a", "magnet. Press c to put it down."]
 }
 
@@ -1358,7 +1355,7 @@ test "from 72 columns up a caption has one line" {
   var kiosk = Kiosk.new(72, 24)
   _ = kiosk.press("ia")
   expect kiosk.map_size() == (72, 40)
-  expect kiosk.caption_lines()
+  expect kiosk.footer().caption
     == ["Magnets are arranged on the whole map. Press o until you're back there."]
 }
 
@@ -1373,7 +1370,7 @@ test "the caption and the map follow a resize at once" {
 
 // The screen has to show all of the caption, with no word broken, in lines that are always there.
 fn Kiosk.expect_whole_caption(edit self) {
-  lines = @caption_lines()
+  lines = @footer().caption
   caption = if @exhibit.refusal is some(refusal) {
     captions.for_refusal(refusal)
   } else {
@@ -1438,13 +1435,13 @@ test "the list of keys breaks before a key" {
   )
 
   var kiosk = Kiosk.new(columns, 24)
-  expect kiosk.help_lines()[1..].join("\n") == rest
+  expect kiosk.footer().key_list[1..].join("\n") == rest
 }
 
 test "from 40 columns up each key is beside its word, in order and in as few lines as will do" {
   columns = each(40..=100)
   var kiosk = Kiosk.new(columns, 8)
-  lines = kiosk.help_lines()
+  lines = kiosk.footer().key_list
 
   // One space follows a key and two follow its word, so this fails for a break after a key.
   expect lines.join("  ") == list_of_keys
@@ -1454,5 +1451,5 @@ test "from 40 columns up each key is beside its word, in order and in as few lin
 test "under 40 columns the list of keys breaks at any word, which saves lines" {
   columns = each(12..40)
   var kiosk = Kiosk.new(columns, 24)
-  expect kiosk.help_lines().size == tui.wrap([tui.Run { text: list_of_keys }], columns).size
+  expect kiosk.footer().key_list.size == tui.wrap([tui.Run { text: list_of_keys }], columns).size
 }

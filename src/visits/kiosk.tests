@@ -12,7 +12,8 @@ pub const magnet_letters = "RBYGMC"
 
 pub const undo_refusal = "There's no change left to take back."
 
-pub const every_key = "hjklHJKL\tacx+-nu \x1b"
+// A key for each command but `i`, `o` and `q`.
+pub const keys_that_stay_at_1x = "hjklHJKL\tacx+-nu \x1b"
 
 pub data Kiosk { exhibit: Exhibit, session: ui.Session }
 
@@ -91,18 +92,14 @@ pub fn Kiosk.map_lines(edit self) -> List<Text> {
   @press("").lines()[1..1 + @exhibit.app.basins.grid().rows / 2].map(line => "{line}")
 }
 
-// Returns the lines between the map and the list of keys.
-pub fn Kiosk.caption_lines(edit self) -> List<Text> {
-  lines = @press("").lines()
-  end = lines.find_where(line => line.starts_with("←↑↓→ move")) else panic("the keys are listed")
-  lines[1 + @exhibit.app.basins.grid().rows / 2..end].map(line => "{line.trim_end()}")
-}
+// The lines under the map.
+pub data Footer { caption: List<Text>, key_list: List<Text> }
 
-// Returns the lines from the list of keys on.
-pub fn Kiosk.help_lines(edit self) -> List<Text> {
-  lines = @press("").lines()
-  start = lines.find_where(line => line.starts_with("←↑↓→ move")) else panic("the keys are listed")
-  lines[start..].map(line => "{line.trim_end()}")
+pub fn Kiosk.footer(edit self) -> Footer {
+  lines =
+    @press("").lines()[1 + @exhibit.app.basins.grid().rows / 2..].map(line => "{line.trim_end()}")
+  split = lines.find_where(line => line.starts_with("←↑↓→ move")) else panic("the keys are listed")
+  Footer { caption: lines[..split], key_list: lines[split..] }
 }
 
 // Returns the column and the line of the map where this text begins.
@@ -114,14 +111,8 @@ pub fn Kiosk.find_on_map(edit self, text: Str) -> (Int, Int)? {
   none
 }
 
-// Returns the column and the line of the bob on the screen.
-pub fn Kiosk.bob_place(edit self) -> (Int, Int)? {
-  for line, text in @press("").lines() {
-    if text.char_list().find('●') is some(column) { return (column, line) }
-  }
-
-  none
-}
+// It looks at the whole screen, in case the bob is drawn off the map.
+pub fn Kiosk.shows_bob(edit self) -> Bool { @press("").contains("●") }
 
 // Returns the letter that's shown at a magnet's place, and its style.
 pub fn Kiosk.label_at(edit self, hue: Hue) -> (Char, Style) {
@@ -181,13 +172,9 @@ pub fn Kiosk.magnet_cell(self, hue: Hue) -> Cell? {
   basins.viewport.cell_at((try basins.tabletop.magnet(hue)).point())
 }
 
-pub fn Kiosk.is_beside_cursor(self, cell: Cell) -> Bool {
-  cursor = @exhibit.app.cursor()
-  max((cell.column - cursor.column).abs(), (cell.row - cursor.row).abs()) == 1
-}
-
-pub fn are_touching(a: Cell, b: Cell) -> Bool {
-  (a.column - b.column).abs() <= 1 and (a.row - b.row).abs() <= 1
+// Cells that touch at a side or a corner are 1 apart.
+pub fn cells_apart(a: Cell, b: Cell) -> Int {
+  max((a.column - b.column).abs(), (a.row - b.row).abs())
 }
 
 // ## Reading a finished map
@@ -207,21 +194,19 @@ pub fn Kiosk.finish_map(edit self) -> List<Text> {
   })
 }
 
-// Finishes the map, and counts its red, blue and yellow cells.
-pub fn Kiosk.counts(edit self) -> (Int, Int, Int) {
+// Finishes the map, and counts the cells that have each of these letters.
+pub fn Kiosk.counts(edit self, letters: Str) -> List<Int> {
   cells = @finish_map().join("")
-  (cells.count("R"), cells.count("B"), cells.count("Y"))
+  letters.char_list().map(letter => cells.count("{letter}"))
 }
-
-pub fn Kiosk.green_count(edit self) -> Int { @finish_map().join("").count("G") }
 
 // Finishes the map, and returns whether the caption promises the cursor's cell to this magnet.
 pub fn Kiosk.promises(edit self, hue: Hue) -> Bool {
   _ = @finish_map()
-  @caption_lines().join(" ").trim_end() == "From here the bob settles on the {hue.name} magnet."
+  @footer().caption.join(" ").trim_end() == "From here the bob settles on the {hue.name} magnet."
 }
 
 pub fn Kiosk.expect_first_map(edit self) {
   expect @exhibit.app.basins.tabletop == App.new().basins.tabletop
-  expect @title().contains("friction 5/10") and @counts() == (1222, 1061, 1077)
+  expect @title().contains("friction 5/10") and @counts("RBY") == [1222, 1061, 1077]
 }
