@@ -8,7 +8,8 @@ import ./inks { Ink }
 import ./pendulum { Bob, Outcome, swing_from }
 import ./tabletop { Hue, Point, Tabletop }
 import ./visits/kiosk {
-  Kiosk, cells_apart, is_color_of, keys_that_stay_at_1x, magnet_letters, undo_refusal,
+  Kiosk, cells_apart, first_tabletop, is_color_of, keys_that_stay_at_1x, letter_of, magnet_letters,
+  undo_refusal, winner_shown_by,
 }
 
 const right = "\x1b[C"
@@ -24,7 +25,7 @@ test "+ and - change the friction, and stop at its ends" {
 test "the whole screen is sketched in long before it's finished" {
   var kiosk = Kiosk.new()
   kiosk.wait_frames(2)
-  expect kiosk.press("").contains("painting 2%")
+  expect kiosk.text().contains("painting 2%")
   expect kiosk.colors().count((_, color) => color == Ink.blank.color(:rich)) == 0
 }
 
@@ -57,13 +58,13 @@ test "painting goes on during a swing, a carry or a refusal" {
   }
 
   kiosk.wait_for_calm()
-  expect kiosk.press("").contains("map finished")
+  expect kiosk.text().contains("map finished")
 }
 
 test "a finished map shows each cell's own outcome, and then the program rests" {
   var kiosk = Kiosk.new(40, 14)
   kiosk.wait_for_calm()
-  expect kiosk.press("").contains("map finished")
+  expect kiosk.text().contains("map finished")
   for cell, color in kiosk.colors() {
     ending = kiosk.exhibit.app.basins.ending(cell) else panic("the map is finished")
     expect is_color_of(color, ending.outcome) or cells_apart(cell, kiosk.exhibit.app.cursor()) == 1
@@ -73,11 +74,11 @@ test "a finished map shows each cell's own outcome, and then the program rests" 
 test "the title says that the map is finished only once it is" {
   var kiosk = Kiosk.new(40, 14)
   while not kiosk.exhibit.app.basins.is_finished() {
-    expect kiosk.press("").contains("painting")
+    expect kiosk.text().contains("painting")
     kiosk.exhibit.app.paint_next()
   }
 
-  expect kiosk.press("").contains("map finished")
+  expect kiosk.text().contains("map finished")
 }
 
 test "a change clears the colors at once" {
@@ -91,25 +92,23 @@ test "a change clears the colors at once" {
 test "a resize clears the colors at once" {
   var kiosk = Kiosk.new()
   kiosk.wait_frames(5)
-  kiosk.session.resize((60, 30))
-  expect not kiosk.has_map_colors() and kiosk.exhibit.app.basins.grid().columns == 60
+  kiosk.session.resize((60, 30))  // This draws nothing, so the colors are the very next frame's.
+  expect not kiosk.has_map_colors() and kiosk.grid().columns == 60
 }
 
 test "the map fills the room between the title and the caption" {
   (columns, lines) = each((80, 24), (81, 25), (200, 55))
   var kiosk = Kiosk.new(columns, lines)
-  grid = kiosk.exhibit.app.basins.grid()
+  grid = kiosk.grid()
   expect grid.columns == columns and grid.rows == 2 * (lines - 3)
-  expect kiosk.press("").lines()[lines - 2].contains("This cell isn't finished")
+  expect kiosk.text().lines()[lines - 2].contains("This cell isn't finished")
 }
 
 test "a screen of any shape can be drawn, and its map has every magnet" {
   var kiosk = Kiosk.new(each(0, 1, 2, 7, 300), each(0, 1, 3, 4, 5, 60))
   kiosk.wait_frames(2)
   expect kiosk.screen() succeeds
-  for hue in Hue.all {
-    if kiosk.magnet_cell(hue) is some(cell) { expect kiosk.exhibit.app.basins.grid().has(cell) }
-  }
+  kiosk.expect_every_magnet_in_view()
 }
 
 test "keys that change nothing keep the map" {
@@ -153,7 +152,7 @@ test "a carried magnet bumps into another, and can back away" {
 test "a carried magnet stops six meters from the pivot" {
   var kiosk = Kiosk.new(120, 24)
   expect kiosk.press("\t\t\tc" + "L".repeat(12)).contains("too far out")
-  spot = kiosk.exhibit.app.basins.tabletop.magnet(:yellow) else panic("it's still on the table")
+  spot = kiosk.tabletop().magnet(:yellow) else panic("it's still on the table")
   expect 5850 < spot.x < 6000 and kiosk.exhibit.app.carried == Hue.yellow
 }
 
@@ -180,8 +179,7 @@ test "a magnet in the cursor's cell can be grabbed, even if one next door is nea
   var kiosk = Kiosk.new()
   _ = kiosk.press("\tx\tx\tx" + "H".repeat(16) + "K".repeat(9))
   _ = kiosk.press("L".repeat(8) + "JJJJj" + "a" + "hJa" + "l")
-  kiosk.session.resize((80, 5))
-  _ = kiosk.screen()
+  _ = kiosk.resize(80, 5)
   expect kiosk.magnet_cell(:red) == kiosk.exhibit.app.cursor()
   expect kiosk.press("c").contains("Carrying the red magnet")
 }
@@ -201,8 +199,7 @@ test "a seventh magnet is refused, and all six can be removed" {
 test "a magnet near the edge stays in view when the screen narrows" {
   var kiosk = Kiosk.new()
   _ = kiosk.press("LLLLac")
-  kiosk.session.resize((40, 40))
-  expect kiosk.press("").contains("[G")
+  expect kiosk.resize(40, 40).contains("[G")
   expect kiosk.magnet_cell(:green) == kiosk.exhibit.app.cursor()
 }
 
@@ -210,8 +207,7 @@ test "a magnet near the edge stays in view when the screen narrows" {
 test "Tab reaches each magnet in turn, however short the screen" {
   var kiosk = Kiosk.new()
   _ = kiosk.press(each("aLaLa", "nnnnn") + "\t")
-  kiosk.session.resize((80, each(4..10)))
-  _ = kiosk.screen()
+  _ = kiosk.resize(80, each(4..10))
   var reached = Set<Hue>()
   for _ in Hue.all {
     _ = kiosk.press("\t")
@@ -227,7 +223,7 @@ test "each magnet shows its own letter and color, even right beside another" {
   _ = kiosk.press("nnnnn")
   for hue in Hue.all {
     (letter, style) = kiosk.label_at(hue)
-    expect letter == Char(magnet_letters[Int(hue)]) and is_color_of(style.color, :captured(hue))
+    expect letter == letter_of(hue) and is_color_of(style.color, :captured(hue))
   }
 }
 
@@ -237,7 +233,7 @@ test "of magnets that share a character, the one in reach is shown" {
   for _ in Hue.all {
     _ = kiosk.press("\t")
     (hue, _) = kiosk.exhibit.app.magnet_in_reach() else panic("Tab goes to a magnet")
-    expect kiosk.label_at(hue).0 == Char(magnet_letters[Int(hue)])
+    expect kiosk.label_at(hue).0 == letter_of(hue)
   }
 }
 
@@ -255,12 +251,12 @@ test "the bob is seen to end on the magnet whose color was under the cursor" {
   _ = kiosk.press(each("", "l", "j", "LLL", "HHHHHHHHHHJJJJJ"))
   kiosk.wait_for_calm()
   color = kiosk.colors().get(kiosk.exhibit.app.cursor()) else panic("the cursor's cell is in view")
-  hue = Hue.all.first_where(hue => is_color_of(color, :captured(hue))) else panic("it has a color")
-  expect kiosk.press("").contains("settles on the {hue.name} magnet")
+  hue = winner_shown_by(color) else panic("it has a color")
+  expect kiosk.text().contains("settles on the {hue.name} magnet")
   expect kiosk.press(" ").contains("The map promises {hue.name}")
 
   kiosk.wait_for_calm()
-  expect kiosk.press("").contains("settled on the {hue.name} magnet")
+  expect kiosk.text().contains("settled on the {hue.name} magnet")
   magnet = kiosk.magnet_cell(hue) else panic("it's on the table")
   expect kiosk.find_on_map("●") == (magnet.column, magnet.row / 2)
 
@@ -311,7 +307,7 @@ test "the bob is shown just when it's over the map" {
   while kiosk.exhibit.app.is_swinging() and not has_been_just_above {
     kiosk.wait_frames(1)
     cell = kiosk.exhibit.app.swing?.bob_cell() else panic("it was released")
-    expect kiosk.shows_bob() == kiosk.exhibit.app.basins.grid().has(cell)
+    expect kiosk.shows_bob() == kiosk.grid().has(cell)
     has_been_just_above = cell.row == -1
   }
 
@@ -334,7 +330,7 @@ test "moving the cursor doesn't change what's promised for the bob in flight" {
 
   // Afterward the caption goes with the cursor again.
   kiosk.wait_for_calm()
-  expect kiosk.press("").contains("From here the bob settles on the blue magnet")
+  expect kiosk.text().contains("From here the bob settles on the blue magnet")
   expect kiosk.press("\t\t").contains("The bob settled on the red magnet")
 }
 
@@ -343,7 +339,7 @@ test "a bob that stalls or never settles starts from a gray cell" {
   var kiosk = Kiosk.new(60, 8)
   _ = kiosk.press(keys + " ")
   kiosk.wait_for_calm()
-  expect kiosk.press("").contains(report)
+  expect kiosk.text().contains(report)
   expect kiosk.colors().get(kiosk.exhibit.app.cursor()) == Color.numbered(243)
 }
 
@@ -446,15 +442,15 @@ test "a terminal with no colors gets a map of letters" {
   var kiosk = Kiosk.new()
   kiosk.exhibit.palette = :letters
   kiosk.wait_frames(2)
-  expect kiosk.press("").contains("rrrr")
+  expect kiosk.text().contains("rrrr")
   kiosk.wait_for_calm()
-  expect kiosk.press("").contains("RRR(R)RRR")
+  expect kiosk.text().contains("RRR(R)RRR")
 
   // Each capital is true of both cells at its place.
   basins = kiosk.exhibit.app.basins
-  for line, text in kiosk.press("").lines()[1..22] {
+  for line, text in kiosk.text().lines()[1..22] {
     for column, char in text.char_list() {
-      hue = Hue.all.first_where(hue => char == Char(magnet_letters[Int(hue)])) else continue
+      hue = Hue.all.first_where(hue => char == letter_of(hue)) else continue
       for row in [2 * line, 2 * line + 1] {
         expect basins.ending(Cell { column, row })?.outcome == :captured(hue)
       }
@@ -506,7 +502,7 @@ test "from 80 columns up the screen always tells of i and o, and the map is no s
     _ = kiosk.press(keys)
     kiosk.wait_frames(1)
     expect kiosk.title().contains("i magnify  o back") and not kiosk.title().contains("…")
-    expect kiosk.exhibit.app.basins.grid().rows == 2 * (lines - 3)
+    expect kiosk.grid().rows == 2 * (lines - 3)
   }
 }
 
@@ -594,11 +590,11 @@ test "a magnet out of view has an arrow and its letter at the edge that's toward
 
 // Reads the screen for each magnet, in view or at the edge, and for the whole of the cursor.
 fn Kiosk.expect_nothing_hidden(edit self) {
-  grid = @exhibit.app.basins.grid()
+  grid = @grid()
   var under_magnets = Set<Cell>()
   for hue in Hue.all {
     cell = @magnet_cell(hue) else continue
-    letter = Char(magnet_letters[Int(hue)])
+    letter = letter_of(hue)
     expect @map_lines().join("").count("{letter}") == 1
     if grid.has(cell) {
       expect @label_at(hue).0 == letter
@@ -662,14 +658,14 @@ test "at 729x, bobs from neighboring cells end on different magnets, as promised
   expect kiosk.counts("RBY") == [715, 270, 2375]
   expect kiosk.press(" ").contains("The map promises yellow.") and not kiosk.has_map_colors()
   kiosk.wait_for_calm()
-  expect kiosk.press("").contains("The bob settled on the yellow magnet.")
+  expect kiosk.text().contains("The bob settled on the yellow magnet.")
   expect kiosk.find_on_map("●") == (47, 12) and not kiosk.has_map_colors()
 
   screen = kiosk.press("l")
   expect screen.contains("map finished") and not screen.contains("●") and kiosk.has_map_colors()
   expect kiosk.cursor() == (60, 12) and kiosk.press(" ").contains("The map promises blue.")
   kiosk.wait_for_calm()
-  expect kiosk.press("").contains("The bob settled on the blue magnet.")
+  expect kiosk.text().contains("The bob settled on the blue magnet.")
 
   _ = kiosk.press("oooooo")
   expect kiosk.magnification() == 1 and kiosk.cursor() == (56, 9) and kiosk.promises(:red)
@@ -732,8 +728,7 @@ test "q leaves a swing from a magnified view on the screen, and a resize goes ba
 
   var resized = Kiosk.new()
   _ = resized.press("ii ")
-  resized.session.resize((100, 30))
-  expect not resized.shows_bob() and resized.magnification() == 1
+  expect not resized.resize(100, 30).contains("●") and resized.magnification() == 1
 }
 
 test "a change of friction keeps a magnified view and its cursor, and repaints" {
@@ -777,8 +772,7 @@ test "n and a resize go back to the whole map" {
   var kiosk = Kiosk.new()
   expect kiosk.press("iin").contains("friction 4/10") and kiosk.magnification() == 1
   _ = kiosk.press("ii")
-  kiosk.session.resize((100, 30))
-  screen = kiosk.press("")
+  screen = kiosk.resize(100, 30)
   expect kiosk.magnification() == 1 and screen.contains("(R)") and screen.contains("(B)")
 }
 
@@ -788,26 +782,24 @@ test "a resize that leaves the map's size the same changes nothing" {
   _ = kiosk.press(each(" ", "iix", "ii "))
   kiosk.wait_frames(2)
   before = kiosk.exhibit
-  kiosk.resize(columns, to)
+  _ = kiosk.resize(columns, to)
   expect kiosk.exhibit == before
 }
 
 test "a resize takes away a refusal that was about the magnified view" {
   var kiosk = Kiosk.new()
   expect kiosk.press(each("ix", "iiiiiii")).contains("Press o")
-  kiosk.session.resize((100, 30))
-  expect not kiosk.press("").contains("Press o")
+  expect not kiosk.resize(100, 30).contains("Press o")
 }
 
 test "Tab, n and a resize act just as they would after repeated o" {
-  (key, size) = each(("\t", (80, 24)), ("n", (80, 24)), ("", (200, 55)))
+  (key, columns, lines) = each(("\t", 80, 24), ("n", 80, 24), ("", 200, 55))
   keys = each("iii", "iHHHHHHHHHHJJiLLLiKKk", "\tiliji")
   var direct = Kiosk.new(), stepwise = Kiosk.new()
   _ = direct.press(keys + key)
   _ = stepwise.press(keys + "ooo" + key)
-  direct.session.resize(size)
-  stepwise.session.resize(size)
-  expect direct.press("") == stepwise.press("") and direct.exhibit.app == stepwise.exhibit.app
+  expect direct.resize(columns, lines) == stepwise.resize(columns, lines)
+  expect direct.exhibit.app == stepwise.exhibit.app
 }
 
 test "zooming clears a path on the whole map, and a refused zoom leaves it" {
@@ -828,16 +820,11 @@ test "whatever a visitor does, the magnets are in view and no color is stale" (s
     match step {
       :press(key) => _ = kiosk.press(keys_that_stay_at_1x[key..key + 1])
       :wait => kiosk.wait_frames(1)
-      :resize(columns, lines) => {
-        kiosk.session.resize((columns, lines))
-        _ = kiosk.screen()
-      }
+      :resize(columns, lines) => _ = kiosk.resize(columns, lines)
     }
 
     basins = kiosk.exhibit.app.basins
-    for hue in Hue.all {
-      if kiosk.magnet_cell(hue) is some(cell) { expect basins.grid().has(cell) }
-    }
+    kiosk.expect_every_magnet_in_view()
 
     // Whatever has moved, nothing that was on the screen before is left.
     if basins.tabletop != before.tabletop or basins.grid() != before.grid() {
@@ -847,7 +834,7 @@ test "whatever a visitor does, the magnets are in view and no color is stale" (s
 
   basins = kiosk.exhibit.app.basins
   for cell, color in kiosk.colors() {
-    if Hue.all.first_where(hue => is_color_of(color, :captured(hue))) is some(hue) {
+    if winner_shown_by(color) is some(hue) {
       expect swing_from(basins.grid().center_of(cell).point(), basins.tabletop).outcome
         == :captured(hue)
     }
@@ -904,7 +891,7 @@ test "however a visitor zooms and slides, each color is its own starting point's
 ) {
   set_time_limit(120s)
   var kiosk = Kiosk.new(columns, lines)
-  (tabletop, grid) = (kiosk.exhibit.app.basins.tabletop, kiosk.exhibit.app.basins.grid())
+  (tabletop, grid) = (kiosk.tabletop(), kiosk.grid())
   (column, row) = kiosk.cursor()
   var across = Axis { size: grid.columns, cell: column, place: column }
   var down = Axis { size: grid.rows, cell: row, place: row }
@@ -930,7 +917,7 @@ test "however a visitor zooms and slides, each color is its own starting point's
       }
       :swing => {
         _ = kiosk.press(" ")
-        while kiosk.exhibit.app.is_swinging() { kiosk.exhibit.app.play_swing() }
+        kiosk.finish_swing()
         start = Point {
           x: across.start(across.place, grid.pitch),
           y: down.start(down.place, grid.pitch),
@@ -943,9 +930,9 @@ test "however a visitor zooms and slides, each color is its own starting point's
     }
 
     expect kiosk.cursor() == (across.place, down.place) and kiosk.magnification() == across.times
-    expect kiosk.exhibit.app.basins.tabletop == tabletop
+    expect kiosk.tabletop() == tabletop
     for cell, color in kiosk.colors() {
-      hue = Hue.all.first_where(hue => is_color_of(color, :captured(hue))) else continue
+      hue = winner_shown_by(color) else continue
       start = Point {
         x: across.start(cell.column, grid.pitch),
         y: down.start(cell.row, grid.pitch),
@@ -987,11 +974,11 @@ test "U brings back a removed magnet, and its map cell for cell" {
 test "u takes back n and its friction, and n then offers the same arrangement" {
   var kiosk = Kiosk.new()
   _ = kiosk.press("a--n")
-  second = kiosk.exhibit.app.basins.tabletop
+  second = kiosk.tabletop()
   expect second.magnets.count(magnet => magnet is not none) == 2
   expect kiosk.press("u").contains("friction 3/10")
   expect kiosk.counts("RBYG") == [1108, 970, 1044, 238]
-  expect kiosk.press("n").contains("friction 4/10") and kiosk.exhibit.app.basins.tabletop == second
+  expect kiosk.press("n").contains("friction 4/10") and kiosk.tabletop() == second
 }
 
 test "one u brings back the table from before a held n" {
@@ -1103,7 +1090,7 @@ test "each step of friction, added or removed magnet, carry and run of n is one 
   var kiosk = Kiosk.new()
   _ = kiosk.press(keys)
   expect kiosk.undo_all() == changes
-  expect kiosk.exhibit.app.basins.tabletop == App.new().basins.tabletop
+  expect kiosk.tabletop() == first_tabletop()
 }
 
 test "whichever key is held down, u can bring back the table from before it" {
@@ -1132,7 +1119,7 @@ test "before a carried magnet's first step, u takes back the change before, or l
 test "u brings back the very same map, on a screen that had zoomed out for a magnet" {
   var kiosk = Kiosk.new()
   _ = kiosk.press("LLLLa")
-  kiosk.resize(40, 40)
+  _ = kiosk.resize(40, 40)
   _ = kiosk.press(each("", "x", "cHHc"))
   before = kiosk.exhibit.app.basins
   _ = kiosk.press(each("+u", "nu", "n+nuuu"))
@@ -1151,21 +1138,21 @@ test "u keeps the scale with a magnet in the last of an odd number of columns" {
 test "u zooms out to bring back a magnet that a narrower screen has no room for" {
   var kiosk = Kiosk.new()
   _ = kiosk.press("LLLLa")
-  before = kiosk.exhibit.app.basins.tabletop
+  before = kiosk.tabletop()
   _ = kiosk.press("x")
-  kiosk.resize(40, 40)
-  expect kiosk.press("u").contains("(G") and kiosk.exhibit.app.basins.tabletop == before
+  _ = kiosk.resize(40, 40)
+  expect kiosk.press("u").contains("(G") and kiosk.tabletop() == before
 }
 
 test "u doesn't zoom in and lose the cursor's spot" {
   var kiosk = Kiosk.new(40, 40)
   _ = kiosk.press("+")
-  kiosk.resize(80, 24)
+  _ = kiosk.resize(80, 24)
   _ = kiosk.press("LLLLa")
-  kiosk.resize(40, 40)
-  (grid, cursor) = (kiosk.exhibit.app.basins.grid(), kiosk.cursor())
+  _ = kiosk.resize(40, 40)
+  (grid, cursor) = (kiosk.grid(), kiosk.cursor())
   expect kiosk.undo_all() == 2
-  expect kiosk.exhibit.app.basins.grid() == grid and kiosk.cursor() == cursor
+  expect kiosk.grid() == grid and kiosk.cursor() == cursor
 }
 
 test "u leaves a cursor that a resize pushed to the edge over the spot where it was shown" {
@@ -1176,7 +1163,7 @@ test "u leaves a cursor that a resize pushed to the edge over the spot where it 
 
   var kiosk = Kiosk.new()
   _ = kiosk.press("LLLLLax")
-  kiosk.resize(size.0, size.1)
+  _ = kiosk.resize(size.0, size.1)
   expect kiosk.cursor() == pushed
   _ = kiosk.press("u")
   expect kiosk.magnet_cell(:green) == green and kiosk.cursor() == cursor and kiosk.promises(:yellow)
@@ -1185,7 +1172,7 @@ test "u leaves a cursor that a resize pushed to the edge over the spot where it 
 test "u leaves a cursor that n pushed to the edge over the spot where it was shown" {
   var kiosk = Kiosk.new()
   _ = kiosk.press("LLLLLa")
-  kiosk.resize(80, 48)
+  _ = kiosk.resize(80, 48)
   _ = kiosk.press("n")
   expect kiosk.cursor() == (79, 23)
   _ = kiosk.press("u")
@@ -1196,7 +1183,7 @@ test "u leaves a cursor that n pushed to the edge over the spot where it was sho
 test "u leaves a magnified cursor over its spot, when it zooms out for a magnet" {
   var kiosk = Kiosk.new()
   _ = kiosk.press("LLLLLax")
-  kiosk.resize(80, 48)
+  _ = kiosk.resize(80, 48)
   _ = kiosk.press("Hhil")
   spot = kiosk.exhibit.app.basins.viewport.start_of(kiosk.exhibit.app.cursor())
   _ = kiosk.press("u")
@@ -1207,30 +1194,30 @@ test "resizing there and back puts the cursor back, even after a refused u" {
   (before, between) = each(("LLLLLax", ""), ("LLLLL", "u"))
   var kiosk = Kiosk.new()
   _ = kiosk.press(before)
-  kiosk.resize(80, 48)
+  _ = kiosk.resize(80, 48)
   _ = kiosk.press(between)
-  kiosk.resize(80, 24)
+  _ = kiosk.resize(80, 24)
   expect kiosk.cursor() == (79, 9)
 }
 
 test "a resize is no change, and doesn't split a carry" {
   var kiosk = Kiosk.new()
   _ = kiosk.press("\tcL")
-  kiosk.resize(100, 30)
+  _ = kiosk.resize(100, 30)
   _ = kiosk.press("L")
   expect kiosk.undo_all() == 1
-  kiosk.resize(80, 24)
+  _ = kiosk.resize(80, 24)
   kiosk.expect_first_map()
 }
 
 test "a resize doesn't split the presses of n, and nor does a long wait" {
   var kiosk = Kiosk.new()
   _ = kiosk.press("n")
-  kiosk.resize(40, 14)
+  _ = kiosk.resize(40, 14)
   kiosk.wait_for_calm()
   kiosk.session.advance(1h)
   _ = kiosk.press("n")
-  expect kiosk.undo_all() == 1 and kiosk.tabletop() == App.new().basins.tabletop
+  expect kiosk.undo_all() == 1 and kiosk.tabletop() == first_tabletop()
 }
 
 const list_of_keys = "←↑↓→ move  space swing  a add  c carry  x remove  +- friction  n new  q quit"
@@ -1240,16 +1227,16 @@ test "from 80 columns up the screen at 1x tells of u and every other key, and th
   var kiosk = Kiosk.new(columns, lines)
   _ = kiosk.press("+++++")
   kiosk.wait_frames(10)
-  painting = kiosk.press("")
+  painting = kiosk.text()
   _ = kiosk.finish_map()
-  for (screen, progress) in [(painting, "%"), (kiosk.press(""), "map finished")] {
+  for (screen, progress) in [(painting, "%"), (kiosk.text(), "map finished")] {
     title = screen.lines()[0].trim_end()
     expect title.starts_with("Magnet Pendulum   friction 10/10   i magnify  o back  u undo")
     expect title.ends_with(progress) and not title.contains("…")
     expect screen.lines()[lines - 1].trim_end() == list_of_keys
   }
 
-  expect kiosk.exhibit.app.basins.grid().rows == 2 * (lines - 3)
+  expect kiosk.grid().rows == 2 * (lines - 3)
 }
 
 // A plain model of the history. It learns of changes by watching the table, and forgets none.
@@ -1295,9 +1282,7 @@ fn Diary.check_undo(edit self, edit kiosk: Kiosk) {
   expect kiosk.exhibit.refusal is none and after.basins.tabletop == tabletop
   expect kiosk.magnification() == 1 and after.carried is none
   expect not kiosk.has_map_colors() and not kiosk.shows_bob()
-  for hue in Hue.all {
-    if kiosk.magnet_cell(hue) is some(cell) { expect after.basins.grid().has(cell) }
-  }
+  kiosk.expect_every_magnet_in_view()
 
   spot = before.basins.viewport.start_of(before.cursor())
   if before.is_magnified() or after.basins.grid() == before.basins.grid() {
@@ -1330,7 +1315,7 @@ test "whatever a visitor does, u takes back the last twenty changes one by one" 
         diary.watch(key, before, kiosk.exhibit.app)
       }
       :undo => diary.check_undo(edit kiosk)
-      :resize(columns, lines) => kiosk.resize(columns, lines)
+      :resize(columns, lines) => _ = kiosk.resize(columns, lines)
     }
   }
 
@@ -1362,9 +1347,8 @@ test "from 72 columns up a caption has one line" {
 test "the caption and the map follow a resize at once" {
   var kiosk = Kiosk.new()
   for (columns, rows) in [(71, 38), (72, 40), (40, 38), (80, 42), (39, 38)] {
-    kiosk.session.resize((columns, 24))
     var fresh = Kiosk.new(columns, 24)
-    expect kiosk.screen().text() == fresh.screen().text() and kiosk.map_size() == (columns, rows)
+    expect kiosk.resize(columns, 24) == fresh.text() and kiosk.map_size() == (columns, rows)
   }
 }
 
@@ -1419,7 +1403,7 @@ test "from 40 columns up every status caption is shown whole, and leaves the map
       kiosk.expect_whole_caption()
     }
 
-    while kiosk.exhibit.app.is_swinging() { kiosk.exhibit.app.play_swing() }
+    kiosk.finish_swing()
     kiosk.expect_whole_caption()
     expect kiosk.exhibit.app.basins == before and kiosk.map_size() == size
   }

@@ -2,13 +2,15 @@
 import extra/term_ui as ui
 import extra/tui { Color, Frame, Style }
 import ../app { App }
-import ../grid { Cell }
+import ../grid { Cell, Grid }
 import ../inks { Ink }
 import ../pendulum { Outcome }
 import ../tabletop { Hue, Tabletop }
 import ../view { Exhibit, frame_time, show }
 
 pub const magnet_letters = "RBYGMC"
+
+pub fn letter_of(hue: Hue) -> Char { Char(magnet_letters[Int(hue)]) }
 
 pub const undo_refusal = "There's no change left to take back."
 
@@ -28,12 +30,13 @@ pub fn Kiosk.new(columns: Int = 80, lines: Int = 24) -> Kiosk {
 // Returns the text on the screen after these keys.
 pub fn Kiosk.press(edit self, keys: Str) -> Text {
   @session.send_keys(keys)
-  @screen().text()
+  @text()
 }
 
-pub fn Kiosk.resize(edit self, columns: Int, lines: Int) {
+// Returns the text of the first frame at the new size.
+pub fn Kiosk.resize(edit self, columns: Int, lines: Int) -> Text {
   @session.resize((columns, lines))
-  _ = @screen()
+  @text()
 }
 
 pub fn Kiosk.wait_frames(edit self, count: Int) {
@@ -46,6 +49,11 @@ pub fn Kiosk.wait_frames(edit self, count: Int) {
 // Waits until nothing on the screen is moving.
 pub fn Kiosk.wait_for_calm(edit self) {
   while @session.next_timeout() is not none { @wait_frames(1) }
+}
+
+// Plays the swing to its end, without drawing it.
+pub fn Kiosk.finish_swing(edit self) {
+  while @exhibit.app.is_swinging() { @exhibit.app.play_swing() }
 }
 
 pub fn Kiosk.move_to(edit self, column: Int, row: Int) {
@@ -69,7 +77,7 @@ pub fn Kiosk.watch_from(edit self, column: Int, row: Int) -> Text {
   @move_to(column, row)
   _ = @press(" ")
   for _ in 0..30 * 30 { @exhibit.app.play_swing() }
-  @press("")
+  @text()
 }
 
 // Presses u until it's refused, and returns how many changes that took back.
@@ -85,19 +93,20 @@ pub fn Kiosk.screen(edit self) -> Frame {
   @session.render((edit provider) => with ui.View = edit provider { show(edit @exhibit) })
 }
 
-pub fn Kiosk.title(edit self) -> Text { @press("").lines()[0] }
+pub fn Kiosk.text(edit self) -> Text { @screen().text() }
+
+pub fn Kiosk.title(edit self) -> Text { @text().lines()[0] }
 
 // Returns the lines of the screen that the map takes.
 pub fn Kiosk.map_lines(edit self) -> List<Text> {
-  @press("").lines()[1..1 + @exhibit.app.basins.grid().rows / 2].map(line => "{line}")
+  @text().lines()[1..1 + @grid().rows / 2].map(line => "{line}")
 }
 
 // The lines under the map.
 pub data Footer { caption: List<Text>, key_list: List<Text> }
 
 pub fn Kiosk.footer(edit self) -> Footer {
-  lines =
-    @press("").lines()[1 + @exhibit.app.basins.grid().rows / 2..].map(line => "{line.trim_end()}")
+  lines = @text().lines()[1 + @grid().rows / 2..].map(line => "{line.trim_end()}")
   split = lines.find_where(line => line.starts_with("←↑↓→ move")) else panic("the keys are listed")
   Footer { caption: lines[..split], key_list: lines[split..] }
 }
@@ -112,7 +121,7 @@ pub fn Kiosk.find_on_map(edit self, text: Str) -> (Int, Int)? {
 }
 
 // It looks at the whole screen, in case the bob is drawn off the map.
-pub fn Kiosk.shows_bob(edit self) -> Bool { @press("").contains("●") }
+pub fn Kiosk.shows_bob(edit self) -> Bool { @text().contains("●") }
 
 // Returns the letter that's shown at a magnet's place, and its style.
 pub fn Kiosk.label_at(edit self, hue: Hue) -> (Char, Style) {
@@ -125,7 +134,7 @@ pub fn Kiosk.label_at(edit self, hue: Hue) -> (Char, Style) {
 pub fn Kiosk.colors(edit self) -> Map<Cell, Color> {
   var colors = Map<Cell, Color>()
   lines = @screen().runs()
-  for line, runs in lines[1..1 + @exhibit.app.basins.grid().rows / 2] {
+  for line, runs in lines[1..1 + @grid().rows / 2] {
     var column = 0
     for run in runs {
       for char in run.text.chars {
@@ -153,13 +162,20 @@ pub fn is_color_of(color: Color, outcome: Outcome) -> Bool {
   [0, 1, 2, 3].any(shade => Ink.finished(outcome, shade).color(:rich) == color)
 }
 
+// Returns the magnet whose finished cells have this color.
+pub fn winner_shown_by(color: Color) -> Hue? {
+  Hue.all.first_where(hue => is_color_of(color, :captured(hue)))
+}
+
 // ## Reading the state
+
+pub fn first_tabletop() -> Tabletop { App.new().basins.tabletop }
 
 pub fn Kiosk.tabletop(self) -> Tabletop { @exhibit.app.basins.tabletop }
 
-pub fn Kiosk.map_size(self) -> (Int, Int) {
-  (@exhibit.app.basins.grid().columns, @exhibit.app.basins.grid().rows)
-}
+pub fn Kiosk.grid(self) -> Grid { @exhibit.app.basins.grid() }
+
+pub fn Kiosk.map_size(self) -> (Int, Int) { (@grid().columns, @grid().rows) }
 
 pub fn Kiosk.magnification(self) -> Int { @exhibit.app.basins.viewport.zoom.times }
 
@@ -170,6 +186,12 @@ pub fn Kiosk.cursor(self) -> (Int, Int) {
 pub fn Kiosk.magnet_cell(self, hue: Hue) -> Cell? {
   basins = @exhibit.app.basins
   basins.viewport.cell_at((try basins.tabletop.magnet(hue)).point())
+}
+
+pub fn Kiosk.expect_every_magnet_in_view(self) {
+  for hue in Hue.all {
+    if @magnet_cell(hue) is some(cell) { expect @grid().has(cell) }
+  }
 }
 
 // Cells that touch at a side or a corner are 1 apart.
@@ -207,6 +229,6 @@ pub fn Kiosk.promises(edit self, hue: Hue) -> Bool {
 }
 
 pub fn Kiosk.expect_first_map(edit self) {
-  expect @exhibit.app.basins.tabletop == App.new().basins.tabletop
+  expect @tabletop() == first_tabletop()
   expect @title().contains("friction 5/10") and @counts("RBY") == [1222, 1061, 1077]
 }
