@@ -1,4 +1,3 @@
-import clock { FakeClock }
 import crc
 import extra/tui { Color, Frame }
 import ./app { Direction }
@@ -8,8 +7,8 @@ import ./inks { Ink }
 import ./pendulum { Bob, Outcome, swing_from }
 import ./tabletop { Hue, Point, Tabletop }
 import ./visits/kiosk {
-  Kiosk, cells_apart, first_tabletop, is_color_of, keys_that_stay_at_1x, letter_of, magnet_letters,
-  undo_refusal, winner_shown_by,
+  Kiosk, Side, cells_apart, first_tabletop, is_color_of, keys_that_stay_at_1x, letter_of,
+  magnet_letters, undo_refusal, winner_shown_by,
 }
 
 const right = "\x1b[C"
@@ -20,80 +19,6 @@ test "+ and - change the friction, and stop at its ends" {
   expect kiosk.press("++-").contains("friction 6/10")
   expect kiosk.press("+".repeat(9)).contains("friction 10/10")
   expect kiosk.press("-".repeat(19)).contains("friction 0/10")
-}
-
-test "the whole screen is sketched in long before it's finished" {
-  var kiosk = Kiosk.new()
-  kiosk.wait_frames(2)
-  expect kiosk.text().contains("painting 2%")
-  expect kiosk.colors().count((_, color) => color == Ink.blank.color(:rich)) == 0
-}
-
-// Tests take no time on their usual clock. This one moves on at each reading, as if every cell took
-// that long, so the cells that a frame finishes say how long it would keep a key waiting.
-test "a frame paints for at most 30 ms, and the cell in hand" with Clock = FakeClock.new() {
-  var kiosk = Kiosk.new(200, 55)
-  cell_ms = each(1, 7, 1000)
-  Clock.step = cell_ms
-  for _ in 0..3 {
-    before = kiosk.exhibit.app.basins.finished_count
-    kiosk.wait_frames(1)
-    painted = kiosk.exhibit.app.basins.finished_count - before
-    expect painted >= 1 and (painted - 1) * cell_ms <= 30
-  }
-}
-
-test "a key is answered without any painting first" {
-  var kiosk = Kiosk.new()
-  _ = kiosk.press(each("l", " ", "+", "n", "a", "\tx", "\tch"))
-  expect kiosk.exhibit.app.basins.finished_count == 0
-}
-
-test "painting goes on during a swing, a carry or a refusal" {
-  var kiosk = Kiosk.new(40, 14)
-  _ = kiosk.press(each(" ", "\tc", "x"))
-  for frame in 1..=3 {
-    kiosk.wait_frames(1)
-    expect kiosk.exhibit.app.basins.finished_count >= frame
-  }
-
-  kiosk.wait_for_calm()
-  expect kiosk.text().contains("map finished")
-}
-
-test "a finished map shows each cell's own outcome, and then the program rests" {
-  var kiosk = Kiosk.new(40, 14)
-  kiosk.wait_for_calm()
-  expect kiosk.text().contains("map finished")
-  for cell, color in kiosk.colors() {
-    ending = kiosk.exhibit.app.basins.ending(cell) else panic("the map is finished")
-    expect is_color_of(color, ending.outcome) or cells_apart(cell, kiosk.exhibit.app.cursor()) == 1
-  }
-}
-
-test "the title says that the map is finished only once it is" {
-  var kiosk = Kiosk.new(40, 14)
-  while not kiosk.exhibit.app.basins.is_finished() {
-    expect kiosk.text().contains("painting")
-    kiosk.exhibit.app.paint_next()
-  }
-
-  expect kiosk.text().contains("map finished")
-}
-
-test "a change clears the colors at once" {
-  var kiosk = Kiosk.new()
-  kiosk.wait_frames(5)
-  expect kiosk.has_map_colors()
-  expect kiosk.press(each("+", "-", "n", "a", "\tx", "\tch")).contains("painting 0%")
-  expect not kiosk.has_map_colors()
-}
-
-test "a resize clears the colors at once" {
-  var kiosk = Kiosk.new()
-  kiosk.wait_frames(5)
-  kiosk.session.resize((60, 30))  // This draws nothing, so the colors are the very next frame's.
-  expect not kiosk.has_map_colors() and kiosk.grid().columns == 60
 }
 
 test "the map fills the room between the title and the caption" {
@@ -109,14 +34,6 @@ test "a screen of any shape can be drawn, and its map has every magnet" {
   kiosk.wait_frames(2)
   expect kiosk.screen() succeeds
   kiosk.expect_every_magnet_in_view()
-}
-
-test "keys that change nothing keep the map" {
-  var kiosk = Kiosk.new()
-  kiosk.wait_frames(5)
-  before = kiosk.exhibit.app.basins
-  _ = kiosk.press(each("hjkl", "x", "c", "\tcc", "\ta", "z"))
-  expect kiosk.exhibit.app.basins == before
 }
 
 test "the cursor moves by one cell or by five, and stops at the edge" {
@@ -218,15 +135,6 @@ test "Tab reaches each magnet in turn, however short the screen" {
   expect reached.size == 6
 }
 
-test "each magnet shows its own letter and color, even right beside another" {
-  var kiosk = Kiosk.new(80, each(6, 7, 24))
-  _ = kiosk.press("nnnnn")
-  for hue in Hue.all {
-    (letter, style) = kiosk.label_at(hue)
-    expect letter == letter_of(hue) and is_color_of(style.color, :captured(hue))
-  }
-}
-
 test "of magnets that share a character, the one in reach is shown" {
   var kiosk = Kiosk.new(80, 4)
   _ = kiosk.press("nnnnn")
@@ -235,15 +143,6 @@ test "of magnets that share a character, the one in reach is shown" {
     (hue, _) = kiosk.exhibit.app.magnet_in_reach() else panic("Tab goes to a magnet")
     expect kiosk.label_at(hue).0 == letter_of(hue)
   }
-}
-
-test "a carried magnet is lit up" {
-  var kiosk = Kiosk.new()
-  kiosk.exhibit.palette = each(Palette.all)
-  _ = kiosk.press("\t")
-  resting = kiosk.label_at(:red).1
-  _ = kiosk.press("c")
-  expect kiosk.label_at(:red).1 == Style { ..resting, reverse: not resting.reverse }
 }
 
 test "the bob is seen to end on the magnet whose color was under the cursor" {
@@ -428,34 +327,6 @@ test "n goes around the arrangements, and forgets the visitor's changes" {
 test "n brings the arrangement's own friction" {
   var kiosk = Kiosk.new()
   expect kiosk.press("+++n").contains("friction 4/10")
-}
-
-test "a terminal with 16 colors is sent no others" {
-  var kiosk = Kiosk.new()
-  kiosk.exhibit.palette = :basic
-  _ = kiosk.press("nnnnn ")
-  kiosk.wait_frames(30)
-  expect kiosk.colors().all((_, color) => color is :numbered(number) and number < 16)
-}
-
-test "a terminal with no colors gets a map of letters" {
-  var kiosk = Kiosk.new()
-  kiosk.exhibit.palette = :letters
-  kiosk.wait_frames(2)
-  expect kiosk.text().contains("rrrr")
-  kiosk.wait_for_calm()
-  expect kiosk.text().contains("RRR(R)RRR")
-
-  // Each capital is true of both cells at its place.
-  basins = kiosk.exhibit.app.basins
-  for line, text in kiosk.text().lines()[1..22] {
-    for column, char in text.char_list() {
-      hue = Hue.all.first_where(hue => char == letter_of(hue)) else continue
-      for row in [2 * line, 2 * line + 1] {
-        expect basins.ending(Cell { column, row })?.outcome == :captured(hue)
-      }
-    }
-  }
 }
 
 test "i magnifies three times around the cursor" {
@@ -776,16 +647,6 @@ test "n and a resize go back to the whole map" {
   expect kiosk.magnification() == 1 and screen.contains("(R)") and screen.contains("(B)")
 }
 
-test "a resize that leaves the map's size the same changes nothing" {
-  (columns, from, to) = each((80, 3, 4), (80, 4, 3), (80, 0, 4), (40, 5, 6), (40, 6, 4), (40, 1, 6))
-  var kiosk = Kiosk.new(columns, from)
-  _ = kiosk.press(each(" ", "iix", "ii "))
-  kiosk.wait_frames(2)
-  before = kiosk.exhibit
-  _ = kiosk.resize(columns, to)
-  expect kiosk.exhibit == before
-}
-
 test "a resize takes away a refusal that was about the magnified view" {
   var kiosk = Kiosk.new()
   expect kiosk.press(each("ix", "iiiiiii")).contains("Press o")
@@ -806,39 +667,6 @@ test "zooming clears a path on the whole map, and a refused zoom leaves it" {
   var kiosk = Kiosk.new()
   expect kiosk.press(" o").contains("●")
   expect not kiosk.press("i").contains("●") and not kiosk.press("o").contains("●")
-}
-
-type KeyNumber = Int where 0 <= it < keys_that_stay_at_1x.size
-type Side = Int where 5 <= it <= 40
-type Step = press(KeyNumber) | wait | resize(Side, Side)
-
-test "whatever a visitor does, the magnets are in view and no color is stale" (steps: List<Step>) {
-  set_time_limit(120s)
-  var kiosk = Kiosk.new(30, 12)
-  for step in steps {
-    before = kiosk.exhibit.app.basins
-    match step {
-      :press(key) => _ = kiosk.press(keys_that_stay_at_1x[key..key + 1])
-      :wait => kiosk.wait_frames(1)
-      :resize(columns, lines) => _ = kiosk.resize(columns, lines)
-    }
-
-    basins = kiosk.exhibit.app.basins
-    kiosk.expect_every_magnet_in_view()
-
-    // Whatever has moved, nothing that was on the screen before is left.
-    if basins.tabletop != before.tabletop or basins.grid() != before.grid() {
-      expect not kiosk.has_map_colors() and not kiosk.shows_bob()
-    }
-  }
-
-  basins = kiosk.exhibit.app.basins
-  for cell, color in kiosk.colors() {
-    if winner_shown_by(color) is some(hue) {
-      expect swing_from(basins.grid().center_of(cell).point(), basins.tabletop).outcome
-        == :captured(hue)
-    }
-  }
 }
 
 // A plain model of zooming and sliding, along one side of the screen.

@@ -17,6 +17,9 @@ pub const undo_refusal = "There's no change left to take back."
 // A key for each command but `i`, `o` and `q`.
 pub const keys_that_stay_at_1x = "hjklHJKL\tacx+-nu \x1b"
 
+// How many columns or lines a generated screen has.
+pub type Side = Int where 5 <= it <= 40
+
 pub data Kiosk { exhibit: Exhibit, session: ui.Session }
 
 pub fn Kiosk.new(columns: Int = 80, lines: Int = 24) -> Kiosk {
