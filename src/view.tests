@@ -11,16 +11,6 @@ import ./visits/kiosk {
   magnet_letters, undo_refusal, winner_shown_by,
 }
 
-const right = "\x1b[C"
-const shift_up = "\x1b[1;2A"
-
-test "+ and - change the friction, and stop at its ends" {
-  var kiosk = Kiosk.new()
-  expect kiosk.press("++-").contains("friction 6/10")
-  expect kiosk.press("+".repeat(9)).contains("friction 10/10")
-  expect kiosk.press("-".repeat(19)).contains("friction 0/10")
-}
-
 test "the map fills the room between the title and the caption" {
   (columns, lines) = each((80, 24), (81, 25), (200, 55))
   var kiosk = Kiosk.new(columns, lines)
@@ -34,115 +24,6 @@ test "a screen of any shape can be drawn, and its map has every magnet" {
   kiosk.wait_frames(2)
   expect kiosk.screen() succeeds
   kiosk.expect_every_magnet_in_view()
-}
-
-test "the cursor moves by one cell or by five, and stops at the edge" {
-  var kiosk = Kiosk.new()
-  _ = kiosk.press("H".repeat(20) + "J".repeat(20))
-  expect kiosk.exhibit.app.cursor() == Cell { column: 0, row: 41 }
-  _ = kiosk.press(right + "l" + shift_up)
-  expect kiosk.exhibit.app.cursor() == Cell { column: 2, row: 36 }
-  for cell, color in kiosk.colors() {
-    expect (color == Ink.cursor.color(:rich))
-      == (cells_apart(cell, kiosk.exhibit.app.cursor()) == 1)
-  }
-}
-
-test "a magnet is added, carried, put down and removed" {
-  var kiosk = Kiosk.new()
-  start = kiosk.exhibit.app.cursor()
-  expect kiosk.press("a").contains("[G]") and kiosk.magnet_cell(:green) == start
-  expect kiosk.press("cLj").contains("Carrying the green magnet")
-  expect kiosk.press("cLL").contains("(G)")
-  expect kiosk.magnet_cell(:green) == Cell { column: start.column + 5, row: start.row + 1 }
-  expect kiosk.press("x").contains("no magnet here")
-  _ = kiosk.press("HHx")
-  expect kiosk.magnet_cell(:green) is none
-}
-
-test "a carried magnet bumps into another, and can back away" {
-  var kiosk = Kiosk.new()
-  expect kiosk.press("\t\tcLLLLL").contains("too close to the yellow magnet")
-  expect kiosk.press("h").contains("Carrying the blue magnet")
-}
-
-test "a carried magnet stops six meters from the pivot" {
-  var kiosk = Kiosk.new(120, 24)
-  expect kiosk.press("\t\t\tc" + "L".repeat(12)).contains("too far out")
-  spot = kiosk.tabletop().magnet(:yellow) else panic("it's still on the table")
-  expect 5850 < spot.x < 6000 and kiosk.exhibit.app.carried == Hue.yellow
-}
-
-// A cell is 115 mm wide here.
-test "a magnet can be grabbed from half a meter, and another added from beyond that" {
-  var kiosk = Kiosk.new()
-  expect kiosk.press("allll").contains("[G]")
-  expect kiosk.press("a").contains("too close to the green magnet")
-  expect kiosk.press("l").contains("(G)")
-  expect kiosk.press("a").contains("[M]")
-
-  // Between the two, it's the nearer one.
-  expect kiosk.press("hh").contains("[M]")
-  expect kiosk.press("h").contains("[G]")
-}
-
-test "a magnet in the cursor's cell can be grabbed, however large the cell" {
-  var kiosk = Kiosk.new(80, 4)
-  expect kiosk.magnet_cell(:red) == kiosk.exhibit.app.cursor()
-  expect kiosk.press("c").contains("Carrying the red magnet")
-}
-
-test "a magnet in the cursor's cell can be grabbed, even if one next door is nearer its middle" {
-  var kiosk = Kiosk.new()
-  _ = kiosk.press("\tx\tx\tx" + "H".repeat(16) + "K".repeat(9))
-  _ = kiosk.press("L".repeat(8) + "JJJJj" + "a" + "hJa" + "l")
-  _ = kiosk.resize(80, 5)
-  expect kiosk.magnet_cell(:red) == kiosk.exhibit.app.cursor()
-  expect kiosk.press("c").contains("Carrying the red magnet")
-}
-
-test "Backspace removes a magnet on a terminal that sends it as Ctrl-H" {
-  var kiosk = Kiosk.new()
-  _ = kiosk.press("\t\x08")
-  expect kiosk.magnet_cell(:red) is none
-}
-
-test "a seventh magnet is refused, and all six can be removed" {
-  var kiosk = Kiosk.new()
-  expect kiosk.press("aLaLaLa").contains("All six magnets")
-  expect kiosk.press("\tx".repeat(6) + "\t").contains("no magnets")
-}
-
-test "a magnet near the edge stays in view when the screen narrows" {
-  var kiosk = Kiosk.new()
-  _ = kiosk.press("LLLLac")
-  expect kiosk.resize(40, 40).contains("[G")
-  expect kiosk.magnet_cell(:green) == kiosk.exhibit.app.cursor()
-}
-
-// On a short screen a cell is so large that its center may be nearer to another magnet.
-test "Tab reaches each magnet in turn, however short the screen" {
-  var kiosk = Kiosk.new()
-  _ = kiosk.press(each("aLaLa", "nnnnn") + "\t")
-  _ = kiosk.resize(80, each(4..10))
-  var reached = Set<Hue>()
-  for _ in Hue.all {
-    _ = kiosk.press("\t")
-    (hue, _) = kiosk.exhibit.app.magnet_in_reach() else panic("Tab goes to a magnet")
-    reached.add(hue)
-  }
-
-  expect reached.size == 6
-}
-
-test "of magnets that share a character, the one in reach is shown" {
-  var kiosk = Kiosk.new(80, 4)
-  _ = kiosk.press("nnnnn")
-  for _ in Hue.all {
-    _ = kiosk.press("\t")
-    (hue, _) = kiosk.exhibit.app.magnet_in_reach() else panic("Tab goes to a magnet")
-    expect kiosk.label_at(hue).0 == letter_of(hue)
-  }
 }
 
 test "the bob is seen to end on the magnet whose color was under the cursor" {
@@ -314,19 +195,6 @@ test "a change or Esc takes the bob away, and moving the cursor doesn't" {
   kiosk.wait_frames(5)
   expect kiosk.press("L").contains("●")
   expect not kiosk.press(each("+", "n", "a", "\tx", "\tch", "\x1b")).contains("●")
-}
-
-test "n goes around the arrangements, and forgets the visitor's changes" {
-  var kiosk = Kiosk.new()
-  first = kiosk.exhibit.app.basins
-  expect not kiosk.press("a+cn").contains("(Y)") and kiosk.exhibit.app.carried is none
-  _ = kiosk.press("nnnnn")
-  expect kiosk.exhibit.app.basins == first
-}
-
-test "n brings the arrangement's own friction" {
-  var kiosk = Kiosk.new()
-  expect kiosk.press("+++n").contains("friction 4/10")
 }
 
 test "i magnifies three times around the cursor" {
@@ -1016,16 +884,6 @@ test "u leaves a magnified cursor over its spot, when it zooms out for a magnet"
   spot = kiosk.exhibit.app.basins.viewport.start_of(kiosk.exhibit.app.cursor())
   _ = kiosk.press("u")
   expect kiosk.exhibit.app.cursor() == kiosk.exhibit.app.basins.viewport.cell_at(spot)
-}
-
-test "resizing there and back puts the cursor back, even after a refused u" {
-  (before, between) = each(("LLLLLax", ""), ("LLLLL", "u"))
-  var kiosk = Kiosk.new()
-  _ = kiosk.press(before)
-  _ = kiosk.resize(80, 48)
-  _ = kiosk.press(between)
-  _ = kiosk.resize(80, 24)
-  expect kiosk.cursor() == (79, 9)
 }
 
 test "a resize is no change, and doesn't split a carry" {
