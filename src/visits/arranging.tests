@@ -2,7 +2,7 @@
 import ../grid { Cell }
 import ../inks { Ink }
 import ../tabletop { Hue }
-import ./kiosk { Kiosk, cells_apart }
+import ./kiosk { Kiosk, cells_apart, first_tabletop }
 
 const right = "\x1b[C"
 const shift_up = "\x1b[1;2A"
@@ -52,6 +52,14 @@ test "a carried magnet stops six meters from the pivot" {
   expect kiosk.press("\t\t\tc" + "L".repeat(12)).contains("too far out")
   spot = kiosk.tabletop().magnet(:yellow) else panic("it's still on the table")
   expect 5850 < spot.x < 6000 and kiosk.exhibit.app.carried == Hue.yellow
+}
+
+test "a magnet can be added up to six meters from the pivot, and no farther" {
+  var inside = Kiosk.new(120, 24), outside = Kiosk.new(120, 24)
+  _ = inside.press("LLLLLLllla")
+  expect inside.magnet_cell(:green) == Cell { column: 110, row: 9 }
+  expect outside.press("LLLLLLlllla").contains("That's too far out for a magnet to hold the bob.")
+  expect outside.tabletop() == first_tabletop()
 }
 
 test "Backspace removes a magnet on a terminal that sends it as Ctrl-H" {

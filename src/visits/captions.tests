@@ -1,7 +1,7 @@
 // How the caption fits on the screen, and how long a refusal stays in it.
 import ../app { Refusal }
 import ../captions
-import ./kiosk { Kiosk }
+import ./kiosk { Kiosk, undo_refusal }
 
 test "at 40 columns a caption has two lines, and a new one leaves the map finished" {
   var kiosk = Kiosk.new(40, 24)
@@ -94,4 +94,21 @@ test "a resize takes away a refusal that was about the magnified view" {
   var kiosk = Kiosk.new()
   expect kiosk.press(each("ix", "iiiiiii")).contains("Press o")
   expect not kiosk.resize(100, 30).contains("Press o")
+}
+
+test "a resize leaves a refusal that wasn't about the magnified view" {
+  var kiosk = Kiosk.new()
+  _ = kiosk.press("iiu")
+  _ = kiosk.resize(100, 30)
+  _ = kiosk.finish_map()
+  expect kiosk.magnification() == 1 and kiosk.footer().caption == [undo_refusal]
+}
+
+test "a refusal stays until the next command, past a swing's end and a key that's no command" {
+  refusal = "There's no magnet here. Tab jumps to one."
+  var kiosk = Kiosk.new()
+  expect kiosk.press(" x").contains(refusal)
+  kiosk.wait_for_calm()
+  expect kiosk.text().contains(refusal) and kiosk.press("z").contains(refusal)
+  expect kiosk.press("lh").contains("The bob settled on the red magnet. Esc clears its path.")
 }

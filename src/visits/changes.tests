@@ -120,6 +120,15 @@ test "one u brings back the table from before a held n" {
   expect kiosk.press("u").contains(undo_refusal)
 }
 
+test "six presses of n come back to the first map, and are still a change" {
+  var kiosk = Kiosk.new()
+  _ = kiosk.press("nnnnnn")
+  kiosk.expect_first_map()
+  screen = kiosk.press("u")
+  expect not screen.contains(undo_refusal) and screen.contains("painting 0%")
+  expect not kiosk.has_map_colors() and kiosk.press("u").contains(undo_refusal)
+}
+
 test "another change splits the presses of n" {
   var kiosk = Kiosk.new()
   expect kiosk.press("nn+nnu").contains("friction 7/10")

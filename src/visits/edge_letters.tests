@@ -13,6 +13,15 @@ test "a magnet out of view has an arrow and its letter at the edge that's toward
   expect kiosk.find_on_map("↓B") is not none and kiosk.find_on_map("↓Y") is not none
 }
 
+test "magnets that are above the view or right of it have their letters on those edges" {
+  var kiosk = Kiosk.new()
+  _ = kiosk.press("H".repeat(10) + "J".repeat(6) + "ii")
+  _ = kiosk.finish_map()
+  expect kiosk.cursor() == (7, 39)
+  expect kiosk.find_on_map("↑R") == (64, 0) and kiosk.find_on_map("↑B") == (77, 0)
+  expect kiosk.find_on_map("Y→") == (78, 4)
+}
+
 // Reads the screen for each magnet, in view or at the edge, and for the whole of the cursor.
 fn Kiosk.expect_nothing_hidden(edit self) {
   grid = @grid()

@@ -46,6 +46,20 @@ test "the title gives the magnification and a cell's width" {
   }
 }
 
+test "the title has the exhibit's name from 50 columns up, or from 100 while magnified" {
+  (columns, keys, start) = each(
+    (49, "", "friction 5/10"),
+    (50, "", "Magnet Pendulum   friction 5/10"),
+    (99, "i", "3x   cell 38 mm"),
+    (100, "i", "Magnet Pendulum   3x   cell 38 mm"),
+  )
+
+  var kiosk = Kiosk.new(columns, 24)
+  _ = kiosk.press(keys)
+  _ = kiosk.finish_map()
+  expect kiosk.title().starts_with(start)
+}
+
 test "however narrow the screen, the title gives the magnification" {
   columns = each(8, 12, 20, 30, 40, 50, 59, 60, 79, 80, 99, 100)
   var kiosk = Kiosk.new(columns, 60)

@@ -45,6 +45,13 @@ test "Tab reaches each magnet in turn, however short the screen" {
   expect reached.size == 6
 }
 
+test "Tab goes to the magnet after the one in reach, or to the first if none is" {
+  (steps, hue, cursor) = each((3, Hue.yellow, (47, 25)), (5, Hue.red, (40, 12)))
+  var kiosk = Kiosk.new()
+  _ = kiosk.press("\t\t" + "h".repeat(steps) + "\t")
+  expect kiosk.cursor() == cursor and kiosk.magnet_cell(hue) == kiosk.exhibit.app.cursor()
+}
+
 test "of magnets that share a character, the one in reach is shown" {
   var kiosk = Kiosk.new(80, 4)
   _ = kiosk.press("nnnnn")

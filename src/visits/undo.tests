@@ -129,6 +129,14 @@ test "u leaves a magnified cursor over its spot, when it zooms out for a magnet"
   expect kiosk.exhibit.app.cursor() == kiosk.exhibit.app.basins.viewport.cell_at(spot)
 }
 
+test "u brings a magnified cursor back to the middle of its cell, and leaves another at its spot" {
+  (keys, cursor) = each(("+u", (142, 24)), ("+iu", (142, 23)))
+  var kiosk = Kiosk.new()
+  _ = kiosk.press(keys)
+  _ = kiosk.resize(200, 55)
+  expect kiosk.cursor() == cursor
+}
+
 // ## Against a plain model
 
 // A plain model of the history. It learns of changes by watching the table, and forgets none.
