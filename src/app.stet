@@ -10,15 +10,7 @@ import ./viewport {
   a_wider_map_covers_more, no_offset, parts_are_a_third_apart, the_whole_view_is_the_grid,
 }
 
-// The cursor starts where the borders are tangled.
-const first_pointer = Spot { x: 2000, y: -1300 }.point()
-
-pub table Direction | columns: Int | rows: Int {
-  left              | -1           | 0
-  right             | 1            | 0
-  up                | 0            | -1
-  down              | 0            | 1
-}
+part app/cursor, app/zooming, app/reaching
 
 // Why something that the visitor asked for wasn't done.
 pub type Refusal =
@@ -144,69 +136,6 @@ fn App.start_over(edit self, tabletop: Tabletop, viewport: Viewport) {
   @swing = none
 }
 
-pub fn App.is_magnified(self) -> Bool { @basins.viewport.is_magnified() }
-
-pub fn App.zoom_in(edit self) {
-  claim @basins.tabletop == old @basins.tabletop
-  claim fails == (old @carried is not none or old @basins.viewport.zoom.times == 729)
-  claim if fails { identical(self, old self) }
-
-  // The cursor keeps its place on the screen, and its bob starts exactly where it did.
-  claim if succeeds {
-    @basins.viewport.zoom.times == 3 * old @basins.viewport.zoom.times
-      and @cursor() == (old self).cursor()
-      and @basins.viewport.start_of(@cursor()) == (old @basins.viewport).start_of(@cursor())
-  }
-
-  if @carried is not none { fail Refusal.carrying }
-  closer = @basins.viewport.zoomed_in(@cursor()) else fail Refusal.closest_zoom
-  cursor = @cursor()
-  proof parts_are_a_third_apart(@basins.viewport, cursor, closer, cursor, no_offset)
-
-  proof a_start_is_in_its_own_cell(closer, cursor)
-  @pointer = closer.start_of(cursor)
-  @start_over(@basins.tabletop, closer)
-}
-
-// The cursor goes to the cell of the wider view that its own was split from.
-fn App.widen_to(edit self, wider: Viewport) {
-  proved require @carried is none and wider.grid == @basins.grid()
-
-  @pointer = wider.start_of(wider.cell_at(@basins.viewport.start_of(@cursor())))
-  @start_over(@basins.tabletop, wider)
-}
-
-pub fn App.zoom_out(edit self) {
-  claim @basins.tabletop == old @basins.tabletop
-  claim fails == (old @basins.viewport.zoom.times == 1)
-  claim if fails {
-    identical(self, old self)
-  } else {
-    3 * @basins.viewport.zoom.times == old @basins.viewport.zoom.times
-  }
-
-  wider = @basins.viewport.zoomed_out(@cursor()) else fail Refusal.widest_zoom
-  @widen_to(wider)
-}
-
-// Ends just where zooming out step by step would.
-fn App.show_whole_map(edit self) {
-  claim not @is_magnified() and @basins.tabletop == old @basins.tabletop
-  claim (old self).is_magnified() or identical(self, old self)
-
-  if @is_magnified() { @widen_to(Viewport.whole(@basins.grid())) }
-}
-
-// Does nothing if the size is the same.
-pub fn App.resize(edit self, columns: Extent, rows: Extent) {
-  claim @basins.grid().columns == columns and @basins.grid().rows == rows
-  claim @basins.tabletop == old @basins.tabletop
-
-  if columns == @basins.grid().columns and rows == @basins.grid().rows { return }
-  @show_whole_map()
-  @start_over(@basins.tabletop, Viewport.whole(Grid.fitting(@basins.tabletop, columns, rows)))
-}
-
 fn App.snapshot(self) -> Snapshot {
   Snapshot { tabletop: @basins.tabletop, arrangement: @arrangement, grid: @basins.grid() }
 }
@@ -320,32 +249,6 @@ pub fn App.change_friction(edit self, change: Int) {
   @start_over(@basins.tabletop.with_friction(friction), @basins.viewport)
 }
 
-pub fn App.cursor(self) -> Cell {
-  @basins.grid().nearest_inside(@basins.viewport.cell_at(@pointer))
-}
-
-// Moves the cursor and any magnet that it carries, as far as the whole map's edge. It stops and
-// fails if the magnet meets an obstacle.
-pub fn App.move(edit self, direction: Direction, cells: Size) {
-  claim if old @carried is none { succeeds and @basins.tabletop == old @basins.tabletop }
-  claim if @basins.viewport != old @basins.viewport {
-    @basins == (old @basins).slid_to(@basins.viewport)
-  }
-
-  claim if old @carried is none
-      and (not @is_magnified() or @basins.viewport == old @basins.viewport) {
-    identical(self, App { ..old self, pointer: @pointer })
-  }
-
-  claim if @basins.tabletop != old @basins.tabletop { @is_mid_carry() }
-
-  if @carried is some(hue) {
-    @carry_along(hue, direction, cells)
-  } else {
-    @move_cursor_to(@cursor().moved(direction.columns * cells, direction.rows * cells))
-  }
-}
-
 spec fn Direction.leads(self, from: Point, to: Point) -> Bool {
   match self {
     :left => to.x < from.x
@@ -403,26 +306,6 @@ fn App.carry_along(edit self, hue: Hue, direction: Direction, cells: Size) {
   }
 }
 
-// A magnified view slides along, if that's needed to keep the cursor in it.
-fn App.move_cursor_to(edit self, target: Cell) {
-  proved require @carried is none
-
-  claim @basins.tabletop == old @basins.tabletop
-  claim @basins.grid() == old @basins.grid() and @basins.viewport.zoom == old @basins.viewport.zoom
-
-  // A view slides only when the cursor has reached its edge, so the cursor ends up there.
-  cursor = @basins.grid().nearest_inside(target)
-  viewport = @basins.viewport.slid_toward(target)
-  if viewport != @basins.viewport {
-    @swing = none
-    @basins = @basins.slid_to(viewport)
-  } else if cursor == @cursor() {
-    return
-  }
-
-  @pointer = viewport.start_of(cursor)
-}
-
 fn App.carry_to(edit self, hue: Hue, spot: Spot) {
   proved require @basins.grid().shows(spot) and @carried == hue
 
@@ -473,73 +356,6 @@ pub fn App.add_magnet(edit self) {
   @record_change(before)
 }
 
-// Whether the cursor is exactly on this magnet, and not just near it.
-spec fn App.is_at(self, hue: Hue) -> Bool {
-  not @is_magnified() and @basins.tabletop.magnet(hue)?.point() == @pointer
-}
-
-// From the middle of the cursor's cell, in square millimeters.
-spec fn App.distance_squared_to(self, spot: Spot) -> Int {
-  @basins.grid().center_of(@cursor()).distance_squared(spot)
-}
-
-spec fn App.can_reach(self, spot: Spot) -> Bool {
-  not @is_magnified()
-    and (@distance_squared_to(spot) < 500 * 500 or @basins.grid().cell_at(spot) == @cursor())
-}
-
-// A magnet can be grabbed from anywhere that's too close to add another, on the whole map.
-pub fn App.magnet_in_reach(self) -> (Hue, Spot)? {
-  claim if result is some((hue, spot)) { @basins.tabletop.magnet(hue) == spot }
-
-  // A magnet that's carried or jumped to is the one in reach, even if its cell holds another.
-  claim every hue: Hue {
-    if @is_at(hue) { result is some((found, _)) and found == hue }
-  }
-
-  // Otherwise it's the nearest of those in the cursor's cell or within half a meter, if there's
-  // any.
-  claim if result is some((hue, spot)) { @is_at(hue) or @can_reach(spot) }
-  claim every other: Hue {
-    if @basins.tabletop.magnet(other) is some(rival) and @can_reach(rival) {
-      result is some((hue, spot))
-        and (@is_at(hue) or @distance_squared_to(spot) <= @distance_squared_to(rival))
-    }
-  }
-
-  if @is_magnified() { return none }
-  for hue in Hue.all {
-    if @basins.tabletop.magnet(hue) is some(spot) and spot.point() == @pointer {
-      return (hue, spot)
-    }
-  }
-
-  here = @basins.grid().center_of(@cursor())
-  var nearest: (Hue, Spot)? = none
-  for index, hue in Hue.all {
-    invariant if nearest is some((best, place)) {
-      @basins.tabletop.magnet(best) == place and @can_reach(place)
-    }
-
-    invariant every other: Hue {
-      if Int(other) < index
-          and @basins.tabletop.magnet(other) is some(rival)
-          and @can_reach(rival) {
-        nearest is some((_, place)) and @distance_squared_to(place) <= @distance_squared_to(rival)
-      }
-    }
-
-    spot = @basins.tabletop.magnet(hue) else continue
-    distance_squared = here.distance_squared(spot)
-    is_near = distance_squared < magnet_spacing * magnet_spacing
-    if not is_near and @basins.grid().cell_at(spot) != @cursor() { continue }
-    if nearest is some((_, place)) and here.distance_squared(place) <= distance_squared { continue }
-    nearest = (hue, spot)
-  }
-
-  nearest
-}
-
 // Picking a magnet up doesn't move it, so the map stays as it is.
 pub fn App.pick_up_or_put_down(edit self) {
   claim @basins == old @basins
@@ -570,44 +386,6 @@ pub fn App.remove_magnet(edit self) {
   @record_change(@snapshot())
   @carried = none
   @start_over(@basins.tabletop.without_magnet(hue), @basins.viewport)
-}
-
-spec fn is_next_magnet(tabletop: Tabletop, from: Hue, to: Hue) -> Bool {
-  every other: Hue {
-    tabletop.magnet(other) is none or hues_between(from, to) <= hues_between(from, other)
-  }
-}
-
-// Counts onward from one hue to another, and around from the last to the first.
-spec fn hues_between(from: Hue, to: Hue) -> Int { (Int(to) - Int(from) + 5) % 6 }
-
-// Puts down any magnet that's being carried, and goes to the one with the next color, on the whole
-// map.
-pub fn App.jump_to_next_magnet(edit self) {
-  claim @basins.tabletop == old @basins.tabletop
-  claim if fails or not (old self).is_magnified() { @basins == old @basins }
-  claim fails == every hue: Hue { @basins.tabletop.magnet(hue) is none }
-  claim if succeeds {
-    @carried is none and any hue: Hue { @is_at(hue) }
-  }
-
-  // It passes over no magnet, so six jumps reach them all.
-  claim every from: Hue {
-    every to: Hue {
-      if (old self).is_at(from) and @is_at(to) { is_next_magnet(@basins.tabletop, from, to) }
-    }
-  }
-
-  if @basins.tabletop.magnets.any(magnet => magnet is not none) { @show_whole_map() }
-  first = if @magnet_in_reach() is some((hue, _)) { Int(hue) + 1 } else { 0 }
-  for index in first..first + Hue.all.size {
-    spot = @basins.tabletop.magnet(Hue.all[index % Hue.all.size]) else continue
-    @carried = none
-    @pointer = spot.point()
-    return
-  }
-
-  fail Refusal.no_magnets
 }
 
 // Replaces any earlier swing.
