@@ -10,7 +10,7 @@ import ./viewport {
   a_wider_map_covers_more, no_offset, parts_are_a_third_apart, the_whole_view_is_the_grid,
 }
 
-part app/cursor, app/zooming, app/reaching
+part app/cursor, app/zooming, app/reaching, app/arranging, app/carrying, app/changes
 
 // Why something that the visitor asked for wasn't done.
 pub type Refusal =
@@ -89,18 +89,6 @@ pub type App {
     @is_browsing() == ((old self).is_browsing() and @basins.tabletop == old @basins.tabletop)
   }
 
-spec fn App.is_mid_carry(self) -> Bool { @carried is not none and @open_change == :carry }
-
-spec fn App.is_browsing(self) -> Bool { @open_change == :browsing }
-
-spec fn App.is_one_change_after(self, earlier: App) -> Bool {
-  @history.adds_to(earlier.history, Snapshot {
-    tabletop: earlier.basins.tabletop,
-    arrangement: earlier.arrangement,
-    grid: earlier.basins.grid(),
-  })
-}
-
 // A bob that's released from a finished cell ends just as that cell promised.
 pub proof fn the_map_keeps_its_promise(state: App) {
   claim if state.swing is some(watched) and watched.ending() is some(actual) {
@@ -136,257 +124,7 @@ fn App.start_over(edit self, tabletop: Tabletop, viewport: Viewport) {
   @swing = none
 }
 
-fn App.snapshot(self) -> Snapshot {
-  Snapshot { tabletop: @basins.tabletop, arrangement: @arrangement, grid: @basins.grid() }
-}
-
-fn App.record_change(edit self, before: Snapshot) {
-  @history.push(before)
-  @open_change = none
-}
-
-// Where the visitor sees the cursor. If a resize or `n` has pushed it to an edge, that's the middle
-// of the edge's cell.
-spec fn App.spot_shown(self) -> Point {
-  viewport = @basins.viewport
-  if viewport.cell_at(@pointer) == @cursor() { @pointer } else { viewport.start_of(@cursor()) }
-}
-
-// Takes back the latest change that's left.
-pub fn App.undo(edit self) {
-  claim if (old @history).snapshots.last() is some(latest) {
-    succeeds
-      and not @is_browsing()
-      and @basins.tabletop == latest.tabletop
-      and @arrangement == latest.arrangement
-      and @history.snapshots + [latest] == old @history.snapshots
-  } else {
-    fails and identical(self, old self)
-  }
-
-  claim if succeeds {
-    not @is_magnified() and @carried is none and @swing is none and @basins.is_blank()
-  }
-
-  claim @basins.grid().is_no_closer_than(old @basins.grid())
-
-  // Whatever scale the map comes back at, the cursor is over the spot where it was last seen.
-  claim if succeeds and @cursor() returns cell {
-    cell == @basins.viewport.cell_at((old self).spot_shown())
-  }
-
-  before = @history.pop() else fail Refusal.nothing_to_undo
-  whole = Viewport.whole(before.grid_to_restore(@basins.grid()))
-  @pointer = @pointer_for(whole)
-  @carried = none
-  @open_change = none
-  @arrangement = before.arrangement
-  @start_over(before.tabletop, whole)
-}
-
-// Returns the pointer that keeps the cursor over its spot, on a whole map that's no closer.
-fn App.pointer_for(self, whole: Viewport) -> Point {
-  proved require not whole.is_magnified() and whole.grid.is_no_closer_than(@basins.grid())
-
-  claim if whole.cell_at(result) returns cell {
-    cell == whole.cell_at(@spot_shown()) and whole.grid.has(cell)
-  }
-
-  (viewport, cursor) = (@basins.viewport, @cursor())
-  is_pushed_to_edge = not viewport.grid.has(viewport.cell_at(@pointer))
-  spot = if is_pushed_to_edge { viewport.start_of(cursor) } else { @pointer }
-  proof if is_pushed_to_edge {
-    a_start_is_on_the_map(viewport, cursor)
-  } else {
-    a_view_is_of_the_map(viewport, spot)
-  }
-
-  proof a_wider_map_covers_more(viewport.grid, whole.grid, spot)
-  target = whole.cell_at(spot)
-  proof a_view_is_of_the_map(whole, spot)
-  if not @is_magnified() { return spot }
-
-  // A magnified cursor lands in the middle of a cell, as it does when zooming out.
-  proof a_start_is_in_its_own_cell(whole, target)
-  whole.start_of(target)
-}
-
-// A run of these is one change, so a held key can't push the visitor's table out of the history.
-pub fn App.next_arrangement(edit self) {
-  claim @is_browsing() and @carried is none
-  claim if (old self).is_browsing() {
-    @history == old @history
-  } else {
-    @is_one_change_after(old self)
-  }
-
-  if @open_change != :browsing { @record_change(@snapshot()) }
-  @open_change = :browsing
-  @show_whole_map()
-  @arrangement = @arrangement.next()
-  @carried = none
-  tabletop = @arrangement.tabletop()
-  grid = Grid.fitting(tabletop, @basins.grid().columns, @basins.grid().rows)
-  @start_over(tabletop, Viewport.whole(grid))
-}
-
 pub fn App.paint_next(edit self) { @basins.paint_next() }
-
-// Does nothing at either end of the range.
-pub fn App.change_friction(edit self, change: Int) {
-  claim if 0 <= old @basins.tabletop.friction + change <= 10 {
-    @basins.tabletop.friction == old @basins.tabletop.friction + change
-      and @basins.tabletop.magnets == old @basins.tabletop.magnets
-  } else {
-    @basins == old @basins
-  }
-
-  claim @basins.viewport == old @basins.viewport and @pointer == old @pointer
-
-  if change == 0 { return }
-  friction = Friction.of(@basins.tabletop.friction + change) else return
-  @record_change(@snapshot())
-  @start_over(@basins.tabletop.with_friction(friction), @basins.viewport)
-}
-
-spec fn Direction.leads(self, from: Point, to: Point) -> Bool {
-  match self {
-    :left => to.x < from.x
-    :right => to.x > from.x
-    :up => to.y < from.y
-    :down => to.y > from.y
-  }
-}
-
-proof fn a_step_leads_onward(whole: Viewport, from: Point, direction: Direction, to: Cell) {
-  require not whole.is_magnified() and whole.grid.has(to)
-  require to
-    == whole.grid.nearest_inside(whole.cell_at(from)).moved(direction.columns, direction.rows)
-
-  claim direction.leads(from, whole.grid.center_of(to).point())
-
-  // That center is the cell's start, and `from` is nearer to the start of a cell behind it.
-  the_whole_view_is_the_grid(whole, to)
-}
-
-// Whether a step has cleared the map, and left the carry in the history just once.
-spec fn App.has_carried_on_from(self, earlier: App) -> Bool {
-  @basins.is_blank()
-    and @swing is none
-    and @is_mid_carry()
-    and if earlier.is_mid_carry() {
-      @history == earlier.history
-    } else {
-      @is_one_change_after(earlier)
-    }
-}
-
-fn App.carry_along(edit self, hue: Hue, direction: Direction, cells: Size) {
-  proved require not @is_magnified() and @carried == hue
-
-  claim @basins.viewport == old @basins.viewport
-  claim if @basins.tabletop == old @basins.tabletop {
-    identical(self, old self)
-  } else {
-    @has_carried_on_from(old self)
-  }
-
-  grid = @basins.grid()
-  for steps in 0..cells {
-    invariant @basins.viewport == old @basins.viewport and @carried == hue
-    invariant if steps == 0 { identical(self, old self) } else { @has_carried_on_from(old self) }
-
-    // Each step leads farther away, so the table never comes back to what it was.
-    invariant steps == 0 or direction.leads(old @pointer, @pointer)
-
-    to = @cursor().moved(direction.columns, direction.rows)
-    if not grid.has(to) { return }
-    proof a_step_leads_onward(@basins.viewport, @pointer, direction, to)
-    @carry_to(hue, grid.center_of(to))
-  }
-}
-
-fn App.carry_to(edit self, hue: Hue, spot: Spot) {
-  proved require @basins.grid().shows(spot) and @carried == hue
-
-  claim @basins.viewport == old @basins.viewport and @carried == hue
-  claim if fails { identical(self, old self) }
-  claim if succeeds { @pointer == spot.point() and @has_carried_on_from(old self) }
-
-  before = @snapshot()
-  @put_magnet(hue, spot)
-  if @open_change != :carry { @record_change(before) }
-  @pointer = spot.point()
-  @carried = hue
-  @open_change = :carry
-}
-
-// Afterward no magnet is being carried, since the cursor may not be where this one went.
-fn App.put_magnet(edit self, hue: Hue, spot: Spot) {
-  proved require @basins.grid().shows(spot) and not @is_magnified()
-
-  claim @basins.viewport == old @basins.viewport
-  claim succeeds == (old @basins.tabletop).has_room(hue, spot)
-
-  tabletop = @basins.tabletop.with_magnet(hue, spot) catch e { fail Refusal.blocked(e) }
-  @carried = none
-  @start_over(tabletop, @basins.viewport)
-}
-
-pub fn App.add_magnet(edit self) {
-  claim if fails { @basins == old @basins }
-
-  // On the whole map it's refused only if there's no color or no room for it, and it never replaces
-  // a magnet.
-  claim if not @is_magnified() and (old @basins.tabletop).unused_hue() is some(hue) {
-    spot = @basins.grid().center_of((old self).cursor())
-    succeeds == (old @basins.tabletop).has_room(hue, spot)
-      and if succeeds {
-        @basins.tabletop.magnet(hue) == spot
-          and @basins.tabletop.differs_only_in(old @basins.tabletop, hue)
-      }
-  } else {
-    fails
-  }
-
-  if @is_magnified() { fail Refusal.magnified }
-  hue = @basins.tabletop.unused_hue() else fail Refusal.no_color_left
-  before = @snapshot()
-  @put_magnet(hue, @basins.grid().center_of(@cursor()))
-  @record_change(before)
-}
-
-// Picking a magnet up doesn't move it, so the map stays as it is.
-pub fn App.pick_up_or_put_down(edit self) {
-  claim @basins == old @basins
-
-  if @carried is not none {
-    @carried = none
-    return
-  }
-
-  if @is_magnified() { fail Refusal.magnified }
-  (hue, spot) = @magnet_in_reach() else fail Refusal.no_magnet_here
-  @pointer = spot.point()
-  @carried = hue
-  if @open_change == :carry { @open_change = none }
-}
-
-pub fn App.remove_magnet(edit self) {
-  claim if (old self).magnet_in_reach() is some((hue, _)) {
-    succeeds
-      and @basins.tabletop.magnet(hue) is none
-      and @basins.tabletop.differs_only_in(old @basins.tabletop, hue)
-  } else {
-    fails and @basins == old @basins
-  }
-
-  if @is_magnified() { fail Refusal.magnified }
-  (hue, _) = @magnet_in_reach() else fail Refusal.no_magnet_here
-  @record_change(@snapshot())
-  @carried = none
-  @start_over(@basins.tabletop.without_magnet(hue), @basins.viewport)
-}
 
 // Replaces any earlier swing.
 pub fn App.release(edit self) {

@@ -1,0 +1,92 @@
+// Picking a magnet up, moving it and putting it down.
+part of app
+
+// Picking a magnet up doesn't move it, so the map stays as it is.
+pub fn App.pick_up_or_put_down(edit self) {
+  claim @basins == old @basins
+
+  if @carried is not none {
+    @carried = none
+    return
+  }
+
+  if @is_magnified() { fail Refusal.magnified }
+  (hue, spot) = @magnet_in_reach() else fail Refusal.no_magnet_here
+  @pointer = spot.point()
+  @carried = hue
+  if @open_change == :carry { @open_change = none }
+}
+
+fn App.carry_along(edit self, hue: Hue, direction: Direction, cells: Size) {
+  proved require not @is_magnified() and @carried == hue
+
+  claim @basins.viewport == old @basins.viewport
+  claim if @basins.tabletop == old @basins.tabletop {
+    identical(self, old self)
+  } else {
+    @has_carried_on_from(old self)
+  }
+
+  grid = @basins.grid()
+  for steps in 0..cells {
+    invariant @basins.viewport == old @basins.viewport and @carried == hue
+    invariant if steps == 0 { identical(self, old self) } else { @has_carried_on_from(old self) }
+
+    // Each step leads farther away, so the table never comes back to what it was.
+    invariant steps == 0 or direction.leads(old @pointer, @pointer)
+
+    to = @cursor().moved(direction.columns, direction.rows)
+    if not grid.has(to) { return }
+    proof a_step_leads_onward(@basins.viewport, @pointer, direction, to)
+    @carry_to(hue, grid.center_of(to))
+  }
+}
+
+fn App.carry_to(edit self, hue: Hue, spot: Spot) {
+  proved require @basins.grid().shows(spot) and @carried == hue
+
+  claim @basins.viewport == old @basins.viewport and @carried == hue
+  claim if fails { identical(self, old self) }
+  claim if succeeds { @pointer == spot.point() and @has_carried_on_from(old self) }
+
+  before = @snapshot()
+  @put_magnet(hue, spot)
+  if @open_change != :carry { @record_change(before) }
+  @pointer = spot.point()
+  @carried = hue
+  @open_change = :carry
+}
+
+// ## For the proofs
+
+// Whether a step has cleared the map, and left the carry in the history just once.
+spec fn App.has_carried_on_from(self, earlier: App) -> Bool {
+  @basins.is_blank()
+    and @swing is none
+    and @is_mid_carry()
+    and if earlier.is_mid_carry() {
+      @history == earlier.history
+    } else {
+      @is_one_change_after(earlier)
+    }
+}
+
+spec fn Direction.leads(self, from: Point, to: Point) -> Bool {
+  match self {
+    :left => to.x < from.x
+    :right => to.x > from.x
+    :up => to.y < from.y
+    :down => to.y > from.y
+  }
+}
+
+proof fn a_step_leads_onward(whole: Viewport, from: Point, direction: Direction, to: Cell) {
+  require not whole.is_magnified() and whole.grid.has(to)
+  require to
+    == whole.grid.nearest_inside(whole.cell_at(from)).moved(direction.columns, direction.rows)
+
+  claim direction.leads(from, whole.grid.center_of(to).point())
+
+  // That center is the cell's start, and `from` is nearer to the start of a cell behind it.
+  the_whole_view_is_the_grid(whole, to)
+}

@@ -1,0 +1,91 @@
+// Making a change to the table, and taking one back.
+part of app
+
+fn App.snapshot(self) -> Snapshot {
+  Snapshot { tabletop: @basins.tabletop, arrangement: @arrangement, grid: @basins.grid() }
+}
+
+fn App.record_change(edit self, before: Snapshot) {
+  @history.push(before)
+  @open_change = none
+}
+
+// Takes back the latest change that's left.
+pub fn App.undo(edit self) {
+  claim if (old @history).snapshots.last() is some(latest) {
+    succeeds
+      and not @is_browsing()
+      and @basins.tabletop == latest.tabletop
+      and @arrangement == latest.arrangement
+      and @history.snapshots + [latest] == old @history.snapshots
+  } else {
+    fails and identical(self, old self)
+  }
+
+  claim if succeeds {
+    not @is_magnified() and @carried is none and @swing is none and @basins.is_blank()
+  }
+
+  claim @basins.grid().is_no_closer_than(old @basins.grid())
+
+  // Whatever scale the map comes back at, the cursor is over the spot where it was last seen.
+  claim if succeeds and @cursor() returns cell {
+    cell == @basins.viewport.cell_at((old self).spot_shown())
+  }
+
+  before = @history.pop() else fail Refusal.nothing_to_undo
+  whole = Viewport.whole(before.grid_to_restore(@basins.grid()))
+  @pointer = @pointer_for(whole)
+  @carried = none
+  @open_change = none
+  @arrangement = before.arrangement
+  @start_over(before.tabletop, whole)
+}
+
+// Returns the pointer that keeps the cursor over its spot, on a whole map that's no closer.
+fn App.pointer_for(self, whole: Viewport) -> Point {
+  proved require not whole.is_magnified() and whole.grid.is_no_closer_than(@basins.grid())
+
+  claim if whole.cell_at(result) returns cell {
+    cell == whole.cell_at(@spot_shown()) and whole.grid.has(cell)
+  }
+
+  (viewport, cursor) = (@basins.viewport, @cursor())
+  is_pushed_to_edge = not viewport.grid.has(viewport.cell_at(@pointer))
+  spot = if is_pushed_to_edge { viewport.start_of(cursor) } else { @pointer }
+  proof if is_pushed_to_edge {
+    a_start_is_on_the_map(viewport, cursor)
+  } else {
+    a_view_is_of_the_map(viewport, spot)
+  }
+
+  proof a_wider_map_covers_more(viewport.grid, whole.grid, spot)
+  target = whole.cell_at(spot)
+  proof a_view_is_of_the_map(whole, spot)
+  if not @is_magnified() { return spot }
+
+  // A magnified cursor lands in the middle of a cell, as it does when zooming out.
+  proof a_start_is_in_its_own_cell(whole, target)
+  whole.start_of(target)
+}
+
+// ## For the proofs
+
+spec fn App.is_mid_carry(self) -> Bool { @carried is not none and @open_change == :carry }
+
+spec fn App.is_browsing(self) -> Bool { @open_change == :browsing }
+
+spec fn App.is_one_change_after(self, earlier: App) -> Bool {
+  @history.adds_to(earlier.history, Snapshot {
+    tabletop: earlier.basins.tabletop,
+    arrangement: earlier.arrangement,
+    grid: earlier.basins.grid(),
+  })
+}
+
+// Where the visitor sees the cursor. If a resize or `n` has pushed it to an edge, that's the middle
+// of the edge's cell.
+spec fn App.spot_shown(self) -> Point {
+  viewport = @basins.viewport
+  if viewport.cell_at(@pointer) == @cursor() { @pointer } else { viewport.start_of(@cursor()) }
+}
