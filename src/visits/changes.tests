@@ -89,6 +89,16 @@ test "a step of friction splits a carry in two" {
   kiosk.expect_first_map()
 }
 
+// A cell is so large here that its middle is over half a meter from the magnet in hand.
+test "adding a magnet ends a carry, and a refused one doesn't" {
+  var kiosk = Kiosk.new()
+  expect kiosk.press("\tcLa").contains("too close") and kiosk.exhibit.app.carried == Hue.red
+  _ = kiosk.resize(80, 4)
+  _ = kiosk.press("a")
+  expect kiosk.magnet_cell(:green) is not none and kiosk.exhibit.app.carried is none
+  expect kiosk.undo_all() == 2
+}
+
 test "before a carried magnet's first step, u takes back the change before, or leaves it in hand" {
   var kiosk = Kiosk.new()
   expect kiosk.press("+\tcu").contains("friction 5/10") and kiosk.exhibit.app.carried is none
