@@ -2,7 +2,7 @@
 import ./arrangements { Arrangement }
 import ./basins { Basins }
 import ./grid { Cell, Extent, Grid, least_extent }
-import ./history { History, Snapshot }
+import ./history { History, LongChange, Snapshot }
 import ./swing { Swing }
 import ./tabletop { Friction, Hue, Obstacle, Point, Spot, Tabletop, magnet_spacing }
 import ./viewport {
@@ -24,11 +24,6 @@ pub type Refusal =
   | carrying   // which rules out magnifying
   | magnified  // which rules out arranging magnets
 
-// A change that takes any number of keys.
-type LongChange =
-  | carry     // the steps of one magnet, while it's in hand
-  | browsing  // a run of `n`s
-
 // The table is kept only inside its map, so there's no way to change it and keep the old colors.
 pub type App {
   pub readonly basins: Basins,
@@ -38,8 +33,6 @@ pub type App {
   pub readonly carried: Hue? = none,
   pub readonly swing: Swing? = none,
   history: History = History.new(),
-  // What the history's latest change was, if more of the same would be part of it.
-  open_change: LongChange? = none,
 }
   // A swing is never left over from another table or another view of it.
   claim if @swing is some(watched) {
@@ -48,6 +41,9 @@ pub type App {
 
   // A magnet that's being carried is on the table, right at the cursor.
   claim if @carried is some(hue) { @basins.tabletop.magnet(hue)?.point() == @pointer }
+
+  // A carry's change is over once its magnet is put down.
+  claim if @is_mid_carry() { @carried is not none }
 
   // Magnets are arranged on the whole map only.
   claim @carried is none or not @is_magnified()
@@ -70,10 +66,10 @@ pub type App {
   // A new table is one change, unless it's a later step of a carry, and nothing else is a change.
   claim every pub method except [undo, next_arrangement] {
     if @basins.tabletop == old @basins.tabletop {
-      @history == old @history
+      @history.snapshots == old @history.snapshots
         and @is_mid_carry() == ((old self).is_mid_carry() and @carried == old @carried)
     } else if (old self).is_mid_carry() and @is_mid_carry() {
-      @history == old @history
+      @history.snapshots == old @history.snapshots
     } else {
       @is_one_change_after(old self)
     }
@@ -104,9 +100,10 @@ pub fn App.new() -> App {
   App { basins: Basins.new(tabletop, Viewport.whole(grid)), arrangement }
 }
 
-// Every change to the table or the view goes through here, apart from a slide.
+// Every change to the table or the view goes through here, apart from a slide. A carried magnet
+// takes the cursor with it.
 fn App.start_over(edit self, tabletop: Tabletop, viewport: Viewport) {
-  proved require if @carried is some(hue) { tabletop.magnet(hue)?.point() == @pointer }
+  proved require if @carried is some(hue) { tabletop.magnet(hue) is not none }
   proved require viewport.grid.shows_every_magnet(tabletop)
   proved require if viewport.is_magnified() {
     @carried is none and tabletop.magnets == @basins.tabletop.magnets
@@ -122,6 +119,7 @@ fn App.start_over(edit self, tabletop: Tabletop, viewport: Viewport) {
   }
 
   @swing = none
+  if @carried is some(hue) and tabletop.magnet(hue) is some(spot) { @pointer = spot.point() }
 }
 
 pub fn App.paint_next(edit self) { @basins.paint_next() }

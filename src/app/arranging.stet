@@ -19,21 +19,10 @@ pub fn App.add_magnet(edit self) {
 
   if @is_magnified() { fail Refusal.magnified }
   hue = @basins.tabletop.unused_hue() else fail Refusal.no_color_left
-  before = @snapshot()
-  @put_magnet(hue, @basins.grid().center_of(@cursor()))
-  @record_change(before)
-}
-
-// Afterward no magnet is being carried, since the cursor may not be where this one went.
-fn App.put_magnet(edit self, hue: Hue, spot: Spot) {
-  proved require @basins.grid().shows(spot) and not @is_magnified()
-
-  claim @basins.viewport == old @basins.viewport
-  claim succeeds == (old @basins.tabletop).has_room(hue, spot)
-
+  spot = @basins.grid().center_of(@cursor())
   tabletop = @basins.tabletop.with_magnet(hue, spot) catch e { fail Refusal.blocked(e) }
-  @carried = none
-  @start_over(tabletop, @basins.viewport)
+  @put_down()
+  @edit_table(tabletop, @basins.viewport)
 }
 
 pub fn App.remove_magnet(edit self) {
@@ -47,9 +36,8 @@ pub fn App.remove_magnet(edit self) {
 
   if @is_magnified() { fail Refusal.magnified }
   (hue, _) = @magnet_in_reach() else fail Refusal.no_magnet_here
-  @record_change(@snapshot())
-  @carried = none
-  @start_over(@basins.tabletop.without_magnet(hue), @basins.viewport)
+  @put_down()
+  @edit_table(@basins.tabletop.without_magnet(hue), @basins.viewport)
 }
 
 // Does nothing at either end of the range.
@@ -65,25 +53,23 @@ pub fn App.change_friction(edit self, change: Int) {
 
   if change == 0 { return }
   friction = Friction.of(@basins.tabletop.friction + change) else return
-  @record_change(@snapshot())
-  @start_over(@basins.tabletop.with_friction(friction), @basins.viewport)
+  @edit_table(@basins.tabletop.with_friction(friction), @basins.viewport)
 }
 
 // A run of these is one change, so a held key can't push the visitor's table out of the history.
 pub fn App.next_arrangement(edit self) {
   claim @is_browsing() and @carried is none
   claim if (old self).is_browsing() {
-    @history == old @history
+    @history.snapshots == old @history.snapshots
   } else {
     @is_one_change_after(old self)
   }
 
-  if @open_change != :browsing { @record_change(@snapshot()) }
-  @open_change = :browsing
   @show_whole_map()
-  @arrangement = @arrangement.next()
-  @carried = none
-  tabletop = @arrangement.tabletop()
+  @put_down()
+  next = @arrangement.next()
+  tabletop = next.tabletop()
   grid = Grid.fitting(tabletop, @basins.grid().columns, @basins.grid().rows)
-  @start_over(tabletop, Viewport.whole(grid))
+  @edit_table(tabletop, Viewport.whole(grid), part_of: :browsing)
+  @arrangement = next  // This comes last, so that the history has the one before.
 }

@@ -6,7 +6,7 @@ pub fn App.pick_up_or_put_down(edit self) {
   claim @basins == old @basins
 
   if @carried is not none {
-    @carried = none
+    @put_down()
     return
   }
 
@@ -14,7 +14,12 @@ pub fn App.pick_up_or_put_down(edit self) {
   (hue, spot) = @magnet_in_reach() else fail Refusal.no_magnet_here
   @pointer = spot.point()
   @carried = hue
-  if @open_change == :carry { @open_change = none }
+}
+
+// Every carry ends here. It does nothing if no magnet is in hand.
+fn App.put_down(edit self) {
+  @history.end_carry()
+  @carried = none
 }
 
 fn App.carry_along(edit self, hue: Hue, direction: Direction, cells: Size) {
@@ -49,12 +54,8 @@ fn App.carry_to(edit self, hue: Hue, spot: Spot) {
   claim if fails { identical(self, old self) }
   claim if succeeds { @pointer == spot.point() and @has_carried_on_from(old self) }
 
-  before = @snapshot()
-  @put_magnet(hue, spot)
-  if @open_change != :carry { @record_change(before) }
-  @pointer = spot.point()
-  @carried = hue
-  @open_change = :carry
+  tabletop = @basins.tabletop.with_magnet(hue, spot) catch e { fail Refusal.blocked(e) }
+  @edit_table(tabletop, @basins.viewport, part_of: :carry)
 }
 
 // ## For the proofs
@@ -65,7 +66,7 @@ spec fn App.has_carried_on_from(self, earlier: App) -> Bool {
     and @swing is none
     and @is_mid_carry()
     and if earlier.is_mid_carry() {
-      @history == earlier.history
+      @history.snapshots == earlier.history.snapshots
     } else {
       @is_one_change_after(earlier)
     }

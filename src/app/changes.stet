@@ -1,13 +1,18 @@
-// Making a change to the table, and taking one back.
+// Making a change to the table, and taking one back. history.stet says when one begins and ends.
 part of app
 
-fn App.snapshot(self) -> Snapshot {
-  Snapshot { tabletop: @basins.tabletop, arrangement: @arrangement, grid: @basins.grid() }
-}
+// Every edit of the table goes through here, once it's known that it won't be refused.
+fn App.edit_table(edit self, tabletop: Tabletop, viewport: Viewport, part_of: LongChange? = none) {
+  proved require if @carried is some(hue) { tabletop.magnet(hue) is not none }
+  proved require if part_of == :carry { @carried is not none }
+  proved require viewport.grid.shows_every_magnet(tabletop)
+  proved require if viewport.is_magnified() {
+    @carried is none and tabletop.magnets == @basins.tabletop.magnets
+  }
 
-fn App.record_change(edit self, before: Snapshot) {
-  @history.push(before)
-  @open_change = none
+  before = Snapshot { tabletop: @basins.tabletop, arrangement: @arrangement, grid: @basins.grid() }
+  @history.record(before, part_of)
+  @start_over(tabletop, viewport)
 }
 
 // Takes back the latest change that's left.
@@ -35,9 +40,8 @@ pub fn App.undo(edit self) {
 
   before = @history.pop() else fail Refusal.nothing_to_undo
   whole = Viewport.whole(before.grid_to_restore(@basins.grid()))
+  @put_down()
   @pointer = @pointer_for(whole)
-  @carried = none
-  @open_change = none
   @arrangement = before.arrangement
   @start_over(before.tabletop, whole)
 }
@@ -71,9 +75,9 @@ fn App.pointer_for(self, whole: Viewport) -> Point {
 
 // ## For the proofs
 
-spec fn App.is_mid_carry(self) -> Bool { @carried is not none and @open_change == :carry }
+spec fn App.is_mid_carry(self) -> Bool { @history.open_change == :carry }
 
-spec fn App.is_browsing(self) -> Bool { @open_change == :browsing }
+spec fn App.is_browsing(self) -> Bool { @history.open_change == :browsing }
 
 spec fn App.is_one_change_after(self, earlier: App) -> Bool {
   @history.adds_to(earlier.history, Snapshot {

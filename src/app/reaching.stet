@@ -74,7 +74,7 @@ pub fn App.jump_to_next_magnet(edit self) {
   first = if @magnet_in_reach() is some((hue, _)) { Int(hue) + 1 } else { 0 }
   for index in first..first + Hue.all.size {
     spot = @basins.tabletop.magnet(Hue.all[index % Hue.all.size]) else continue
-    @carried = none
+    @put_down()
     @pointer = spot.point()
     return
   }
