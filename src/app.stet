@@ -28,8 +28,8 @@ pub type Refusal =
 pub type App {
   pub readonly basins: Basins,
   arrangement: Arrangement,  // the one that the visitor last started from
-  // The cursor is a place on the table, so that it survives a resize.
-  pointer: Point = first_pointer,
+  // A place on the table survives a resize. `cursor_cell` says where it's shown on the screen.
+  cursor_on_table: Point = first_cursor_on_table,
   pub readonly carried: Hue? = none,
   pub readonly swing: Swing? = none,
   history: History = History.new(),
@@ -40,7 +40,7 @@ pub type App {
   }
 
   // A magnet that's being carried is on the table, right at the cursor.
-  claim if @carried is some(hue) { @basins.tabletop.magnet(hue)?.point() == @pointer }
+  claim if @carried is some(hue) { @basins.tabletop.magnet(hue)?.point() == @cursor_on_table }
 
   // A carry's change is over once its magnet is put down.
   claim if @is_mid_carry() { @carried is not none }
@@ -119,17 +119,19 @@ fn App.start_over(edit self, tabletop: Tabletop, viewport: Viewport) {
   }
 
   @swing = none
-  if @carried is some(hue) and tabletop.magnet(hue) is some(spot) { @pointer = spot.point() }
+  if @carried is some(hue) and tabletop.magnet(hue) is some(spot) {
+    @cursor_on_table = spot.point()
+  }
 }
 
 pub fn App.paint_next(edit self) { @basins.paint_next() }
 
 // Replaces any earlier swing.
 pub fn App.release(edit self) {
-  claim @swing is some(watched) and watched.start == @cursor()
+  claim @swing is some(watched) and watched.start == @cursor_cell()
   claim @basins == old @basins
 
-  @swing = Swing.new(@basins, @cursor())
+  @swing = Swing.new(@basins, @cursor_cell())
 }
 
 pub fn App.clear_swing(edit self) { @swing = none }

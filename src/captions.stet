@@ -42,7 +42,9 @@ fn forecast(outcome: Outcome) -> Text {
 }
 
 spec fn is_at_ended_swing(state: App) -> Bool {
-  state.swing is some(watched) and watched.ending() is not none and watched.start == state.cursor()
+  state.swing is some(watched)
+    and watched.ending() is not none
+    and watched.start == state.cursor_cell()
 }
 
 pub fn status(state: App) -> Text {
@@ -68,10 +70,10 @@ pub fn status(state: App) -> Text {
 
   // Any other cursor is told what a swing from its own cell would do, if that cell is finished.
   claim if state.carried is none and not state.is_swinging() and not is_at_ended_swing(state) {
-    if state.basins.ending(state.cursor()) is none {
+    if state.basins.ending(state.cursor_cell()) is none {
       result.starts_with("This cell isn't finished")
     } else {
-      match true_ending(state.basins.tabletop, state.basins.viewport, state.cursor()).outcome {
+      match true_ending(state.basins.tabletop, state.basins.viewport, state.cursor_cell()).outcome {
         :captured(hue) => result == "From here the bob settles on the {hue.name} magnet."
         :stalled => result.starts_with("From here the bob stalls")
         :unsettled => result.starts_with("From here the bob doesn't settle")
@@ -89,10 +91,12 @@ pub fn status(state: App) -> Text {
       return "Swinging… {forecast(promised.outcome)}"
     }
 
-    if watched.start == state.cursor() { return "{report(actual.outcome)} Esc clears its path." }
+    if watched.start == state.cursor_cell() {
+      return "{report(actual.outcome)} Esc clears its path."
+    }
   }
 
-  ending = state.basins.ending(state.cursor())
+  ending = state.basins.ending(state.cursor_cell())
     else return "This cell isn't finished, so its color is only a guess."
 
   promise(ending.outcome)

@@ -122,7 +122,7 @@ fn draw_bare_table(edit frame: Frame, watched: Swing, palette: Palette) {
 fn draw_map(edit frame: Frame, app: App, palette: Palette) {
   var marks: Marks = Map()
   if app.swing is some(watched) { mark_path(edit marks, watched, :old_path) }
-  mark_cursor(edit marks, app.cursor())
+  mark_cursor(edit marks, app.cursor_cell())
   draw_cells(edit frame, palette, cell => marks.get(cell) else map_ink(app.basins, cell))
   for signpost in signposts.for_view(app) {
     style = inks.label_style(:finished(:captured(signpost.hue), 0), palette)

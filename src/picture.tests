@@ -20,6 +20,6 @@ test "the first map's red cells come in four shades" {
   expect shown[Cell { column: 40, row: 19 }] == Color.numbered(203)
   expect shown[Cell { column: 40, row: 20 }] == Color.numbered(196)
   for cell, color in shown {
-    expect color == painted[cell] or cells_apart(cell, kiosk.exhibit.app.cursor()) == 1
+    expect color == painted[cell] or cells_apart(cell, kiosk.exhibit.app.cursor_cell()) == 1
   }
 }

@@ -79,7 +79,7 @@ pub fn for_view(app: App) -> List<Signpost> {
   viewport = app.basins.viewport
   var taken = Set<Place>(), outside = List<(Hue, Cell)>()
   for across in -1..=1 {
-    for down in -1..=1 { taken.add(place_of(app.cursor().moved(across, down))) }
+    for down in -1..=1 { taken.add(place_of(app.cursor_cell().moved(across, down))) }
   }
 
   for hue in Hue.all {

@@ -7,7 +7,7 @@ pub fn App.add_magnet(edit self) {
   // On the whole map it's refused only if there's no color or no room for it, and it never replaces
   // a magnet.
   claim if not @is_magnified() and (old @basins.tabletop).unused_hue() is some(hue) {
-    spot = @basins.grid().center_of((old self).cursor())
+    spot = @basins.grid().center_of((old self).cursor_cell())
     succeeds == (old @basins.tabletop).has_room(hue, spot)
       and if succeeds {
         @basins.tabletop.magnet(hue) == spot
@@ -19,7 +19,7 @@ pub fn App.add_magnet(edit self) {
 
   if @is_magnified() { fail Refusal.magnified }
   hue = @basins.tabletop.unused_hue() else fail Refusal.no_color_left
-  spot = @basins.grid().center_of(@cursor())
+  spot = @basins.grid().center_of(@cursor_cell())
   tabletop = @basins.tabletop.with_magnet(hue, spot) catch e { fail Refusal.blocked(e) }
   @put_down()
   @edit_table(tabletop, @basins.viewport)
@@ -49,7 +49,7 @@ pub fn App.change_friction(edit self, change: Int) {
     @basins == old @basins
   }
 
-  claim @basins.viewport == old @basins.viewport and @pointer == old @pointer
+  claim @basins.viewport == old @basins.viewport and @cursor_on_table == old @cursor_on_table
 
   if change == 0 { return }
   friction = Friction.of(@basins.tabletop.friction + change) else return

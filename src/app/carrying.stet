@@ -12,7 +12,7 @@ pub fn App.pick_up_or_put_down(edit self) {
 
   if @is_magnified() { fail Refusal.magnified }
   (hue, spot) = @magnet_in_reach() else fail Refusal.no_magnet_here
-  @pointer = spot.point()
+  @cursor_on_table = spot.point()
   @carried = hue
 }
 
@@ -38,11 +38,11 @@ fn App.carry_along(edit self, hue: Hue, direction: Direction, cells: Size) {
     invariant if steps == 0 { identical(self, old self) } else { @has_carried_on_from(old self) }
 
     // Each step leads farther away, so the table never comes back to what it was.
-    invariant steps == 0 or direction.leads(old @pointer, @pointer)
+    invariant steps == 0 or direction.leads(old @cursor_on_table, @cursor_on_table)
 
-    to = @cursor().moved(direction.columns, direction.rows)
+    to = @cursor_cell().moved(direction.columns, direction.rows)
     if not grid.has(to) { return }
-    proof a_step_leads_onward(@basins.viewport, @pointer, direction, to)
+    proof a_step_leads_onward(@basins.viewport, @cursor_on_table, direction, to)
     @carry_to(hue, grid.center_of(to))
   }
 }
@@ -52,7 +52,9 @@ fn App.carry_to(edit self, hue: Hue, spot: Spot) {
 
   claim @basins.viewport == old @basins.viewport and @carried == hue
   claim if fails { identical(self, old self) }
-  claim if succeeds { @pointer == spot.point() and @has_carried_on_from(old self) }
+  claim if succeeds {
+    @cursor_on_table == spot.point() and @has_carried_on_from(old self)
+  }
 
   tabletop = @basins.tabletop.with_magnet(hue, spot) catch e { fail Refusal.blocked(e) }
   @edit_table(tabletop, @basins.viewport, part_of: :carry)

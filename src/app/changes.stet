@@ -34,29 +34,30 @@ pub fn App.undo(edit self) {
   claim @basins.grid().is_no_closer_than(old @basins.grid())
 
   // Whatever scale the map comes back at, the cursor is over the spot where it was last seen.
-  claim if succeeds and @cursor() returns cell {
+  claim if succeeds and @cursor_cell() returns cell {
     cell == @basins.viewport.cell_at((old self).spot_shown())
   }
 
   before = @history.pop() else fail Refusal.nothing_to_undo
   whole = Viewport.whole(before.grid_to_restore(@basins.grid()))
   @put_down()
-  @pointer = @pointer_for(whole)
+  @cursor_on_table = @cursor_after_undo(whole)
   @arrangement = before.arrangement
   @start_over(before.tabletop, whole)
 }
 
-// Returns the pointer that keeps the cursor over its spot, on a whole map that's no closer.
-fn App.pointer_for(self, whole: Viewport) -> Point {
+// Returns the place on the table that keeps the cursor where it's seen, on a whole map that's no
+// closer.
+fn App.cursor_after_undo(self, whole: Viewport) -> Point {
   proved require not whole.is_magnified() and whole.grid.is_no_closer_than(@basins.grid())
 
   claim if whole.cell_at(result) returns cell {
     cell == whole.cell_at(@spot_shown()) and whole.grid.has(cell)
   }
 
-  (viewport, cursor) = (@basins.viewport, @cursor())
-  is_pushed_to_edge = not viewport.grid.has(viewport.cell_at(@pointer))
-  spot = if is_pushed_to_edge { viewport.start_of(cursor) } else { @pointer }
+  (viewport, cursor) = (@basins.viewport, @cursor_cell())
+  is_pushed_to_edge = not viewport.grid.has(viewport.cell_at(@cursor_on_table))
+  spot = if is_pushed_to_edge { viewport.start_of(cursor) } else { @cursor_on_table }
   proof if is_pushed_to_edge {
     a_start_is_on_the_map(viewport, cursor)
   } else {
@@ -91,5 +92,9 @@ spec fn App.is_one_change_after(self, earlier: App) -> Bool {
 // of the edge's cell.
 spec fn App.spot_shown(self) -> Point {
   viewport = @basins.viewport
-  if viewport.cell_at(@pointer) == @cursor() { @pointer } else { viewport.start_of(@cursor()) }
+  if viewport.cell_at(@cursor_on_table) == @cursor_cell() {
+    @cursor_on_table
+  } else {
+    viewport.start_of(@cursor_cell())
+  }
 }

@@ -2,7 +2,7 @@
 part of app
 
 // The cursor starts where the borders are tangled.
-const first_pointer = Spot { x: 2000, y: -1300 }.point()
+const first_cursor_on_table = Spot { x: 2000, y: -1300 }.point()
 
 pub table Direction | columns: Int | rows: Int {
   left              | -1           | 0
@@ -11,8 +11,9 @@ pub table Direction | columns: Int | rows: Int {
   down              | 0            | 1
 }
 
-pub fn App.cursor(self) -> Cell {
-  @basins.grid().nearest_inside(@basins.viewport.cell_at(@pointer))
+// Where the cursor is on the screen. That's at an edge, if its place on the table is off the map.
+pub fn App.cursor_cell(self) -> Cell {
+  @basins.grid().nearest_inside(@basins.viewport.cell_at(@cursor_on_table))
 }
 
 // Moves the cursor and any magnet that it carries, as far as the whole map's edge. It stops and
@@ -25,7 +26,7 @@ pub fn App.move(edit self, direction: Direction, cells: Size) {
 
   claim if old @carried is none
       and (not @is_magnified() or @basins.viewport == old @basins.viewport) {
-    identical(self, App { ..old self, pointer: @pointer })
+    identical(self, App { ..old self, cursor_on_table: @cursor_on_table })
   }
 
   claim if @basins.tabletop != old @basins.tabletop { @is_mid_carry() }
@@ -33,7 +34,7 @@ pub fn App.move(edit self, direction: Direction, cells: Size) {
   if @carried is some(hue) {
     @carry_along(hue, direction, cells)
   } else {
-    @move_cursor_to(@cursor().moved(direction.columns * cells, direction.rows * cells))
+    @move_cursor_to(@cursor_cell().moved(direction.columns * cells, direction.rows * cells))
   }
 }
 
@@ -50,9 +51,9 @@ fn App.move_cursor_to(edit self, target: Cell) {
   if viewport != @basins.viewport {
     @swing = none
     @basins = @basins.slid_to(viewport)
-  } else if cursor == @cursor() {
+  } else if cursor == @cursor_cell() {
     return
   }
 
-  @pointer = viewport.start_of(cursor)
+  @cursor_on_table = viewport.start_of(cursor)
 }

@@ -22,12 +22,12 @@ pub fn App.magnet_in_reach(self) -> (Hue, Spot)? {
 
   if @is_magnified() { return none }
   for hue in Hue.all {
-    if @basins.tabletop.magnet(hue) is some(spot) and spot.point() == @pointer {
+    if @basins.tabletop.magnet(hue) is some(spot) and spot.point() == @cursor_on_table {
       return (hue, spot)
     }
   }
 
-  here = @basins.grid().center_of(@cursor())
+  here = @basins.grid().center_of(@cursor_cell())
   var nearest: (Hue, Spot)? = none
   for index, hue in Hue.all {
     invariant if nearest is some((best, place)) {
@@ -45,7 +45,7 @@ pub fn App.magnet_in_reach(self) -> (Hue, Spot)? {
     spot = @basins.tabletop.magnet(hue) else continue
     distance_squared = here.distance_squared(spot)
     is_near = distance_squared < magnet_spacing * magnet_spacing
-    if not is_near and @basins.grid().cell_at(spot) != @cursor() { continue }
+    if not is_near and @basins.grid().cell_at(spot) != @cursor_cell() { continue }
     if nearest is some((_, place)) and here.distance_squared(place) <= distance_squared { continue }
     nearest = (hue, spot)
   }
@@ -75,7 +75,7 @@ pub fn App.jump_to_next_magnet(edit self) {
   for index in first..first + Hue.all.size {
     spot = @basins.tabletop.magnet(Hue.all[index % Hue.all.size]) else continue
     @put_down()
-    @pointer = spot.point()
+    @cursor_on_table = spot.point()
     return
   }
 
@@ -86,17 +86,17 @@ pub fn App.jump_to_next_magnet(edit self) {
 
 // Whether the cursor is exactly on this magnet, and not just near it.
 spec fn App.is_at(self, hue: Hue) -> Bool {
-  not @is_magnified() and @basins.tabletop.magnet(hue)?.point() == @pointer
+  not @is_magnified() and @basins.tabletop.magnet(hue)?.point() == @cursor_on_table
 }
 
 // From the middle of the cursor's cell, in square millimeters.
 spec fn App.distance_squared_to(self, spot: Spot) -> Int {
-  @basins.grid().center_of(@cursor()).distance_squared(spot)
+  @basins.grid().center_of(@cursor_cell()).distance_squared(spot)
 }
 
 spec fn App.can_reach(self, spot: Spot) -> Bool {
   not @is_magnified()
-    and (@distance_squared_to(spot) < 500 * 500 or @basins.grid().cell_at(spot) == @cursor())
+    and (@distance_squared_to(spot) < 500 * 500 or @basins.grid().cell_at(spot) == @cursor_cell())
 }
 
 spec fn is_next_magnet(tabletop: Tabletop, from: Hue, to: Hue) -> Bool {

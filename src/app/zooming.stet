@@ -11,17 +11,18 @@ pub fn App.zoom_in(edit self) {
   // The cursor keeps its place on the screen, and its bob starts exactly where it did.
   claim if succeeds {
     @basins.viewport.zoom.times == 3 * old @basins.viewport.zoom.times
-      and @cursor() == (old self).cursor()
-      and @basins.viewport.start_of(@cursor()) == (old @basins.viewport).start_of(@cursor())
+      and @cursor_cell() == (old self).cursor_cell()
+      and @basins.viewport.start_of(@cursor_cell())
+        == (old @basins.viewport).start_of(@cursor_cell())
   }
 
   if @carried is not none { fail Refusal.carrying }
-  closer = @basins.viewport.zoomed_in(@cursor()) else fail Refusal.closest_zoom
-  cursor = @cursor()
+  closer = @basins.viewport.zoomed_in(@cursor_cell()) else fail Refusal.closest_zoom
+  cursor = @cursor_cell()
   proof parts_are_a_third_apart(@basins.viewport, cursor, closer, cursor, no_offset)
 
   proof a_start_is_in_its_own_cell(closer, cursor)
-  @pointer = closer.start_of(cursor)
+  @cursor_on_table = closer.start_of(cursor)
   @start_over(@basins.tabletop, closer)
 }
 
@@ -29,7 +30,7 @@ pub fn App.zoom_in(edit self) {
 fn App.widen_to(edit self, wider: Viewport) {
   proved require @carried is none and wider.grid == @basins.grid()
 
-  @pointer = wider.start_of(wider.cell_at(@basins.viewport.start_of(@cursor())))
+  @cursor_on_table = wider.start_of(wider.cell_at(@basins.viewport.start_of(@cursor_cell())))
   @start_over(@basins.tabletop, wider)
 }
 
@@ -42,7 +43,7 @@ pub fn App.zoom_out(edit self) {
     3 * @basins.viewport.zoom.times == old @basins.viewport.zoom.times
   }
 
-  wider = @basins.viewport.zoomed_out(@cursor()) else fail Refusal.widest_zoom
+  wider = @basins.viewport.zoomed_out(@cursor_cell()) else fail Refusal.widest_zoom
   @widen_to(wider)
 }
 

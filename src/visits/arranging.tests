@@ -10,12 +10,12 @@ const shift_up = "\x1b[1;2A"
 test "the cursor moves by one cell or by five, and stops at the edge" {
   var kiosk = Kiosk.new()
   _ = kiosk.press("H".repeat(20) + "J".repeat(20))
-  expect kiosk.exhibit.app.cursor() == Cell { column: 0, row: 41 }
+  expect kiosk.exhibit.app.cursor_cell() == Cell { column: 0, row: 41 }
   _ = kiosk.press(right + "l" + shift_up)
-  expect kiosk.exhibit.app.cursor() == Cell { column: 2, row: 36 }
+  expect kiosk.exhibit.app.cursor_cell() == Cell { column: 2, row: 36 }
   for cell, color in kiosk.colors() {
     expect (color == Ink.cursor.color(:rich))
-      == (cells_apart(cell, kiosk.exhibit.app.cursor()) == 1)
+      == (cells_apart(cell, kiosk.exhibit.app.cursor_cell()) == 1)
   }
 }
 
@@ -31,7 +31,7 @@ test "resizing there and back puts the cursor back, even after a refused u" {
 
 test "a magnet is added, carried, put down and removed" {
   var kiosk = Kiosk.new()
-  start = kiosk.exhibit.app.cursor()
+  start = kiosk.exhibit.app.cursor_cell()
   expect kiosk.press("a").contains("[G]") and kiosk.magnet_cell(:green) == start
   expect kiosk.press("cLj").contains("Carrying the green magnet")
   expect kiosk.press("cLL").contains("(G)")
@@ -78,7 +78,7 @@ test "a magnet near the edge stays in view when the screen narrows" {
   var kiosk = Kiosk.new()
   _ = kiosk.press("LLLLac")
   expect kiosk.resize(40, 40).contains("[G")
-  expect kiosk.magnet_cell(:green) == kiosk.exhibit.app.cursor()
+  expect kiosk.magnet_cell(:green) == kiosk.exhibit.app.cursor_cell()
 }
 
 test "+ and - change the friction, and stop at its ends" {

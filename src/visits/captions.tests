@@ -73,7 +73,7 @@ test "from 40 columns up every status caption is shown whole, and leaves the map
   for keys in ["nnnnn\t", "\t", "\t", "\t", "\t", "\t", "\tx".repeat(6), "-------LL"] {
     _ = kiosk.press(keys)
     kiosk.expect_whole_caption()
-    while kiosk.exhibit.app.basins.ending(kiosk.exhibit.app.cursor()) is none {
+    while kiosk.exhibit.app.basins.ending(kiosk.exhibit.app.cursor_cell()) is none {
       kiosk.exhibit.app.paint_next()
     }
 

@@ -49,7 +49,7 @@ fn Kiosk.expect_nothing_hidden(edit self) {
   colors = @colors()
   for across in -1..=1 {
     for down in -1..=1 {
-      cell = @exhibit.app.cursor().moved(across, down)
+      cell = @exhibit.app.cursor_cell().moved(across, down)
       is_covered = under_magnets.has(Cell { column: cell.column, row: cell.row / 2 })
       if grid.has(cell) and not is_covered { expect colors.has(cell) }
     }
@@ -71,5 +71,5 @@ test "edge letters go around a corner when their side is full" {
   _ = kiosk.press("nnnnnLLLLiii" + "H".repeat(14))
   for letter in magnet_letters.chars { expect kiosk.map_lines().join("").count("{letter}") == 1 }
   expect kiosk.map_lines().any(line => line.trim_prefix("←").contains("←"))
-  expect kiosk.colors().has(kiosk.exhibit.app.cursor())
+  expect kiosk.colors().has(kiosk.exhibit.app.cursor_cell())
 }

@@ -9,7 +9,7 @@ test "a bob that stalls or never settles starts from a gray cell" {
   _ = kiosk.press(keys + " ")
   kiosk.wait_for_calm()
   expect kiosk.text().contains(report)
-  expect kiosk.colors().get(kiosk.exhibit.app.cursor()) == Color.numbered(243)
+  expect kiosk.colors().get(kiosk.exhibit.app.cursor_cell()) == Color.numbered(243)
 }
 
 test "a bob that creeps toward a lone magnet is won by it" {

@@ -60,7 +60,7 @@ pub fn Kiosk.finish_swing(edit self) {
 }
 
 pub fn Kiosk.move_to(edit self, column: Int, row: Int) {
-  cursor = @exhibit.app.cursor()
+  cursor = @exhibit.app.cursor_cell()
   (across, down) = (column - cursor.column, row - cursor.row)
   _ = @press((if across < 0 { "h" } else { "l" }).repeat(across.abs()))
   _ = @press((if down < 0 { "k" } else { "j" }).repeat(down.abs()))
@@ -183,7 +183,7 @@ pub fn Kiosk.map_size(self) -> (Int, Int) { (@grid().columns, @grid().rows) }
 pub fn Kiosk.magnification(self) -> Int { @exhibit.app.basins.viewport.zoom.times }
 
 pub fn Kiosk.cursor(self) -> (Int, Int) {
-  (@exhibit.app.cursor().column, @exhibit.app.cursor().row)
+  (@exhibit.app.cursor_cell().column, @exhibit.app.cursor_cell().row)
 }
 
 pub fn Kiosk.magnet_cell(self, hue: Hue) -> Cell? {

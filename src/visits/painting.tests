@@ -49,7 +49,8 @@ test "a finished map shows each cell's own outcome, and then the program rests" 
   expect kiosk.text().contains("map finished")
   for cell, color in kiosk.colors() {
     ending = kiosk.exhibit.app.basins.ending(cell) else panic("the map is finished")
-    expect is_color_of(color, ending.outcome) or cells_apart(cell, kiosk.exhibit.app.cursor()) == 1
+    expect is_color_of(color, ending.outcome)
+      or cells_apart(cell, kiosk.exhibit.app.cursor_cell()) == 1
   }
 }
 

@@ -17,7 +17,7 @@ test "a magnet can be grabbed from half a meter, and another added from beyond t
 
 test "a magnet in the cursor's cell can be grabbed, however large the cell" {
   var kiosk = Kiosk.new(80, 4)
-  expect kiosk.magnet_cell(:red) == kiosk.exhibit.app.cursor()
+  expect kiosk.magnet_cell(:red) == kiosk.exhibit.app.cursor_cell()
   expect kiosk.press("c").contains("Carrying the red magnet")
 }
 
@@ -26,7 +26,7 @@ test "a magnet in the cursor's cell can be grabbed, even if one next door is nea
   _ = kiosk.press("\tx\tx\tx" + "H".repeat(16) + "K".repeat(9))
   _ = kiosk.press("L".repeat(8) + "JJJJj" + "a" + "hJa" + "l")
   _ = kiosk.resize(80, 5)
-  expect kiosk.magnet_cell(:red) == kiosk.exhibit.app.cursor()
+  expect kiosk.magnet_cell(:red) == kiosk.exhibit.app.cursor_cell()
   expect kiosk.press("c").contains("Carrying the red magnet")
 }
 
@@ -49,7 +49,7 @@ test "Tab goes to the magnet after the one in reach, or to the first if none is"
   (steps, hue, cursor) = each((3, Hue.yellow, (47, 25)), (5, Hue.red, (40, 12)))
   var kiosk = Kiosk.new()
   _ = kiosk.press("\t\t" + "h".repeat(steps) + "\t")
-  expect kiosk.cursor() == cursor and kiosk.magnet_cell(hue) == kiosk.exhibit.app.cursor()
+  expect kiosk.cursor() == cursor and kiosk.magnet_cell(hue) == kiosk.exhibit.app.cursor_cell()
 }
 
 test "of magnets that share a character, the one in reach is shown" {

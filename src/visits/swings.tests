@@ -9,7 +9,8 @@ test "the bob is seen to end on the magnet whose color was under the cursor" {
   var kiosk = Kiosk.new()
   _ = kiosk.press(each("", "l", "j", "LLL", "HHHHHHHHHHJJJJJ"))
   kiosk.wait_for_calm()
-  color = kiosk.colors().get(kiosk.exhibit.app.cursor()) else panic("the cursor's cell is in view")
+  color =
+    kiosk.colors().get(kiosk.exhibit.app.cursor_cell()) else panic("the cursor's cell is in view")
   hue = winner_shown_by(color) else panic("it has a color")
   expect kiosk.text().contains("settles on the {hue.name} magnet")
   expect kiosk.press(" ").contains("The map promises {hue.name}")
@@ -39,17 +40,17 @@ test "the bob and its path are drawn where it has really been, and Esc leaves no
   app = kiosk.exhibit.app
   watched = app.swing else panic("it was released")
   grid = app.basins.grid()
-  var bob = Bob.released_at(grid.center_of(app.cursor()).point())
-  var visited = [app.cursor()] + List<Cell>()
+  var bob = Bob.released_at(grid.center_of(app.cursor_cell()).point())
+  var visited = [app.cursor_cell()] + List<Cell>()
   for _ in 1..watched.path.size {
     bob = bob.next(app.basins.tabletop)
     visited.push(grid.cell_at(bob.spot()))
   }
 
   now = visited[visited.size - 1]
-  expect now != app.cursor() and kiosk.find_on_map("●") == (now.column, now.row / 2)
+  expect now != app.cursor_cell() and kiosk.find_on_map("●") == (now.column, now.row / 2)
   for cell, color in kiosk.colors() {
-    if cells_apart(cell, app.cursor()) <= 1 { continue }
+    if cells_apart(cell, app.cursor_cell()) <= 1 { continue }
     if visited.has(cell) { expect is_path_color(color) }
     if visited.last_items(10).has(cell) { expect color == Ink.fresh_path.color(:rich) }
     if visited.all(step => cells_apart(step, cell) > 1) { expect color == before[cell] }
@@ -143,7 +144,7 @@ test "a swing from a magnified view shows the whole table, its start and a brigh
   // The swing is run again here, with no Swing.
   app = kiosk.exhibit.app
   watched = app.swing else panic("it was released")
-  var bob = Bob.released_at(app.basins.viewport.start_of(app.cursor())), visited = List<Cell>()
+  var bob = Bob.released_at(app.basins.viewport.start_of(app.cursor_cell())), visited = List<Cell>()
   for _ in watched.path {
     visited.push(app.basins.grid().cell_at(bob.spot()))
     bob = bob.next(app.basins.tabletop)

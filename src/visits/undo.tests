@@ -124,9 +124,9 @@ test "u leaves a magnified cursor over its spot, when it zooms out for a magnet"
   _ = kiosk.press("LLLLLax")
   _ = kiosk.resize(80, 48)
   _ = kiosk.press("Hhil")
-  spot = kiosk.exhibit.app.basins.viewport.start_of(kiosk.exhibit.app.cursor())
+  spot = kiosk.exhibit.app.basins.viewport.start_of(kiosk.exhibit.app.cursor_cell())
   _ = kiosk.press("u")
-  expect kiosk.exhibit.app.cursor() == kiosk.exhibit.app.basins.viewport.cell_at(spot)
+  expect kiosk.exhibit.app.cursor_cell() == kiosk.exhibit.app.basins.viewport.cell_at(spot)
 }
 
 test "u brings a magnified cursor back to the middle of its cell, and leaves another at its spot" {
@@ -184,12 +184,12 @@ fn Diary.check_undo(edit self, edit kiosk: Kiosk) {
   expect not kiosk.has_map_colors() and not kiosk.shows_bob()
   kiosk.expect_every_magnet_in_view()
 
-  spot = before.basins.viewport.start_of(before.cursor())
+  spot = before.basins.viewport.start_of(before.cursor_cell())
   if before.is_magnified() or after.basins.grid() == before.basins.grid() {
-    expect after.cursor() == after.basins.viewport.cell_at(spot)
+    expect after.cursor_cell() == after.basins.viewport.cell_at(spot)
   } else {
     // The cursor's spot may have been anywhere in its old cell, so the two cells have to overlap.
-    middle = after.basins.viewport.start_of(after.cursor())
+    middle = after.basins.viewport.start_of(after.cursor_cell())
     widths = before.basins.viewport.cell_width() + after.basins.viewport.cell_width()
     expect 2 * max((middle.x - spot.x).abs(), (middle.y - spot.y).abs()) < widths
   }

@@ -34,7 +34,7 @@ test "each finished cell agrees with the middle one of its nine" {
   var kiosk = Kiosk.new(30, 13)
   for _ in 0..6 {
     _ = kiosk.finish_map()
-    (wide, cursor) = (kiosk.exhibit.app.basins, kiosk.exhibit.app.cursor())
+    (wide, cursor) = (kiosk.exhibit.app.basins, kiosk.exhibit.app.cursor_cell())
     _ = kiosk.press("i")
     _ = kiosk.finish_map()
     for across in -2..=2 {
@@ -108,7 +108,7 @@ test "magnets are arranged on the whole map only" {
   }
 
   expect kiosk.press("\t").contains("[R]") and kiosk.magnification() == 1
-  expect kiosk.magnet_cell(:red) == kiosk.exhibit.app.cursor()
+  expect kiosk.magnet_cell(:red) == kiosk.exhibit.app.cursor_cell()
   expect kiosk.press("ci").contains("can't magnify while carrying")
   expect kiosk.exhibit.app.carried == Hue.red and kiosk.magnification() == 1
 }
@@ -117,7 +117,7 @@ test "even a magnet that's right at a magnified cursor can't be grabbed" {
   var kiosk = Kiosk.new()
   expect kiosk.press("aiii").contains("(G)")
   expect kiosk.press(each("a", "c", "x")).contains("whole map. Press o")
-  expect kiosk.magnet_cell(:green) == kiosk.exhibit.app.cursor()
+  expect kiosk.magnet_cell(:green) == kiosk.exhibit.app.cursor_cell()
 }
 
 test "with no magnets, Tab is refused and a magnified view stays" {
