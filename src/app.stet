@@ -4,7 +4,7 @@ import ./basins { Basins }
 import ./grid { Cell, Extent, Grid, least_extent }
 import ./history { History, LongChange, Snapshot }
 import ./swing { Swing }
-import ./tabletop { Friction, Hue, Obstacle, Point, Spot, Tabletop, magnet_spacing }
+import ./tabletop { Friction, Hue, Obstacle, FineSpot, Spot, Tabletop, magnet_spacing }
 import ./viewport {
   Viewport, a_start_is_in_its_own_cell, a_start_is_on_the_map, a_view_is_of_the_map,
   a_wider_map_covers_more, no_offset, parts_are_a_third_apart, the_whole_view_is_the_grid,
@@ -29,7 +29,7 @@ pub type App {
   pub readonly basins: Basins,
   arrangement: Arrangement,  // the one that the visitor last started from
   // A place on the table survives a resize. `cursor_cell` says where it's shown on the screen.
-  cursor_on_table: Point = first_cursor_on_table,
+  cursor_on_table: FineSpot = first_cursor_on_table,
   pub readonly carried: Hue? = none,
   pub readonly swing: Swing? = none,
   history: History = History.new(),
@@ -40,7 +40,7 @@ pub type App {
   }
 
   // A magnet that's being carried is on the table, right at the cursor.
-  claim if @carried is some(hue) { @basins.tabletop.magnet(hue)?.point() == @cursor_on_table }
+  claim if @carried is some(hue) { @basins.tabletop.magnet(hue)?.fine() == @cursor_on_table }
 
   // A carry's change is over once its magnet is put down.
   claim if @is_mid_carry() { @carried is not none }
@@ -119,9 +119,7 @@ fn App.start_over(edit self, tabletop: Tabletop, viewport: Viewport) {
   }
 
   @swing = none
-  if @carried is some(hue) and tabletop.magnet(hue) is some(spot) {
-    @cursor_on_table = spot.point()
-  }
+  if @carried is some(hue) and tabletop.magnet(hue) is some(spot) { @cursor_on_table = spot.fine() }
 }
 
 pub fn App.paint_next(edit self) { @basins.paint_next() }

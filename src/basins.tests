@@ -35,7 +35,7 @@ test "in the end, each cell gets its own swing" (columns: Side, rows: Side) {
   var basins = blank_map(columns, rows)
   while not basins.is_finished() { basins.paint_next() }
   for cell in cells(basins.grid()) {
-    expect basins.ending(cell) == swing_from(basins.grid().center_of(cell).point(), basins.tabletop)
+    expect basins.ending(cell) == swing_from(basins.grid().center_of(cell).fine(), basins.tabletop)
   }
 }
 

@@ -6,7 +6,7 @@
 //
 // Swings are chaotic, so the last bit of any sum can change the winner. That's why the map and the
 // bob that a visitor watches both go through `Bob.next`, one fixed step at a time.
-import ./tabletop { Hue, Point, Spot, Tabletop, points_per_millimeter }
+import ./tabletop { Hue, FineSpot, Spot, Tabletop, fine_units_per_millimeter }
 
 const step_seconds = 0.02
 const gravity_pull = 0.5
@@ -59,8 +59,8 @@ pub type Bob {
 
 // Each coordinate takes a single division, so a whole millimeter gives the very same bits as it
 // does in `Vector.of`.
-pub fn Bob.released_at(start: Point) -> Bob {
-  per_meter = F64(1000 * points_per_millimeter)
+pub fn Bob.released_at(start: FineSpot) -> Bob {
+  per_meter = F64(1000 * fine_units_per_millimeter)
   Bob { position: Vector { x: F64(start.x) / per_meter, y: F64(start.y) / per_meter } }
 }
 
@@ -226,7 +226,7 @@ pub spec fn Bob.fate(self, tabletop: Tabletop) -> Ending {
   @ending(tabletop) else @next(tabletop).fate(tabletop)
 }
 
-spec fn bob_after(start: Point, tabletop: Tabletop, steps: Int) -> Bob {
+spec fn bob_after(start: FineSpot, tabletop: Tabletop, steps: Int) -> Bob {
   require 0 <= steps <= max_steps
 
   claim result.steps == steps
@@ -240,18 +240,18 @@ spec fn bob_after(start: Point, tabletop: Tabletop, steps: Int) -> Bob {
 
 // Whether the bob was slow for the whole second up to this step, and can't climb out of its hollow,
 // on a magnet or off one. It doesn't trust the bob's count.
-spec fn has_settled(start: Point, tabletop: Tabletop, steps: Steps) -> Bool {
+spec fn has_settled(start: FineSpot, tabletop: Tabletop, steps: Steps) -> Bool {
   steps >= 50
     and bob_after(start, tabletop, steps).is_held(tabletop)
     and every step in steps - 49..=steps { bob_after(start, tabletop, step).is_slow() }
 }
 
-spec fn is_on_magnet(start: Point, tabletop: Tabletop, steps: Steps, hue: Hue) -> Bool {
+spec fn is_on_magnet(start: FineSpot, tabletop: Tabletop, steps: Steps, hue: Hue) -> Bool {
   tabletop.magnet(hue) is some(spot) and bob_after(start, tabletop, steps).is_within_15_cm(spot)
 }
 
 // Runs a whole swing at once.
-pub fn swing_from(start: Point, tabletop: Tabletop) -> Ending {
+pub fn swing_from(start: FineSpot, tabletop: Tabletop) -> Ending {
   claim result == Bob.released_at(start).fate(tabletop)
   claim terminates
 

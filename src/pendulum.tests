@@ -28,22 +28,22 @@ fn tabletop_of_exactly(places: [(Int, Int)]) -> Tabletop {
 }
 
 fn outcome_from(start: (Tenths, Tenths), tabletop: Tabletop) -> Outcome {
-  swing_from(spot_at(start).point(), tabletop).outcome
+  swing_from(spot_at(start).fine(), tabletop).outcome
 }
 
 test "the bob is where it was released, to the millimeter" (x: i16, y: i16) {
-  expect Bob.released_at(Spot { x, y }.point()).spot() == Spot { x, y }
+  expect Bob.released_at(Spot { x, y }.fine()).spot() == Spot { x, y }
 }
 
 test "a whole millimeter starts a bob at the same bits that a magnet there has" {
   for x in -100_000..=100_000 {
     spot = Spot { x, y: -x }
-    expect Bob.released_at(spot.point()).position == Vector.of(spot)
+    expect Bob.released_at(spot.fine()).position == Vector.of(spot)
   }
 }
 
 test "a start isn't rounded to the millimeter" (x: i32) {
-  (here, next) = (Point { x, y: x }, Point { x: Int(x) + 1, y: Int(x) + 1 })
+  (here, next) = (FineSpot { x, y: x }, FineSpot { x: Int(x) + 1, y: Int(x) + 1 })
   apart = Bob.released_at(next).position - Bob.released_at(here).position
   expect (apart.x * 729_000.0 - 1.0).abs() < 0.001 and apart.y == apart.x
 }
@@ -63,19 +63,19 @@ test "a bob that balances between two magnets belongs to neither" {
 }
 
 test "with no friction, a bob that keeps crossing a magnet never settles" {
-  ending = swing_from(spot_at((20, 0)).point(), tabletop_of_those_that_fit([(0, 0)], 0))
+  ending = swing_from(spot_at((20, 0)).fine(), tabletop_of_those_that_fit([(0, 0)], 0))
   expect ending == Ending { outcome: :unsettled, steps: max_steps }
 }
 
 test "a bob that's held still over one magnet hasn't settled yet" {
   tabletop = tabletop_of_those_that_fit([(0, 0)], 5)
-  expect Bob.released_at(spot_at((0, 0)).point()).next(tabletop).ending(tabletop) is none
+  expect Bob.released_at(spot_at((0, 0)).fine()).next(tabletop).ending(tabletop) is none
   expect outcome_from((0, 0), tabletop) == :captured(:red)
 }
 
 test "a lone magnet can hold the bob even at the farthest that it may be" {
   tabletop = Tabletop.new().with_magnet(:red, Spot { x: 6000, y: 0 })
-  expect swing_from(Spot { x: 6000, y: 0 }.point(), tabletop).outcome == :captured(:red)
+  expect swing_from(Spot { x: 6000, y: 0 }.fine(), tabletop).outcome == :captured(:red)
 }
 
 // These two go by the limit in NOTES.md, and not by the code's.
@@ -89,10 +89,10 @@ fn Bob.magnet_near(self, tabletop: Tabletop) -> Hue? {
 
 // Keeps a captured bob swinging until its time is up, and checks that it stays by its magnet.
 fn expect_no_escape(start: Spot, tabletop: Tabletop) {
-  ending = swing_from(start.point(), tabletop)
+  ending = swing_from(start.fine(), tabletop)
   :captured(hue) = ending.outcome else return
   magnet = tabletop.magnet(hue) else panic("the winner isn't on the table")
-  var bob = Bob.released_at(start.point())
+  var bob = Bob.released_at(start.fine())
   while bob.steps < max_steps {
     bob = bob.next(tabletop)
     if bob.steps >= ending.steps { expect bob.is_near(magnet) }
@@ -133,7 +133,7 @@ test "a bob that lingers beside a magnet and then rolls away isn't won by it" {
   ])
   start = Spot { x: -2609, y: -1246 }
   expect_no_escape(start, tabletop)
-  expect swing_from(start.point(), tabletop).outcome != :captured(:red)
+  expect swing_from(start.fine(), tabletop).outcome != :captured(:red)
 }
 
 // The places 8 to 15 cm to the right of a magnet where the pulls on a still bob nearly cancel.
@@ -142,7 +142,7 @@ fn lingering_spots(magnet: Spot, tabletop: Tabletop) -> List<Spot> {
   for across in 80..150 by 4 {
     for down in -40..=40 {
       spot = Spot { x: magnet.x + across, y: magnet.y + down }
-      pull = Bob.released_at(spot.point()).acceleration(tabletop)
+      pull = Bob.released_at(spot.fine()).acceleration(tabletop)
       if pull.length_squared() < 0.1 * 0.1 { spots.push(spot) }
     }
   }
@@ -152,7 +152,7 @@ fn lingering_spots(magnet: Spot, tabletop: Tabletop) -> List<Spot> {
 
 // Whether the bob stays within 15 cm of the magnet until its time is up.
 fn never_leaves(start: Spot, magnet: Spot, tabletop: Tabletop) -> Bool {
-  var bob = Bob.released_at(start.point())
+  var bob = Bob.released_at(start.fine())
   while bob.is_near(magnet) and bob.steps < max_steps { bob = bob.next(tabletop) }
   bob.is_near(magnet)
 }
@@ -184,7 +184,7 @@ test "a crowded magnet wins a lingering bob just when the bob would never leave 
       tried += 1
       expect_no_escape(start, tabletop)
       if friction > 0 and never_leaves(start, magnet, tabletop) {
-        expect swing_from(start.point(), tabletop).outcome == :captured(:red)
+        expect swing_from(start.fine(), tabletop).outcome == :captured(:red)
       }
     }
   }
@@ -206,7 +206,7 @@ fn energy(bob: Bob, tabletop: Tabletop) -> F64 {
 // A magnet's well is 5 deep. Steps of a fixed size blur the energy while the bob crosses one.
 test "with no friction, the bob neither gains nor loses energy" {
   tabletop = each(Arrangement.all).tabletop().with_friction(0)
-  var bob = Bob.released_at(Spot { x: 2000, y: -1300 }.point())
+  var bob = Bob.released_at(Spot { x: 2000, y: -1300 }.fine())
   at_release = energy(bob, tabletop)
   while bob.steps < max_steps {
     bob = bob.next(tabletop)
@@ -237,10 +237,10 @@ test "stiffness is the energy's least curve, and changes no faster than its limi
 ) {
   tabletop =
     tabletop_of_exactly([(0, 0), (500, 0), (250, 434), (-250, 434), (-500, 0), (250, -434)])
-  bob = Bob.released_at(Spot { x, y }.point())
+  bob = Bob.released_at(Spot { x, y }.fine())
   expect (bob.stiffness(tabletop) - least_curve(bob.position, tabletop)).abs() < 0.02
 
-  a_millimeter_on = Bob.released_at(Spot { x: x + 1, y }.point())
+  a_millimeter_on = Bob.released_at(Spot { x: x + 1, y }.fine())
   change = (a_millimeter_on.stiffness(tabletop) - bob.stiffness(tabletop)) * 1000.0
   expect change.abs() < max_stiffness_change
 }
@@ -253,7 +253,7 @@ fn Bob.rolled_on(self, tabletop: Tabletop) -> Bob {
 // What a visitor would say of a bob that's left to roll for five minutes, if it has plainly come to
 // rest by then: it was slow for the whole last minute, at the bottom of a hollow.
 fn plain_outcome(start: Spot, tabletop: Tabletop) -> Outcome? {
-  var bob = Bob.released_at(start.point())
+  var bob = Bob.released_at(start.fine())
   while bob.steps < 5 * 60 * 50 { bob = bob.next(tabletop) }
   if tabletop.friction == 0 or bob.slow_steps < 60 * 50 { return none }
   if least_curve(bob.position, tabletop) < 0.1 { return none }
@@ -262,11 +262,11 @@ fn plain_outcome(start: Spot, tabletop: Tabletop) -> Outcome? {
 
 // Checks a swing's ending against what the bob does when nothing stops it.
 fn expect_true_ending(start: Spot, tabletop: Tabletop) {
-  ending = swing_from(start.point(), tabletop)
+  ending = swing_from(start.fine(), tabletop)
   if plain_outcome(start, tabletop) is some(outcome) { expect ending.outcome == outcome }
   if ending.outcome is not :stalled { return }
 
-  var bob = Bob.released_at(start.point())
+  var bob = Bob.released_at(start.fine())
   for step in 1..ending.steps + max_steps {
     bob = bob.rolled_on(tabletop)
     if step >= ending.steps { expect bob.magnet_near(tabletop) is none }
@@ -279,7 +279,7 @@ fn quiet_spots(tabletop: Tabletop) -> List<Spot> {
   var spots = List<Spot>()
   for x in -4500..4500 by 70 {
     for y in -4500..4500 by 70 {
-      pull = Bob.released_at(Spot { x, y }.point()).acceleration(tabletop)
+      pull = Bob.released_at(Spot { x, y }.fine()).acceleration(tabletop)
       if pull.length_squared() < 0.05 * 0.05 { spots.push(Spot { x, y }) }
     }
   }
@@ -359,7 +359,7 @@ test "a bob that's held on open table never gets to a magnet, even with no frict
     tabletop_of_exactly([(each(2370, 2380, 2400, 2450, 2600, 3000, 6000), 0)]).with_friction(0)
   var tried = 0
   for x in 0..2000 by 20 {
-    var bob = Bob.released_at(Spot { x, y: 0 }.point())
+    var bob = Bob.released_at(Spot { x, y: 0 }.fine())
     if not bob.is_held(tabletop) { continue }
     tried += 1
     loop {
@@ -380,7 +380,6 @@ test "a bob that's held on open table never gets to a magnet, even with no frict
 test "more friction stops the bob sooner" {
   friction = each(1..10)
   start = spot_at((20, 10))
-  slower = swing_from(start.point(), tabletop_of_those_that_fit([], friction))
-  expect swing_from(start.point(), tabletop_of_those_that_fit([], friction + 1)).steps
-    < slower.steps
+  slower = swing_from(start.fine(), tabletop_of_those_that_fit([], friction))
+  expect swing_from(start.fine(), tabletop_of_those_that_fit([], friction + 1)).steps < slower.steps
 }

@@ -21,13 +21,13 @@ pub fn Swing.new(map: Basins, start: Cell) -> Swing {
     and result.viewport == map.viewport
     and result.start == start
 
-  point = map.viewport.start_of(start)
+  fine_spot = map.viewport.start_of(start)
   Swing {
     tabletop: map.tabletop,
     viewport: map.viewport,
     start,
-    bob: Bob.released_at(point),
-    path: [Viewport.whole(map.grid()).cell_at(point)],
+    bob: Bob.released_at(fine_spot),
+    path: [Viewport.whole(map.grid()).cell_at(fine_spot)],
   }
 }
 

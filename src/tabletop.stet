@@ -24,11 +24,11 @@ pub fn Spot.distance_squared(self, other: Spot) -> Int {
 
 // A place that's given more finely than a Spot, in 729ths of a millimeter. A cell's width can then
 // be cut in three six times over, with no rounding.
-pub data Point { x: Int, y: Int }
-pub const points_per_millimeter = 729
+pub data FineSpot { x: Int, y: Int }
+pub const fine_units_per_millimeter = 729
 
-pub fn Spot.point(self) -> Point {
-  Point { x: @x * points_per_millimeter, y: @y * points_per_millimeter }
+pub fn Spot.fine(self) -> FineSpot {
+  FineSpot { x: @x * fine_units_per_millimeter, y: @y * fine_units_per_millimeter }
 }
 
 // Why a magnet can't go somewhere.

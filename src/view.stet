@@ -7,7 +7,7 @@ import ./grid { least_extent }
 import ./inks { Palette }
 import ./keys
 import ./picture
-import ./tabletop { max_friction, points_per_millimeter }
+import ./tabletop { max_friction, fine_units_per_millimeter }
 import ./viewport { Viewport }
 
 pub const frame_time = 33ms
@@ -107,7 +107,7 @@ fn title_line(app: App) {
 
 // It has at least two figures, as in 38 mm or 0.16 mm.
 fn cell_width_text(viewport: Viewport) -> Text {
-  millimeters = F64(viewport.cell_width()) / F64(points_per_millimeter)
+  millimeters = F64(viewport.cell_width()) / F64(fine_units_per_millimeter)
   var decimals = 0
   while millimeters * 10.0.powi(decimals) < 10.0 { decimals += 1 }
   "{millimeters.to_fixed(decimals)} mm"

@@ -2,7 +2,7 @@
 //
 // A Cell here is counted from the screen's top left, so it may be outside the view.
 import ./grid { Cell, Grid }
-import ./tabletop { Point, points_per_millimeter }
+import ./tabletop { FineSpot, fine_units_per_millimeter }
 
 pub table Zoom | times: Int {
   x1           | 1
@@ -39,22 +39,22 @@ fn Viewport.nearest(grid: Grid, zoom: Zoom, column: Int, row: Int) -> Viewport {
 
 pub fn Viewport.is_magnified(self) -> Bool { @zoom is not :x1 }
 
-// In a Point's units.
+// In a FineSpot's units.
 pub fn Viewport.cell_width(self) -> Int { width_at(@grid, @zoom) }
 
 fn width_at(grid: Grid, zoom: Zoom) -> Int {
   claim result >= 1
 
-  grid.pitch * (points_per_millimeter / zoom.times)
+  grid.pitch * (fine_units_per_millimeter / zoom.times)
 }
 
 // The start of the whole map's top left cell, which is also that of its middle part at any zoom.
-fn origin(grid: Grid) -> Point { grid.center_of(Cell { column: 0, row: 0 }).point() }
+fn origin(grid: Grid) -> FineSpot { grid.center_of(Cell { column: 0, row: 0 }).fine() }
 
 // This counts cells from the whole map's top left, so it can't depend on where a view has slid. Any
 // sum of two Ints fits its parameters, so `true_start` has a value for every cell.
-fn start_on_map(grid: Grid, zoom: Zoom, column: i128, row: i128) -> Point {
-  Point {
+fn start_on_map(grid: Grid, zoom: Zoom, column: i128, row: i128) -> FineSpot {
+  FineSpot {
     x: origin(grid).x + (Int(column) - zoom.times / 2) * width_at(grid, zoom),
     y: origin(grid).y + (Int(row) - zoom.times / 2) * width_at(grid, zoom),
   }
@@ -62,24 +62,26 @@ fn start_on_map(grid: Grid, zoom: Zoom, column: i128, row: i128) -> Point {
 
 // This is `start_of` with sums that can't overflow, which lets a proof follow a cell through a
 // slide.
-pub spec fn Viewport.true_start(self, cell: Cell) -> Point {
+pub spec fn Viewport.true_start(self, cell: Cell) -> FineSpot {
   start_on_map(@grid, @zoom, @corner.column + cell.column, @corner.row + cell.row)
 }
 
 // Where this cell's bob is released.
-pub fn Viewport.start_of(self, cell: Cell) -> Point {
+pub fn Viewport.start_of(self, cell: Cell) -> FineSpot {
   claim result == @true_start(cell)
 
   start_on_map(@grid, @zoom, @corner.column + cell.column, @corner.row + cell.row)
 }
 
 // Returns the cell whose start is nearest.
-pub fn Viewport.cell_at(self, point: Point) -> Cell {
+pub fn Viewport.cell_at(self, fine_spot: FineSpot) -> Cell {
   Cell {
-    column: nearest_count(point.x - origin(@grid).x, @cell_width())
+    column: nearest_count(fine_spot.x - origin(@grid).x, @cell_width())
       + @zoom.times / 2
       - @corner.column,
-    row: nearest_count(point.y - origin(@grid).y, @cell_width()) + @zoom.times / 2 - @corner.row,
+    row: nearest_count(fine_spot.y - origin(@grid).y, @cell_width())
+      + @zoom.times / 2
+      - @corner.row,
   }
 }
 
@@ -100,12 +102,12 @@ pub proof fn a_start_is_in_its_own_cell(viewport: Viewport, cell: Cell) {
 
 // At 1x, a bob starts from the center of the grid's own cell.
 pub proof fn the_whole_view_is_the_grid(viewport: Viewport, cell: Cell) {
-  claim viewport.is_magnified() or viewport.start_of(cell) == viewport.grid.center_of(cell).point()
+  claim viewport.is_magnified() or viewport.start_of(cell) == viewport.grid.center_of(cell).fine()
 }
 
 // Whether a point is nearer to the start of one of the whole map's cells than to any beyond them.
-pub spec fn is_on_map(grid: Grid, point: Point) -> Bool {
-  is_along(point.x, grid.columns, grid.pitch) and is_along(point.y, grid.rows, grid.pitch)
+pub spec fn is_on_map(grid: Grid, fine_spot: FineSpot) -> Bool {
+  is_along(fine_spot.x, grid.columns, grid.pitch) and is_along(fine_spot.y, grid.rows, grid.pitch)
 }
 
 // With an odd pitch, a cell's start is half a millimeter short of its middle.
@@ -134,20 +136,20 @@ proof fn a_side_ends_with_its_cells(at: Int, cells: Int, pitch: Int, zoom: Zoom)
   prove (count < cells * zoom.times) == (from_edge < cells * zoom.times * width)
 }
 
-pub proof fn a_view_is_of_the_map(viewport: Viewport, point: Point) {
-  claim if viewport.grid.has(viewport.cell_at(point)) { is_on_map(viewport.grid, point) }
-  claim if not viewport.is_magnified() and is_on_map(viewport.grid, point) {
-    viewport.grid.has(viewport.cell_at(point))
+pub proof fn a_view_is_of_the_map(viewport: Viewport, fine_spot: FineSpot) {
+  claim if viewport.grid.has(viewport.cell_at(fine_spot)) { is_on_map(viewport.grid, fine_spot) }
+  claim if not viewport.is_magnified() and is_on_map(viewport.grid, fine_spot) {
+    viewport.grid.has(viewport.cell_at(fine_spot))
   }
 
-  a_side_ends_with_its_cells(point.x, viewport.grid.columns, viewport.grid.pitch, viewport.zoom)
-  a_side_ends_with_its_cells(point.y, viewport.grid.rows, viewport.grid.pitch, viewport.zoom)
+  a_side_ends_with_its_cells(fine_spot.x, viewport.grid.columns, viewport.grid.pitch, viewport.zoom)
+  a_side_ends_with_its_cells(fine_spot.y, viewport.grid.rows, viewport.grid.pitch, viewport.zoom)
 }
 
-pub proof fn a_wider_map_covers_more(grid: Grid, wider: Grid, point: Point) {
-  require wider.is_no_closer_than(grid) and is_on_map(grid, point)
+pub proof fn a_wider_map_covers_more(grid: Grid, wider: Grid, fine_spot: FineSpot) {
+  require wider.is_no_closer_than(grid) and is_on_map(grid, fine_spot)
 
-  claim is_on_map(wider, point)
+  claim is_on_map(wider, fine_spot)
 }
 
 pub const no_offset = Cell { column: 0, row: 0 }

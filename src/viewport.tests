@@ -26,8 +26,8 @@ test "the whole view has the grid's own cells" (
 ) {
   grid = Grid { columns, rows, pitch }
   (cell, spot) = (Cell { column: x, row: y }, Spot { x, y })
-  expect Viewport.whole(grid).start_of(cell) == grid.center_of(cell).point()
-  expect Viewport.whole(grid).cell_at(spot.point()) == grid.cell_at(spot)
+  expect Viewport.whole(grid).start_of(cell) == grid.center_of(cell).fine()
+  expect Viewport.whole(grid).cell_at(spot.fine()) == grid.cell_at(spot)
 }
 
 test "a cell splits into nine, a third of its width apart, and they join again" (

@@ -12,7 +12,7 @@ pub fn App.pick_up_or_put_down(edit self) {
 
   if @is_magnified() { fail Refusal.magnified }
   (hue, spot) = @magnet_in_reach() else fail Refusal.no_magnet_here
-  @cursor_on_table = spot.point()
+  @cursor_on_table = spot.fine()
   @carried = hue
 }
 
@@ -53,7 +53,7 @@ fn App.carry_to(edit self, hue: Hue, spot: Spot) {
   claim @basins.viewport == old @basins.viewport and @carried == hue
   claim if fails { identical(self, old self) }
   claim if succeeds {
-    @cursor_on_table == spot.point() and @has_carried_on_from(old self)
+    @cursor_on_table == spot.fine() and @has_carried_on_from(old self)
   }
 
   tabletop = @basins.tabletop.with_magnet(hue, spot) catch e { fail Refusal.blocked(e) }
@@ -74,7 +74,7 @@ spec fn App.has_carried_on_from(self, earlier: App) -> Bool {
     }
 }
 
-spec fn Direction.leads(self, from: Point, to: Point) -> Bool {
+spec fn Direction.leads(self, from: FineSpot, to: FineSpot) -> Bool {
   match self {
     :left => to.x < from.x
     :right => to.x > from.x
@@ -83,12 +83,12 @@ spec fn Direction.leads(self, from: Point, to: Point) -> Bool {
   }
 }
 
-proof fn a_step_leads_onward(whole: Viewport, from: Point, direction: Direction, to: Cell) {
+proof fn a_step_leads_onward(whole: Viewport, from: FineSpot, direction: Direction, to: Cell) {
   require not whole.is_magnified() and whole.grid.has(to)
   require to
     == whole.grid.nearest_inside(whole.cell_at(from)).moved(direction.columns, direction.rows)
 
-  claim direction.leads(from, whole.grid.center_of(to).point())
+  claim direction.leads(from, whole.grid.center_of(to).fine())
 
   // That center is the cell's start, and `from` is nearer to the start of a cell behind it.
   the_whole_view_is_the_grid(whole, to)

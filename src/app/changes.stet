@@ -35,7 +35,7 @@ pub fn App.undo(edit self) {
 
   // Whatever scale the map comes back at, the cursor is over the spot where it was last seen.
   claim if succeeds and @cursor_cell() returns cell {
-    cell == @basins.viewport.cell_at((old self).spot_shown())
+    cell == @basins.viewport.cell_at((old self).fine_spot_shown())
   }
 
   before = @history.pop() else fail Refusal.nothing_to_undo
@@ -48,26 +48,26 @@ pub fn App.undo(edit self) {
 
 // Returns the place on the table that keeps the cursor where it's seen, on a whole map that's no
 // closer.
-fn App.cursor_after_undo(self, whole: Viewport) -> Point {
+fn App.cursor_after_undo(self, whole: Viewport) -> FineSpot {
   proved require not whole.is_magnified() and whole.grid.is_no_closer_than(@basins.grid())
 
   claim if whole.cell_at(result) returns cell {
-    cell == whole.cell_at(@spot_shown()) and whole.grid.has(cell)
+    cell == whole.cell_at(@fine_spot_shown()) and whole.grid.has(cell)
   }
 
   (viewport, cursor) = (@basins.viewport, @cursor_cell())
   is_pushed_to_edge = not viewport.grid.has(viewport.cell_at(@cursor_on_table))
-  spot = if is_pushed_to_edge { viewport.start_of(cursor) } else { @cursor_on_table }
+  fine_spot = if is_pushed_to_edge { viewport.start_of(cursor) } else { @cursor_on_table }
   proof if is_pushed_to_edge {
     a_start_is_on_the_map(viewport, cursor)
   } else {
-    a_view_is_of_the_map(viewport, spot)
+    a_view_is_of_the_map(viewport, fine_spot)
   }
 
-  proof a_wider_map_covers_more(viewport.grid, whole.grid, spot)
-  target = whole.cell_at(spot)
-  proof a_view_is_of_the_map(whole, spot)
-  if not @is_magnified() { return spot }
+  proof a_wider_map_covers_more(viewport.grid, whole.grid, fine_spot)
+  target = whole.cell_at(fine_spot)
+  proof a_view_is_of_the_map(whole, fine_spot)
+  if not @is_magnified() { return fine_spot }
 
   // A magnified cursor lands in the middle of a cell, as it does when zooming out.
   proof a_start_is_in_its_own_cell(whole, target)
@@ -90,7 +90,7 @@ spec fn App.is_one_change_after(self, earlier: App) -> Bool {
 
 // Where the visitor sees the cursor. If a resize or `n` has pushed it to an edge, that's the middle
 // of the edge's cell.
-spec fn App.spot_shown(self) -> Point {
+spec fn App.fine_spot_shown(self) -> FineSpot {
   viewport = @basins.viewport
   if viewport.cell_at(@cursor_on_table) == @cursor_cell() {
     @cursor_on_table

@@ -2,7 +2,7 @@
 part of app
 
 // The cursor starts where the borders are tangled.
-const first_cursor_on_table = Spot { x: 2000, y: -1300 }.point()
+const first_cursor_on_table = Spot { x: 2000, y: -1300 }.fine()
 
 pub table Direction | columns: Int | rows: Int {
   left              | -1           | 0

@@ -22,7 +22,7 @@ pub fn App.magnet_in_reach(self) -> (Hue, Spot)? {
 
   if @is_magnified() { return none }
   for hue in Hue.all {
-    if @basins.tabletop.magnet(hue) is some(spot) and spot.point() == @cursor_on_table {
+    if @basins.tabletop.magnet(hue) is some(spot) and spot.fine() == @cursor_on_table {
       return (hue, spot)
     }
   }
@@ -75,7 +75,7 @@ pub fn App.jump_to_next_magnet(edit self) {
   for index in first..first + Hue.all.size {
     spot = @basins.tabletop.magnet(Hue.all[index % Hue.all.size]) else continue
     @put_down()
-    @cursor_on_table = spot.point()
+    @cursor_on_table = spot.fine()
     return
   }
 
@@ -86,7 +86,7 @@ pub fn App.jump_to_next_magnet(edit self) {
 
 // Whether the cursor is exactly on this magnet, and not just near it.
 spec fn App.is_at(self, hue: Hue) -> Bool {
-  not @is_magnified() and @basins.tabletop.magnet(hue)?.point() == @cursor_on_table
+  not @is_magnified() and @basins.tabletop.magnet(hue)?.fine() == @cursor_on_table
 }
 
 // From the middle of the cursor's cell, in square millimeters.

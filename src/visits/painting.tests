@@ -123,7 +123,7 @@ test "whatever a visitor does, the magnets are in view and no color is stale" (s
   basins = kiosk.exhibit.app.basins
   for cell, color in kiosk.colors() {
     if winner_shown_by(color) is some(hue) {
-      expect swing_from(basins.grid().center_of(cell).point(), basins.tabletop).outcome
+      expect swing_from(basins.grid().center_of(cell).fine(), basins.tabletop).outcome
         == :captured(hue)
     }
   }

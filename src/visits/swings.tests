@@ -40,7 +40,7 @@ test "the bob and its path are drawn where it has really been, and Esc leaves no
   app = kiosk.exhibit.app
   watched = app.swing else panic("it was released")
   grid = app.basins.grid()
-  var bob = Bob.released_at(grid.center_of(app.cursor_cell()).point())
+  var bob = Bob.released_at(grid.center_of(app.cursor_cell()).fine())
   var visited = [app.cursor_cell()] + List<Cell>()
   for _ in 1..watched.path.size {
     bob = bob.next(app.basins.tabletop)

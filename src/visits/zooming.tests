@@ -2,7 +2,7 @@
 import ../app { Direction }
 import ../grid { Cell }
 import ../pendulum { swing_from }
-import ../tabletop { Hue, Point }
+import ../tabletop { Hue, FineSpot }
 import ./kiosk { Kiosk, winner_shown_by }
 
 test "i magnifies three times around the cursor" {
@@ -223,7 +223,7 @@ test "however a visitor zooms and slides, each color is its own starting point's
       :swing => {
         _ = kiosk.press(" ")
         kiosk.finish_swing()
-        start = Point {
+        start = FineSpot {
           x: across.start(across.place, grid.pitch),
           y: down.start(down.place, grid.pitch),
         }
@@ -238,7 +238,7 @@ test "however a visitor zooms and slides, each color is its own starting point's
     expect kiosk.tabletop() == tabletop
     for cell, color in kiosk.colors() {
       hue = winner_shown_by(color) else continue
-      start = Point {
+      start = FineSpot {
         x: across.start(cell.column, grid.pitch),
         y: down.start(cell.row, grid.pitch),
       }
