@@ -47,7 +47,7 @@ test "in every arrangement, each magnet has a pool, and few cells are neutral" {
   expect outcomes.count(outcome => outcome is :captured(_)) >= 570
   for hue in Hue.all {
     spot = tabletop.magnet(hue) else continue
-    expect basins.ending(basins.grid().cell_at(spot))?.outcome == :captured(hue)
+    expect basins.ending(basins.grid().cell_containing(spot))?.outcome == :captured(hue)
     expect outcomes.count(outcome => outcome == :captured(hue)) >= 20
   }
 }
@@ -69,7 +69,7 @@ test "a slide keeps each cell that stays in view, and the rest get their own swi
     before = basins
     basins = basins.slid_to(basins.viewport.slid_toward(Cell { column, row }))
     for cell in cells(basins.grid()) {
-      former = before.viewport.cell_at(basins.viewport.start_of(cell))
+      former = before.viewport.cell_nearest(basins.viewport.start_of(cell))
       expect basins.ending(cell) == before.ending(former)
     }
   }

@@ -77,7 +77,7 @@ pub fn Grid.center_of(self, cell: Cell) -> Spot {
   }
 }
 
-pub fn Grid.cell_at(self, spot: Spot) -> Cell {
+pub fn Grid.cell_containing(self, spot: Spot) -> Cell {
   claim @has(result) == @shows(spot)
 
   Cell {

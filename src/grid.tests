@@ -3,12 +3,12 @@ type Offset = Int where -4200 <= it <= 4200
 
 test "a cell's center is in that cell" (columns: Side, rows: Side, column: Offset, row: Offset) {
   grid = Grid.fitting(Tabletop.new(), columns, rows)
-  expect grid.cell_at(grid.center_of(Cell { column, row })) == Cell { column, row }
+  expect grid.cell_containing(grid.center_of(Cell { column, row })) == Cell { column, row }
 }
 
 test "a magnet is in view, whatever the shape" (columns: Side, rows: Side, x: Offset, y: Offset) {
   grid = Grid.fitting(Tabletop.new().with_magnet(:red, Spot { x, y }), columns, rows)
-  expect grid.has(grid.cell_at(Spot { x, y }))
+  expect grid.has(grid.cell_containing(Spot { x, y }))
 }
 
 test "the shorter side sets the scale" {

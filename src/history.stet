@@ -27,7 +27,9 @@ pub fn Snapshot.grid_to_restore(self, present: Grid) -> Grid {
 
   is_same_size = @grid.columns == present.columns and @grid.rows == present.rows
   grid = if is_same_size and @grid.pitch > present.pitch { @grid } else { present }
-  if @tabletop.magnets.any(magnet => magnet is some(spot) and not grid.has(grid.cell_at(spot))) {
+  if @tabletop.magnets.any(
+    magnet => magnet is some(spot) and not grid.has(grid.cell_containing(spot))
+  ) {
     wider = Grid.fitting(@tabletop, grid.columns, grid.rows)
     proof a_map_that_shows_more_is_wider(wider, grid, @tabletop)
     wider

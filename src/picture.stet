@@ -89,7 +89,7 @@ fn draw_magnets(edit frame: Frame, app: App, palette: Palette) {
 // Centers the text on this magnet, if it's in view. One that's being carried is lit up.
 fn put_label(edit frame: Frame, app: App, hue: Hue, text: Str, palette: Palette) {
   spot = app.basins.tabletop.magnet(hue) else return
-  cell = viewport_shown(app).cell_at(spot.fine())
+  cell = viewport_shown(app).cell_nearest(spot.fine())
   if not app.basins.grid().has(cell) { return }
 
   var style = inks.label_style(:finished(:captured(hue), 0), palette)

@@ -84,7 +84,7 @@ pub fn for_view(app: App) -> List<Signpost> {
 
   for hue in Hue.all {
     spot = app.basins.tabletop.magnet(hue) else continue
-    cell = viewport.cell_at(spot.fine())
+    cell = viewport.cell_nearest(spot.fine())
     if viewport.grid.has(cell) {
       for across in -1..=1 { taken.add(place_of(cell.moved(across, 0))) }
     } else {

@@ -1,8 +1,8 @@
 // A swing that the visitor watches, a few steps in each frame.
 import ./basins { Basins, true_ending }
-import ./grid { Cell }
+import ./grid { Cell, Grid }
 import ./pendulum { Bob, Ending, Outcome }
-import ./tabletop { Tabletop }
+import ./tabletop { FineSpot, Tabletop }
 import ./viewport { Viewport }
 
 pub type Swing {
@@ -16,6 +16,11 @@ pub type Swing {
   // Wherever the bob has got to, it's bound for the ending that the map gives its starting cell.
   claim @bob.fate(@tabletop) == true_ending(@tabletop, @viewport, @start)
 
+// A swing is always shown on the whole map, even if it began in a magnified view.
+fn cell_on_whole_map(grid: Grid, fine_spot: FineSpot) -> Cell {
+  Viewport.whole(grid).cell_nearest(fine_spot)
+}
+
 pub fn Swing.new(map: Basins, start: Cell) -> Swing {
   claim result.tabletop == map.tabletop
     and result.viewport == map.viewport
@@ -27,7 +32,7 @@ pub fn Swing.new(map: Basins, start: Cell) -> Swing {
     viewport: map.viewport,
     start,
     bob: Bob.released_at(fine_spot),
-    path: [Viewport.whole(map.grid()).cell_at(fine_spot)],
+    path: [cell_on_whole_map(map.grid(), fine_spot)],
   }
 }
 
@@ -45,7 +50,8 @@ pub fn Swing.ending(self) -> Ending? {
 // magnet, so that it doesn't look like a near miss.
 pub fn Swing.bob_cell(self) -> Cell {
   if @ending()?.outcome is some(:captured(hue)) {
-    return @viewport.grid.cell_at(@tabletop.magnet(hue) else panic("the winner is on the table"))
+    magnet = @tabletop.magnet(hue) else panic("the winner is on the table")
+    return cell_on_whole_map(@viewport.grid, magnet.fine())
   }
 
   @path[@path.size - 1]
@@ -60,6 +66,6 @@ pub fn Swing.play(edit self) {
   for _ in 0..2 + @bob.steps / 150 {
     if @ending() is not none { return }
     @bob = @bob.next(@tabletop)
-    @path.push(@viewport.grid.cell_at(@bob.spot()))
+    @path.push(cell_on_whole_map(@viewport.grid, @bob.spot().fine()))
   }
 }

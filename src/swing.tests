@@ -1,5 +1,4 @@
 import ./arrangements { Arrangement }
-import ./grid { Grid }
 import ./tabletop { Friction }
 
 fn finished_map(friction: Friction) -> Basins {

@@ -73,8 +73,8 @@ pub fn Viewport.start_of(self, cell: Cell) -> FineSpot {
   start_on_map(@grid, @zoom, @corner.column + cell.column, @corner.row + cell.row)
 }
 
-// Returns the cell whose start is nearest.
-pub fn Viewport.cell_at(self, fine_spot: FineSpot) -> Cell {
+// Returns the cell whose start is nearest. For a Spot at 1x, that's the grid's `cell_containing`.
+pub fn Viewport.cell_nearest(self, fine_spot: FineSpot) -> Cell {
   Cell {
     column: nearest_count(fine_spot.x - origin(@grid).x, @cell_width())
       + @zoom.times / 2
@@ -97,7 +97,7 @@ fn nearest_count(distance: Int, width: Int) -> Int {
 }
 
 pub proof fn a_start_is_in_its_own_cell(viewport: Viewport, cell: Cell) {
-  claim viewport.cell_at(viewport.start_of(cell)) == cell
+  claim viewport.cell_nearest(viewport.start_of(cell)) == cell
 }
 
 // At 1x, a bob starts from the center of the grid's own cell.
@@ -121,7 +121,8 @@ pub proof fn a_start_is_on_the_map(viewport: Viewport, cell: Cell) {
   claim is_on_map(viewport.grid, viewport.start_of(cell))
 }
 
-// The map ends at the same place at every zoom. `count` is what `cell_at` finds along one side.
+// The map ends at the same place at every zoom. `count` is what `cell_nearest` finds along one
+// side.
 proof fn a_side_ends_with_its_cells(at: Int, cells: Int, pitch: Int, zoom: Zoom) {
   require cells >= 2 and pitch >= 1
 
@@ -137,9 +138,12 @@ proof fn a_side_ends_with_its_cells(at: Int, cells: Int, pitch: Int, zoom: Zoom)
 }
 
 pub proof fn a_view_is_of_the_map(viewport: Viewport, fine_spot: FineSpot) {
-  claim if viewport.grid.has(viewport.cell_at(fine_spot)) { is_on_map(viewport.grid, fine_spot) }
+  claim if viewport.grid.has(viewport.cell_nearest(fine_spot)) {
+    is_on_map(viewport.grid, fine_spot)
+  }
+
   claim if not viewport.is_magnified() and is_on_map(viewport.grid, fine_spot) {
-    viewport.grid.has(viewport.cell_at(fine_spot))
+    viewport.grid.has(viewport.cell_nearest(fine_spot))
   }
 
   a_side_ends_with_its_cells(fine_spot.x, viewport.grid.columns, viewport.grid.pitch, viewport.zoom)

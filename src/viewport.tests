@@ -27,7 +27,7 @@ test "the whole view has the grid's own cells" (
   grid = Grid { columns, rows, pitch }
   (cell, spot) = (Cell { column: x, row: y }, Spot { x, y })
   expect Viewport.whole(grid).start_of(cell) == grid.center_of(cell).fine()
-  expect Viewport.whole(grid).cell_at(spot.fine()) == grid.cell_at(spot)
+  expect Viewport.whole(grid).cell_nearest(spot.fine()) == grid.cell_containing(spot)
 }
 
 test "a cell splits into nine, a third of its width apart, and they join again" (
@@ -47,7 +47,7 @@ test "a cell splits into nine, a third of its width apart, and they join again" 
       start = close.start_of(part)
       expect 3 * (start.x - wide.start_of(cell).x) == across * wide.cell_width()
       expect 3 * (start.y - wide.start_of(cell).y) == down * wide.cell_width()
-      expect close.cell_at(start) == part and wide.cell_at(start) == cell
+      expect close.cell_nearest(start) == part and wide.cell_nearest(start) == cell
     }
   }
 }

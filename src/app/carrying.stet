@@ -86,7 +86,7 @@ spec fn Direction.leads(self, from: FineSpot, to: FineSpot) -> Bool {
 proof fn a_step_leads_onward(whole: Viewport, from: FineSpot, direction: Direction, to: Cell) {
   require not whole.is_magnified() and whole.grid.has(to)
   require to
-    == whole.grid.nearest_inside(whole.cell_at(from)).moved(direction.columns, direction.rows)
+    == whole.grid.nearest_inside(whole.cell_nearest(from)).moved(direction.columns, direction.rows)
 
   claim direction.leads(from, whole.grid.center_of(to).fine())
 

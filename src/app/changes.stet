@@ -35,7 +35,7 @@ pub fn App.undo(edit self) {
 
   // Whatever scale the map comes back at, the cursor is over the spot where it was last seen.
   claim if succeeds and @cursor_cell() returns cell {
-    cell == @basins.viewport.cell_at((old self).fine_spot_shown())
+    cell == @basins.viewport.cell_nearest((old self).fine_spot_shown())
   }
 
   before = @history.pop() else fail Refusal.nothing_to_undo
@@ -51,12 +51,12 @@ pub fn App.undo(edit self) {
 fn App.cursor_after_undo(self, whole: Viewport) -> FineSpot {
   proved require not whole.is_magnified() and whole.grid.is_no_closer_than(@basins.grid())
 
-  claim if whole.cell_at(result) returns cell {
-    cell == whole.cell_at(@fine_spot_shown()) and whole.grid.has(cell)
+  claim if whole.cell_nearest(result) returns cell {
+    cell == whole.cell_nearest(@fine_spot_shown()) and whole.grid.has(cell)
   }
 
   (viewport, cursor) = (@basins.viewport, @cursor_cell())
-  is_pushed_to_edge = not viewport.grid.has(viewport.cell_at(@cursor_on_table))
+  is_pushed_to_edge = not viewport.grid.has(viewport.cell_nearest(@cursor_on_table))
   fine_spot = if is_pushed_to_edge { viewport.start_of(cursor) } else { @cursor_on_table }
   proof if is_pushed_to_edge {
     a_start_is_on_the_map(viewport, cursor)
@@ -65,7 +65,7 @@ fn App.cursor_after_undo(self, whole: Viewport) -> FineSpot {
   }
 
   proof a_wider_map_covers_more(viewport.grid, whole.grid, fine_spot)
-  target = whole.cell_at(fine_spot)
+  target = whole.cell_nearest(fine_spot)
   proof a_view_is_of_the_map(whole, fine_spot)
   if not @is_magnified() { return fine_spot }
 
@@ -92,7 +92,7 @@ spec fn App.is_one_change_after(self, earlier: App) -> Bool {
 // of the edge's cell.
 spec fn App.fine_spot_shown(self) -> FineSpot {
   viewport = @basins.viewport
-  if viewport.cell_at(@cursor_on_table) == @cursor_cell() {
+  if viewport.cell_nearest(@cursor_on_table) == @cursor_cell() {
     @cursor_on_table
   } else {
     viewport.start_of(@cursor_cell())

@@ -13,7 +13,7 @@ pub table Direction | columns: Int | rows: Int {
 
 // Where the cursor is on the screen. That's at an edge, if its place on the table is off the map.
 pub fn App.cursor_cell(self) -> Cell {
-  @basins.grid().nearest_inside(@basins.viewport.cell_at(@cursor_on_table))
+  @basins.grid().nearest_inside(@basins.viewport.cell_nearest(@cursor_on_table))
 }
 
 // Moves the cursor and any magnet that it carries, as far as the whole map's edge. It stops and

@@ -45,7 +45,7 @@ pub fn App.magnet_in_reach(self) -> (Hue, Spot)? {
     spot = @basins.tabletop.magnet(hue) else continue
     distance_squared = here.distance_squared(spot)
     is_near = distance_squared < magnet_spacing * magnet_spacing
-    if not is_near and @basins.grid().cell_at(spot) != @cursor_cell() { continue }
+    if not is_near and @basins.grid().cell_containing(spot) != @cursor_cell() { continue }
     if nearest is some((_, place)) and here.distance_squared(place) <= distance_squared { continue }
     nearest = (hue, spot)
   }
@@ -96,7 +96,8 @@ spec fn App.distance_squared_to(self, spot: Spot) -> Int {
 
 spec fn App.can_reach(self, spot: Spot) -> Bool {
   not @is_magnified()
-    and (@distance_squared_to(spot) < 500 * 500 or @basins.grid().cell_at(spot) == @cursor_cell())
+    and (@distance_squared_to(spot) < 500 * 500
+      or @basins.grid().cell_containing(spot) == @cursor_cell())
 }
 
 spec fn is_next_magnet(tabletop: Tabletop, from: Hue, to: Hue) -> Bool {

@@ -30,7 +30,7 @@ pub fn App.zoom_in(edit self) {
 fn App.widen_to(edit self, wider: Viewport) {
   proved require @carried is none and wider.grid == @basins.grid()
 
-  @cursor_on_table = wider.start_of(wider.cell_at(@basins.viewport.start_of(@cursor_cell())))
+  @cursor_on_table = wider.start_of(wider.cell_nearest(@basins.viewport.start_of(@cursor_cell())))
   @start_over(@basins.tabletop, wider)
 }
 

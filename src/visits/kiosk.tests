@@ -188,7 +188,7 @@ pub fn Kiosk.cursor(self) -> (Int, Int) {
 
 pub fn Kiosk.magnet_cell(self, hue: Hue) -> Cell? {
   basins = @exhibit.app.basins
-  basins.viewport.cell_at((try basins.tabletop.magnet(hue)).fine())
+  basins.viewport.cell_nearest((try basins.tabletop.magnet(hue)).fine())
 }
 
 pub fn Kiosk.expect_every_magnet_in_view(self) {

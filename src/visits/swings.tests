@@ -44,7 +44,7 @@ test "the bob and its path are drawn where it has really been, and Esc leaves no
   var visited = [app.cursor_cell()] + List<Cell>()
   for _ in 1..watched.path.size {
     bob = bob.next(app.basins.tabletop)
-    visited.push(grid.cell_at(bob.spot()))
+    visited.push(grid.cell_containing(bob.spot()))
   }
 
   now = visited[visited.size - 1]
@@ -146,7 +146,7 @@ test "a swing from a magnified view shows the whole table, its start and a brigh
   watched = app.swing else panic("it was released")
   var bob = Bob.released_at(app.basins.viewport.start_of(app.cursor_cell())), visited = List<Cell>()
   for _ in watched.path {
-    visited.push(app.basins.grid().cell_at(bob.spot()))
+    visited.push(app.basins.grid().cell_containing(bob.spot()))
     bob = bob.next(app.basins.tabletop)
   }
 

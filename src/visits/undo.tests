@@ -126,7 +126,7 @@ test "u leaves a magnified cursor over its spot, when it zooms out for a magnet"
   _ = kiosk.press("Hhil")
   spot = kiosk.exhibit.app.basins.viewport.start_of(kiosk.exhibit.app.cursor_cell())
   _ = kiosk.press("u")
-  expect kiosk.exhibit.app.cursor_cell() == kiosk.exhibit.app.basins.viewport.cell_at(spot)
+  expect kiosk.exhibit.app.cursor_cell() == kiosk.exhibit.app.basins.viewport.cell_nearest(spot)
 }
 
 test "u brings a magnified cursor back to the middle of its cell, and leaves another at its spot" {
@@ -186,7 +186,7 @@ fn Diary.check_undo(edit self, edit kiosk: Kiosk) {
 
   spot = before.basins.viewport.start_of(before.cursor_cell())
   if before.is_magnified() or after.basins.grid() == before.basins.grid() {
-    expect after.cursor_cell() == after.basins.viewport.cell_at(spot)
+    expect after.cursor_cell() == after.basins.viewport.cell_nearest(spot)
   } else {
     // The cursor's spot may have been anywhere in its old cell, so the two cells have to overlap.
     middle = after.basins.viewport.start_of(after.cursor_cell())
