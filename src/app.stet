@@ -3,11 +3,12 @@ import ./arrangements { Arrangement }
 import ./basins { Basins }
 import ./grid { Cell, Extent, Grid, least_extent }
 import ./history { History, LongChange, Snapshot }
+import ./map_edge
 import ./swing { Swing }
 import ./tabletop { Friction, Hue, Obstacle, FineSpot, Spot, Tabletop, magnet_spacing }
 import ./viewport {
-  Viewport, a_start_is_in_its_own_cell, a_start_is_on_the_map, a_view_is_of_the_map,
-  a_wider_map_covers_more, no_offset, parts_are_a_third_apart, the_whole_view_is_the_grid,
+  Viewport, a_start_is_in_its_own_cell, no_offset, parts_are_a_third_apart,
+  the_whole_view_is_the_grid,
 }
 
 part app/cursor, app/zooming, app/reaching, app/arranging, app/carrying, app/changes

@@ -59,14 +59,14 @@ fn App.cursor_after_undo(self, whole: Viewport) -> FineSpot {
   is_pushed_to_edge = not viewport.grid.has(viewport.cell_nearest(@cursor_on_table))
   fine_spot = if is_pushed_to_edge { viewport.start_of(cursor) } else { @cursor_on_table }
   proof if is_pushed_to_edge {
-    a_start_is_on_the_map(viewport, cursor)
+    map_edge.a_start_is_on_the_map(viewport, cursor)
   } else {
-    a_view_is_of_the_map(viewport, fine_spot)
+    map_edge.what_is_in_view_is_on_the_map(viewport, fine_spot)
   }
 
-  proof a_wider_map_covers_more(viewport.grid, whole.grid, fine_spot)
+  proof map_edge.a_wider_map_covers_more(viewport.grid, whole.grid, fine_spot)
   target = whole.cell_nearest(fine_spot)
-  proof a_view_is_of_the_map(whole, fine_spot)
+  proof map_edge.at_1x_all_of_the_map_is_in_view(whole, fine_spot)
   if not @is_magnified() { return fine_spot }
 
   // A magnified cursor lands in the middle of a cell, as it does when zooming out.
