@@ -1,7 +1,10 @@
-// Draws the tabletop. Each character of the screen shows two cells, one above the other.
+// Draws the tabletop: the map, and the cursor, the magnets and the bob over it.
 import extra/tui { Frame, Style }
 import ./app { App }
 import ./basins { Basins }
+import ./characters {
+  Character, cells_per_character, character_of, characters_under, first_character,
+}
 import ./grid { Cell }
 import ./inks { Ink, Palette, Shade }
 import ./signposts
@@ -9,7 +12,9 @@ import ./swing { Swing }
 import ./tabletop { Hue }
 import ./viewport { Viewport }
 
-pub const cells_per_character = 2
+// A magnet's letter goes between these, which are square if the cursor could grab it.
+const round_brackets = "( )"
+const square_brackets = "[ ]"
 
 // How many of the bob's latest steps make its bright tail.
 const tail_steps = 40
@@ -60,16 +65,48 @@ fn mark_line(edit marks: Marks, from: Cell, to: Cell, ink: Ink) {
 }
 
 // The cursor is a ring, so that the color of its own cell shows through.
-fn mark_cursor(edit marks: Marks, cursor: Cell) {
-  for row in cursor.row - 1..=cursor.row + 1 {
-    for column in cursor.column - 1..=cursor.column + 1 { marks[Cell { column, row }] = :cursor }
+fn ring_around(cursor: Cell) -> List<Cell> {
+  var ring = List<Cell>()
+  for down in -1..=1 {
+    for across in -1..=1 {
+      if across != 0 or down != 0 { ring.push(cursor.moved(across, down)) }
+    }
   }
 
+  ring
+}
+
+fn mark_cursor(edit marks: Marks, cursor: Cell) {
+  for cell in ring_around(cursor) { marks[cell] = :cursor }
   _ = marks.swap_remove(cursor)
+}
+
+fn put_centered(edit frame: Frame, center: Cell, text: Str, style: Style) {
+  first = first_character(text, center)
+  frame.put(first.column, first.line, text, style)
 }
 
 fn viewport_shown(app: App) -> Viewport {
   if app.is_showing_bare_table() { Viewport.whole(app.basins.grid()) } else { app.basins.viewport }
+}
+
+// Returns none unless this magnet is on the table and in view.
+fn magnet_cell(app: App, hue: Hue) -> Cell? {
+  spot = try app.basins.tabletop.magnet(hue)
+  cell = viewport_shown(app).cell_nearest(spot.fine())
+  if app.basins.grid().has(cell) { cell } else { none }
+}
+
+// What the signposts keep clear of. They're only in a magnified view, where all brackets are round.
+fn under_cursor_and_magnets(app: App) -> Set<Character> {
+  var covered = Set.of(ring_around(app.cursor_cell()).map(character_of))
+  for hue in Hue.all {
+    if magnet_cell(app, hue) is some(cell) {
+      covered.extend(characters_under(round_brackets, cell))
+    }
+  }
+
+  covered
 }
 
 // The magnet that the cursor could grab has square brackets. On a small screen labels overlap, so
@@ -78,7 +115,8 @@ fn draw_magnets(edit frame: Frame, app: App, palette: Palette) {
   in_reach = app.magnet_in_reach().map(((hue, _)) => hue)
   hues = Hue.all.sorted_by(hue => in_reach == hue)
   for hue in hues {
-    put_label(edit frame, app, hue, if in_reach == hue { "[ ]" } else { "( )" }, palette)
+    brackets = if in_reach == hue { square_brackets } else { round_brackets }
+    put_label(edit frame, app, hue, brackets, palette)
   }
 
   for hue in hues {
@@ -88,13 +126,10 @@ fn draw_magnets(edit frame: Frame, app: App, palette: Palette) {
 
 // Centers the text on this magnet, if it's in view. One that's being carried is lit up.
 fn put_label(edit frame: Frame, app: App, hue: Hue, text: Str, palette: Palette) {
-  spot = app.basins.tabletop.magnet(hue) else return
-  cell = viewport_shown(app).cell_nearest(spot.fine())
-  if not app.basins.grid().has(cell) { return }
-
+  cell = magnet_cell(app, hue) else return
   var style = inks.label_style(:finished(:captured(hue), 0), palette)
   if app.carried == hue { style.reverse = not style.reverse }
-  frame.put(cell.column - text.size / 2, cell.row / cells_per_character, text, style)
+  put_centered(edit frame, cell, text, style)
 }
 
 fn draw_cells(edit frame: Frame, palette: Palette, ink_at: fn(Cell) -> Ink) {
@@ -116,7 +151,7 @@ fn draw_bare_table(edit frame: Frame, watched: Swing, palette: Palette) {
   mark_path(edit marks, watched, :pale_path)
   mark_cursor(edit marks, start)
   draw_cells(edit frame, palette, cell => marks.get(cell) else :blank)
-  frame.put(start.column, start.row / cells_per_character, "+", inks.label_style(:cursor, palette))
+  put_centered(edit frame, start, "+", inks.label_style(:cursor, palette))
 }
 
 fn draw_map(edit frame: Frame, app: App, palette: Palette) {
@@ -124,7 +159,8 @@ fn draw_map(edit frame: Frame, app: App, palette: Palette) {
   if app.swing is some(watched) { mark_path(edit marks, watched, :old_path) }
   mark_cursor(edit marks, app.cursor_cell())
   draw_cells(edit frame, palette, cell => marks.get(cell) else map_ink(app.basins, cell))
-  for signpost in signposts.for_view(app) {
+  taken = under_cursor_and_magnets(app)
+  for signpost in signposts.for_view(app.basins.viewport, app.basins.tabletop, taken) {
     style = inks.label_style(:finished(:captured(signpost.hue), 0), palette)
     frame.put(signpost.place.column, signpost.place.line, signpost.text(), style)
   }
@@ -139,11 +175,6 @@ pub fn draw(edit frame: Frame, app: App, palette: Palette) {
 
   draw_magnets(edit frame, app, palette)
   if app.swing?.bob_cell() is some(bob) {
-    frame.put(
-      bob.column,
-      bob.row.floor_div(cells_per_character),
-      "●",
-      inks.label_style(:fresh_path, palette),
-    )
+    put_centered(edit frame, bob, "●", inks.label_style(:fresh_path, palette))
   }
 }

@@ -3,6 +3,7 @@ import extra/term_ui as ui
 import extra/tui { Style }
 import ./app { App, Refusal }
 import ./captions
+import ./characters { cells_per_character }
 import ./grid { least_extent }
 import ./inks { Palette }
 import ./keys
@@ -43,7 +44,7 @@ pub fn show(edit exhibit: Exhibit) {
   // `:auto` keeps the title on a screen that has no room for the map.
   ui.with_size(height: :auto, (columns, lines) => {
     // This comes before the title, which takes one of these lines and tells of the resized map.
-    rows = (lines - 1) * picture.cells_per_character
+    rows = (lines - 1) * cells_per_character
     app.resize(max(columns, least_extent), max(rows, least_extent))
     title_line(app)
     ui.canvas((edit frame) => picture.draw(edit frame, app, exhibit.palette))
