@@ -133,7 +133,7 @@ pub proof fn guesses_are_darker(outcome: Outcome, shade: Shade, palette: Palette
 
 // The cursor and the bob's tail show up on any cell, and a magnet's letter on its background.
 pub proof fn marks_stand_out(under: Ink, hue: Hue, palette: Palette) {
-  label = label_style(:finished(:captured(hue), 0), palette)
+  label = magnet_style(hue, palette)
   claim if under is :blank | :guess(_) | :finished(_, _) {
     under.color(palette) != Ink.cursor.color(palette)
       and under.color(palette) != Ink.fresh_path.color(palette)
@@ -168,7 +168,7 @@ pub fn glyph(upper: Ink, lower: Ink, palette: Palette) -> (Str, Style) {
 
   // Without colors, it's a magnet's capital just when that magnet has won both cells.
   claim every hue: Hue {
-    (result.0 == initials(:captured(hue)).0)
+    (result.0 == magnet_letter(hue))
       == (palette is :letters and is_won_by(upper, hue) and is_won_by(lower, hue))
   }
 
@@ -179,7 +179,8 @@ pub fn glyph(upper: Ink, lower: Ink, palette: Palette) -> (Str, Style) {
   ("▀", Style { color: top, background: bottom })
 }
 
-pub table initials(outcome: Outcome) -> (Str, Str) {
+// The capital and the small letter that stand for an outcome.
+table initials(outcome: Outcome) -> (Str, Str) {
   :captured(:red)        => ("R", "r")
   :captured(:blue)       => ("B", "b")
   :captured(:yellow)     => ("Y", "y")
@@ -189,16 +190,18 @@ pub table initials(outcome: Outcome) -> (Str, Str) {
   :stalled or :unsettled => ("-", ".")
 }
 
+pub fn magnet_letter(hue: Hue) -> Str { initials(:captured(hue)).0 }
+
 // Without colors, letters are all that tell one magnet from another, or from a neutral cell.
 pub proof fn letters_tell_outcomes_apart(hue: Hue, other: Outcome) {
-  (capital, small) = (initials(:captured(hue)).0, initials(:captured(hue)).1)
+  (capital, small) = (magnet_letter(hue), initials(:captured(hue)).1)
   claim capital != initials(other).1 and small != initials(other).0
   claim if capital == initials(other).0 or small == initials(other).1 { other == :captured(hue) }
 }
 
 // A magnet's letters are the first of the name that captions call it by.
 pub proof fn a_letter_names_its_magnet(hue: Hue) {
-  (capital, small) = (initials(:captured(hue)).0, initials(:captured(hue)).1)
+  (capital, small) = (magnet_letter(hue), initials(:captured(hue)).1)
   claim small.bytes == [hue.name[0]] and capital.bytes == [hue.name[0] - 'a' + 'A']
 }
 
@@ -225,6 +228,11 @@ fn letter_glyph(upper: Ink, lower: Ink) -> Str {
 pub fn label_style(ink: Ink, palette: Palette) -> Style {
   if palette is :letters { return Style { reverse: true } }
   Style { color: ink.color(palette), background: Ink.blank.color(palette), bold: true }
+}
+
+// The style of a magnet's letter, on the magnet or at the view's edge.
+pub fn magnet_style(hue: Hue, palette: Palette) -> Style {
+  label_style(:finished(:captured(hue), 0), palette)
 }
 
 test "without colors, a capital letter is true of both its cells" {

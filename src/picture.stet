@@ -120,14 +120,14 @@ fn draw_magnets(edit frame: Frame, app: App, palette: Palette) {
   }
 
   for hue in hues {
-    put_label(edit frame, app, hue, inks.initials(:captured(hue)).0, palette)
+    put_label(edit frame, app, hue, inks.magnet_letter(hue), palette)
   }
 }
 
 // Centers the text on this magnet, if it's in view. One that's being carried is lit up.
 fn put_label(edit frame: Frame, app: App, hue: Hue, text: Str, palette: Palette) {
   cell = magnet_cell(app, hue) else return
-  var style = inks.label_style(:finished(:captured(hue), 0), palette)
+  var style = inks.magnet_style(hue, palette)
   if app.carried == hue { style.reverse = not style.reverse }
   put_centered(edit frame, cell, text, style)
 }
@@ -161,7 +161,7 @@ fn draw_map(edit frame: Frame, app: App, palette: Palette) {
   draw_cells(edit frame, palette, cell => marks.get(cell) else map_ink(app.basins, cell))
   taken = under_cursor_and_magnets(app)
   for signpost in signposts.for_view(app.basins.viewport, app.basins.tabletop, taken) {
-    style = inks.label_style(:finished(:captured(signpost.hue), 0), palette)
+    style = inks.magnet_style(signpost.hue, palette)
     frame.put(signpost.place.column, signpost.place.line, signpost.text(), style)
   }
 }

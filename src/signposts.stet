@@ -10,7 +10,7 @@ import ./viewport { Viewport }
 pub data Signpost { hue: Hue, side: Direction, place: Character }
 
 pub fn Signpost.text(self) -> Text {
-  letter = inks.initials(:captured(@hue)).0
+  letter = inks.magnet_letter(@hue)
   match @side {
     :left => "←{letter}"
     :right => "{letter}→"
