@@ -6,8 +6,9 @@ import io
 import screen_io { ScreenIo }
 import terminal
 import extra/term_ui as ui
+import ./exhibit { Exhibit }
 import ./inks
-import ./view { Exhibit }
+import ./view
 
 // Maps where a pendulum comes to rest among magnets. The keys are listed on the screen.
 data Options is cli.Cli {}

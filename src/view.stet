@@ -1,11 +1,11 @@
 // The screen's layout, and the timer that keeps it moving.
 import extra/term_ui as ui
 import extra/tui { Style }
-import ./app { App, Refusal }
+import ./app { App }
 import ./captions
 import ./characters { cells_per_character }
+import ./exhibit { Exhibit }
 import ./grid { least_extent }
-import ./inks { Palette }
 import ./keys
 import ./picture
 import ./tabletop { max_friction, fine_units_per_millimeter }
@@ -23,47 +23,38 @@ const least_frames_per_map = 75
 // From this width up, every caption fits on one line.
 const one_line_caption_columns = 72
 
-pub data Exhibit {
-  app: App = App.new(),
-  palette: Palette = :rich,
-  refusal: Refusal? = none,  // of the latest key
-}
-
 // This runs again after every key or timer, so it changes the state only inside a handler, or to
 // follow the screen's size.
 pub fn show(edit exhibit: Exhibit) {
   ui.intercept_keys(event => {
     command = keys.command_for(event) else return false
-    exhibit.refusal = none
-    keys.obey(edit exhibit.app, command) catch refusal { exhibit.refusal = refusal }
+    exhibit.obey(command)
     true
   })
-
-  edit app = exhibit.app
 
   // `:auto` keeps the title on a screen that has no room for the map.
   ui.with_size(height: :auto, (columns, lines) => {
     // This comes before the title, which takes one of these lines and tells of the resized map.
     rows = (lines - 1) * cells_per_character
-    app.resize(max(columns, least_extent), max(rows, least_extent))
-    title_line(app)
-    ui.canvas((edit frame) => picture.draw(edit frame, app, exhibit.palette))
+    exhibit.resize(max(columns, least_extent), max(rows, least_extent))
+    title_line(exhibit.app)
+    ui.canvas((edit frame) => picture.draw(edit frame, exhibit.app, exhibit.palette))
   })
-
-  // A resize goes back to 1x with no key, and then these reasons no longer hold.
-  if not app.is_magnified() and exhibit.refusal is some(:magnified | :closest_zoom) {
-    exhibit.refusal = none
-  }
 
   ui.with_size(height: :fit, (columns, _) => {
     if exhibit.refusal is some(refusal) {
       caption(captions.for_refusal(refusal), Style { bold: true }, columns)
     } else {
-      caption(captions.status(app), Style {}, columns)
+      caption(captions.status(exhibit.app), Style {}, columns)
     }
   })
 
   ui.with_size(height: :fit, (columns, _) => ui.styled_text(keys.help(columns)))
+  run_timer(edit exhibit.app)
+}
+
+// The timer stops when nothing is moving, so a finished map costs nothing.
+fn run_timer(edit app: App) {
   is_busy = app.is_swinging() or not app.basins.is_finished()
   if is_busy and ui.every("frame", frame_time) {
     app.play_swing()

@@ -2,11 +2,12 @@
 import extra/term_ui as ui
 import extra/tui { Color, Frame, Style }
 import ../app { App }
+import ../exhibit { Exhibit }
 import ../grid { Cell, Grid }
 import ../inks { Ink }
 import ../pendulum { Outcome }
 import ../tabletop { Hue, Tabletop }
-import ../view { Exhibit, frame_time, show }
+import ../view { frame_time, show }
 
 pub const magnet_letters = "RBYGMC"
 
