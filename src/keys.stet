@@ -1,6 +1,6 @@
 // What each key does.
 import extra/term_ui as ui
-import extra/tui { Event, Key, Run, Style }
+import extra/tui { Event, Key }
 import ./app { App, Direction }
 
 // How many cells the cursor moves with Shift.
@@ -72,50 +72,4 @@ pub fn obey(edit state: App, command: Command) {
     :clear_path => state.clear_swing()
     :quit => ui.quit()
   }
-}
-
-const hints = [
-  ("←↑↓→", "move"),
-  ("space", "swing"),
-  ("a", "add"),
-  ("c", "carry"),
-  ("x", "remove"),
-  ("+-", "friction"),
-  ("n", "new"),
-  ("q", "quit"),
-]
-
-// On a narrower screen, keeping each key beside its word could take another line from the map.
-const whole_hint_columns = 40
-
-pub fn help(columns: Size) -> List<Run> {
-  if columns < whole_hint_columns { return runs_for(hints) }
-
-  var runs = List<Run>(), used = 0
-  for (key, action) in hints {
-    if used + tui.display_width("{key} {action}") > columns {
-      runs.push(Run { text: "\n" })
-      used = 0
-    }
-
-    hint = runs_for([(key, action)])
-    used += tui.row_width(hint)
-    runs += hint
-  }
-
-  runs
-}
-
-// These go in the title. The other hints all but fill 80 columns, and a second line of them would
-// come out of the map. A magnified view's title needs the room of the last for its scale.
-pub fn title_help(state: App) -> List<Run> {
-  zoom_help = runs_for([("i", "magnify"), ("o", "back")])
-  if state.is_magnified() { zoom_help } else { zoom_help + runs_for([("u", "undo")]) }
-}
-
-fn runs_for(keys: [(Str, Str)]) -> List<Run> {
-  keys.flat_map(((key, action)) => [
-    Run { text: key, style: Style { bold: true } },
-    Run { text: " {action}  ", style: Style { dim: true } },
-  ])
 }

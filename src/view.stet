@@ -1,15 +1,9 @@
-// The screen's layout, and the timer that keeps it moving.
+// Ties the exhibit to a terminal: its keys, its screen, and the timer that keeps it moving.
 import extra/term_ui as ui
-import extra/tui { Style }
 import ./app { App }
-import ./captions
-import ./characters { cells_per_character }
 import ./exhibit { Exhibit }
-import ./grid { least_extent }
 import ./keys
-import ./picture
-import ./tabletop { max_friction, fine_units_per_millimeter }
-import ./viewport { Viewport }
+import ./layout
 
 pub const frame_time = 33ms
 
@@ -20,9 +14,6 @@ const paint_time = 20ms
 // Even a fast machine takes this many frames over a map, so that the visitor sees it sharpen.
 const least_frames_per_map = 75
 
-// From this width up, every caption fits on one line.
-const one_line_caption_columns = 72
-
 // This runs again after every key or timer, so it changes the state only inside a handler, or to
 // follow the screen's size.
 pub fn show(edit exhibit: Exhibit) {
@@ -32,24 +23,7 @@ pub fn show(edit exhibit: Exhibit) {
     true
   })
 
-  // `:auto` keeps the title on a screen that has no room for the map.
-  ui.with_size(height: :auto, (columns, lines) => {
-    // This comes before the title, which takes one of these lines and tells of the resized map.
-    rows = (lines - 1) * cells_per_character
-    exhibit.resize(max(columns, least_extent), max(rows, least_extent))
-    title_line(exhibit.app)
-    ui.canvas((edit frame) => picture.draw(edit frame, exhibit.app, exhibit.palette))
-  })
-
-  ui.with_size(height: :fit, (columns, _) => {
-    if exhibit.refusal is some(refusal) {
-      caption(captions.for_refusal(refusal), Style { bold: true }, columns)
-    } else {
-      caption(captions.status(exhibit.app), Style {}, columns)
-    }
-  })
-
-  ui.with_size(height: :fit, (columns, _) => ui.styled_text(keys.help(columns)))
+  layout.draw(edit exhibit)
   run_timer(edit exhibit.app)
 }
 
@@ -71,36 +45,4 @@ fn paint_a_little(edit app: App) {
     app.paint_next()
     if Clock.monotonic() >= deadline { break }
   }
-}
-
-// Its height goes by the width alone, since a new size would repaint the map.
-fn caption(text: Str, style: Style, columns: Size) {
-  lines = if columns < one_line_caption_columns { 2 } else { 1 }
-  ui.column(height: :fixed(lines), () => ui.text(text, style))
-}
-
-fn title_line(app: App) {
-  percent = 100 * app.basins.finished_count / app.basins.cell_count()
-  ui.with_size(height: :fixed(1), (columns, _) => ui.row(gap: 3, () => {
-    room_for_name = if app.is_magnified() { 100 } else { 50 }
-    if columns >= room_for_name { ui.label("Magnet Pendulum", style: Style { bold: true }) }
-    if app.is_magnified() {
-      scale = "{app.basins.viewport.zoom.times}x"
-      ui.label(scale, style: Style { bold: true }, width: :fixed(scale.size))
-      if columns >= 60 { ui.label("cell {cell_width_text(app.basins.viewport)}") }
-    }
-
-    ui.label("friction {app.basins.tabletop.friction}/{max_friction}")
-    if columns >= 80 { ui.styled_text(keys.title_help(app), wraps: false) }
-    ui.spacer()
-    ui.label(if app.basins.is_finished() { "map finished" } else { "painting {percent}%" })
-  }))
-}
-
-// It has at least two figures, as in 38 mm or 0.16 mm.
-fn cell_width_text(viewport: Viewport) -> Text {
-  millimeters = F64(viewport.cell_width()) / F64(fine_units_per_millimeter)
-  var decimals = 0
-  while millimeters * 10.0.powi(decimals) < 10.0 { decimals += 1 }
-  "{millimeters.to_fixed(decimals)} mm"
 }
