@@ -64,20 +64,19 @@ fn mark_line(edit marks: Marks, from: Cell, to: Cell, ink: Ink) {
   }
 }
 
-// The cursor is a ring, so that the color of its own cell shows through.
-fn ring_around(cursor: Cell) -> List<Cell> {
-  var ring = List<Cell>()
+// The cursor's cell and those around it.
+fn cursor_square(cursor: Cell) -> List<Cell> {
+  var square = List<Cell>()
   for down in -1..=1 {
-    for across in -1..=1 {
-      if across != 0 or down != 0 { ring.push(cursor.moved(across, down)) }
-    }
+    for across in -1..=1 { square.push(cursor.moved(across, down)) }
   }
 
-  ring
+  square
 }
 
+// The cursor is a ring, so that the color of its own cell shows through.
 fn mark_cursor(edit marks: Marks, cursor: Cell) {
-  for cell in ring_around(cursor) { marks[cell] = :cursor }
+  for cell in cursor_square(cursor) { marks[cell] = :cursor }
   _ = marks.swap_remove(cursor)
 }
 
@@ -99,7 +98,7 @@ fn magnet_cell(app: App, hue: Hue) -> Cell? {
 
 // What the signposts keep clear of. They're only in a magnified view, where all brackets are round.
 fn under_cursor_and_magnets(app: App) -> Set<Character> {
-  var covered = Set.of(ring_around(app.cursor_cell()).map(character_of))
+  var covered = Set.of(cursor_square(app.cursor_cell()).map(character_of))
   for hue in Hue.all {
     if magnet_cell(app, hue) is some(cell) {
       covered.extend(characters_under(round_brackets, cell))
