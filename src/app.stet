@@ -5,7 +5,7 @@ import ./grid { Cell, Extent, Grid, least_extent }
 import ./history { History, LongChange, Snapshot }
 import ./map_edge
 import ./swing { Swing }
-import ./tabletop { Friction, Hue, Obstacle, FineSpot, Spot, Tabletop, magnet_spacing }
+import ./tabletop { FineSpot, Friction, Hue, Obstacle, Spot, Tabletop, magnet_spacing }
 import ./viewport {
   Viewport, a_start_is_in_its_own_cell, no_offset, parts_are_a_third_apart,
   the_whole_view_is_the_grid,

@@ -6,7 +6,7 @@
 //
 // Swings are chaotic, so the last bit of any sum can change the winner. That's why the map and the
 // bob that a visitor watches both go through `Bob.next`, one fixed step at a time.
-import ./tabletop { Hue, FineSpot, Spot, Tabletop, fine_units_per_millimeter }
+import ./tabletop { FineSpot, Hue, Spot, Tabletop, fine_units_per_millimeter }
 
 const step_seconds = 0.02
 const gravity_pull = 0.5

@@ -2,7 +2,7 @@
 import ../app { Direction }
 import ../grid { Cell }
 import ../pendulum { swing_from }
-import ../tabletop { Hue, FineSpot }
+import ../tabletop { FineSpot, Hue }
 import ./kiosk { Kiosk, winner_shown_by }
 
 test "i magnifies three times around the cursor" {
