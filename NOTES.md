@@ -44,16 +44,19 @@ None.
 - A map is at least two columns wide and a line tall, so a screen with less room shows only part of it.
 - If a resize or `n` leaves the cursor's spot off the map, the cursor is shown at the edge, and resizing
   back returns it to its spot.
-- In 16 colors a guess may be only a little darker than a finished cell, and the cursor faint on gray.
+- No cell has the cursor's color, but in 16 colors the cursor may be faint on gray, and a guess only a
+  little darker than a finished cell.
 - Without colors, a character stands for two cells. It's a magnet's capital if both are finished and
   agree, `:` if they differ, `-` if both are neutral, and a small letter or `.` for a guess.
 
 ### Magnets
-- There are at most six magnets, one of each color, and there may be none.
+- There are at most six magnets, one of each color, and there may be none. Adding or removing one
+  touches no other. At 1x, adding one is refused only if there's no color or no room for it.
 - A magnet can't go more than 6 m from the pivot. A carried one stops when it bumps into another, or
   into that limit, and the caption says why.
 - The cursor grabs the nearest magnet that's in its cell or within half a meter, which is shown in
   square brackets. After Tab it's always the one that was jumped to. While magnified there's none.
+- Tab goes to the magnet after the one that the cursor would grab, or else to the first.
 - Magnets may share a character on a screen of under about 14 lines, or one that has zoomed far out.
   The one that the cursor would grab is shown on top, and Tab still reaches each.
 - `n` replaces the visitor's table, and brings the arrangement's own friction. Nothing is saved between
@@ -62,7 +65,7 @@ None.
 ### Magnifying
 - `i` puts the cursor on its cell's middle one, at the same place on the screen. `o` puts it on the cell
   that its own was split from, as near to that place as the whole map's edges allow. A starting point
-  is never rounded to the millimeter.
+  is never rounded to the millimeter, and no view reaches past the whole map.
 - `i` at 729x, `i` while a magnet is carried, `o` at 1x and Tab with no magnets are refused.
 - A letter at the edge is where a line to its magnet from the view's middle leaves the view. It moves
   along the edge to keep clear of the cursor, a magnet or another letter, and around a corner only if

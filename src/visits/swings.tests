@@ -5,6 +5,17 @@ import ../inks { Ink, Palette }
 import ../pendulum { Bob }
 import ./kiosk { Kiosk, cells_apart, winner_shown_by }
 
+test "the README's example runs as shown" {
+  var kiosk = Kiosk.new()
+  _ = kiosk.press("\tcLLc")
+  kiosk.wait_for_calm()
+  expect kiosk.title().contains("map finished")
+  expect kiosk.press("KK").contains("From here the bob settles on the blue magnet.")
+  _ = kiosk.press(" ")
+  kiosk.wait_for_calm()
+  expect kiosk.text().contains("The bob settled on the blue magnet. Esc clears its path.")
+}
+
 test "the bob is seen to end on the magnet whose color was under the cursor" {
   var kiosk = Kiosk.new()
   _ = kiosk.press(each("", "l", "j", "LLL", "HHHHHHHHHHJJJJJ"))
